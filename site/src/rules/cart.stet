@@ -1,0 +1,23 @@
+// A test cart: what's in it, and who brings it to the till.
+import ./catalog { Product, ProductId }
+
+pub const max_quantity = 99
+
+pub type CartId = distinct Int
+pub type Quantity = Int where 0 <= it <= max_quantity, "Enter a whole number from 0 to 99."
+
+pub data Cart {
+  key id: CartId,
+  name: Text,
+  quantities: Map<ProductId, Quantity> = Map(),
+  coupons: List<Text> = [],
+  is_member: Bool = false,
+}
+
+pub fn Cart.quantity(self, product: ProductId) -> Quantity { @quantities.get(product) else 0 }
+
+// One entry for each single item. They're in the catalog's order, so the order in which a cart was
+// filled never changes its receipt.
+pub fn Cart.contents(self, catalog: [Product]) -> List<Product> {
+  catalog.flat_map(product => List.filled(@quantity(product.id), product))
+}

@@ -1,0 +1,45 @@
+// An offer is a reward, the products that it's for, and the conditions that a cart has to meet.
+import ./cart { max_quantity }
+import ./catalog { Product, Target }
+import ./money { Percent, Price }
+
+pub type OfferId = distinct Int
+pub type Count = Int where 1 <= it <= max_quantity, "Enter a whole number from 1 to 99."
+
+// Each offer keeps its color when it's moved, so that the eye can follow it.
+pub type Color = teal | amber | violet | blue | pink | green | brown | slate
+
+// Which total a spending threshold looks at.
+pub type Basis = after_earlier_offers | at_shelf_prices
+
+pub type Condition =
+  | spend(least: Price, basis: Basis)
+  | contains(count: Count, targets: List<Target>)
+  | coupon(code: Text)
+  | member
+
+// The last three make bundles, which use their items up.
+pub type Reward =
+  | percent_off(Percent)
+  | amount_off_each(Price)
+  | amount_off(Price)
+  | multibuy(paid: Count, free: Count)
+  | bundle_price(size: Count, price: Price)
+  | add_on(count: Count, extras: List<Target>, percent: Percent)
+
+pub data Offer {
+  key id: OfferId,
+  name: Text,
+  reward: Reward,
+  targets: List<Target> = [:everything],
+  exceptions: List<Target> = [],
+  conditions: List<Condition> = [],
+  color: Color = :teal,
+  is_on: Bool = true,
+}
+
+// Whether the product can have any part in the reward, as something to buy or as an add-on.
+pub fn Offer.covers(self, product: Product) -> Bool {
+  is_extra = @reward is :add_on(_, extras, _) and product.is_in(extras)
+  (product.is_in(@targets) or is_extra) and not product.is_in(@exceptions)
+}

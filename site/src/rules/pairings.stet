@@ -1,0 +1,27 @@
+// Which offers may combine. A pair is stored once, so two offers' lists can't disagree.
+import ./offer { OfferId }
+
+pub table Pairing | label: Str | meaning: Str {
+  stack           | "Stack"    | "Both can discount the same item."
+  separate        | "Separate" | "Both can apply to a cart, but not to the same item."
+  exclusive       | "Never"    | "Once one has applied to a cart, the other can't."
+}
+
+pub type Pairings { allowed: Map<(OfferId, OfferId), Pairing> = Map() }
+
+pub fn Pairings.new() -> Pairings { Pairings {} }
+
+fn pair(a: OfferId, b: OfferId) -> (OfferId, OfferId) {
+  if Int(a) <= Int(b) { (a, b) } else { (b, a) }
+}
+
+// Offers don't combine until the owner says that they may.
+pub fn Pairings.between(self, a: OfferId, b: OfferId) -> Pairing {
+  @allowed.get(pair(a, b)) else :exclusive
+}
+
+pub fn Pairings.set(edit self, a: OfferId, b: OfferId, pairing: Pairing) {
+  claim @between(a, b) == pairing and @between(b, a) == pairing
+
+  @allowed[pair(a, b)] = pairing
+}
