@@ -1,0 +1,158 @@
+// The record of what offers have done to a cart. Every discount goes through it, so its claims hold
+// for every kind of offer, including any that's added later.
+import ./catalog { Product }
+import ./money
+import ./offer { OfferId }
+import ./pairings { Pairings }
+
+pub data Saving { offer: OfferId, cents: Int }
+
+// A single item, such as one of three mugs. `paid` is its price after the offers so far.
+pub data Item {
+  product: Product,
+  paid: Int,
+  savings: List<Saving> = [],
+  bundled_by: OfferId? = none,
+}
+
+// Why an offer has to pass over an item that it covers.
+pub type Obstacle = used_up_by(OfferId) | discounted_by(OfferId) | already_free
+
+pub fn Item.obstacle(self, offer: OfferId, is_for_bundle: Bool, allowed: Pairings) -> Obstacle? {
+  if is_for_bundle and @bundled_by is some(other) { return :used_up_by(other) }
+
+  clash = @savings.first_where(
+    saving => saving.offer != offer and allowed.between(offer, saving.offer) != :stack
+  )
+  if clash is some(saving) { return :discounted_by(saving.offer) }
+
+  if @paid == 0 { :already_free } else { none }
+}
+
+// `members` are positions among the ledger's items.
+pub data Bundle { offer: OfferId, members: List<Size>, cents: Int }
+
+pub type Ledger {
+  pub readonly pairings: Pairings,
+  pub readonly items: List<Item>,
+  pub readonly bundles: List<Bundle> = [],
+  // What the offers took off, before it was spread over the items.
+  pub readonly discounts: List<Saving> = [],
+}
+  // An item used in one bundle is never used in another, nor twice in the same one.
+  claim are_disjoint(@bundles)
+  claim every bundle in @bundles {
+    every at in bundle.members { at < @items.size and @items[at].bundled_by == bundle.offer }
+  }
+  // No price falls below zero, and no offer raises one.
+  claim every item in @items { is_priced_fairly(item) }
+  // The savings on the items add up to the cart's discount.
+  claim @items.sum(item => total(item.savings)) == total(@discounts)
+  // Offers share an item only if they stack, and a cart only if they may combine.
+  claim every item in @items { all_stack(item.savings, @pairings) }
+  claim every a in @discounts {
+    every b in @discounts {
+      a.offer == b.offer or @pairings.between(a.offer, b.offer) != :exclusive
+    }
+  }
+
+pub spec fn total(savings: [Saving]) -> Int { savings.sum(saving => saving.cents) }
+
+pub spec fn has_no_repeats(positions: [Size]) -> Bool {
+  every later in 0..positions.size {
+    every earlier in 0..later { positions[earlier] != positions[later] }
+  }
+}
+
+pub spec fn are_disjoint(bundles: [Bundle]) -> Bool {
+  every later, bundle in bundles {
+    has_no_repeats(bundle.members) and every earlier in 0..later {
+      every at in bundle.members { not bundles[earlier].members.has(at) }
+    }
+  }
+}
+
+pub spec fn is_priced_fairly(item: Item) -> Bool {
+  item.paid >= 0
+    and item.paid == item.product.price.units - total(item.savings)
+    and every saving in item.savings { saving.cents >= 0 }
+}
+
+pub spec fn all_stack(savings: [Saving], allowed: Pairings) -> Bool {
+  every a in savings {
+    every b in savings {
+      a.offer == b.offer or allowed.between(a.offer, b.offer) == :stack
+    }
+  }
+}
+
+pub fn Ledger.new(contents: [Product], allowed: Pairings) -> Ledger {
+  Ledger {
+    pairings: allowed,
+    items: contents.map(product => Item { product, paid: product.price.units }),
+  }
+}
+
+// The first offer that has applied and that shuts this one out of the cart.
+pub fn Ledger.rival(self, offer: OfferId) -> OfferId? {
+  @discounts.first_where(
+    other => other.offer != offer and @pairings.between(offer, other.offer) == :exclusive
+  )?.offer
+}
+
+pub spec fn Ledger.permits(self, offer: OfferId, positions: [Size], is_for_bundle: Bool) -> Bool {
+  @rival(offer) is none and has_no_repeats(positions) and every at in positions {
+    at < @items.size and @items[at].obstacle(offer, is_for_bundle, @pairings) is none
+  }
+}
+
+// What these items cost after the offers so far.
+pub fn Ledger.price_of(self, positions: [Size]) -> Int { positions.sum(at => @items[at].paid) }
+
+// Takes `wanted` cents off these items, or all that they still cost if that's less.
+pub fn Ledger.take_off(edit self, offer: OfferId, positions: [Size], wanted: Int) {
+  proved require @permits(offer, positions, false)
+
+  prices = positions.map(at => @items[at].paid)
+  cents = min(wanted, prices.sum())
+  if cents <= 0 { return }
+
+  record_shares(edit @items, offer, positions, money.spread(cents, prices))
+  @discounts.push(Saving { offer, cents })
+}
+
+// The same, and uses the items up. A bundle that would save nothing isn't made.
+pub fn Ledger.bundle(edit self, offer: OfferId, members: [Size], wanted: Int) {
+  proved require @permits(offer, members, true)
+
+  cents = min(wanted, @price_of(members))
+  if cents <= 0 { return }
+
+  @take_off(offer, members, cents)
+  for at in members { @items[at].bundled_by = offer }
+  @bundles.push(Bundle { offer, members, cents })
+}
+
+// A share of nothing is recorded too, so that rounding never decides which offers may follow.
+fn record_shares(edit items: List<Item>, offer: OfferId, positions: [Size], shares: [Int]) {
+  proved require has_no_repeats(positions) and shares.size == positions.size
+  claim items.size == old items.size
+  claim items.sum(item => total(item.savings))
+    == (old items).sum(item => total(item.savings)) + shares.sum()
+  claim every at, item in items { positions.has(at) or item == (old items)[at] }
+  claim every turn, at in positions {
+    has_saved(items[at], (old items)[at], Saving { offer, cents: shares[turn] })
+  }
+
+  for turn, at in positions {
+    items[at].paid -= shares[turn]
+    items[at].savings.push(Saving { offer, cents: shares[turn] })
+  }
+}
+
+spec fn has_saved(after: Item, before: Item, saving: Saving) -> Bool {
+  after.paid == before.paid - saving.cents
+    and after.savings == before.savings + [saving]
+    and after.product == before.product
+    and after.bundled_by == before.bundled_by
+}
