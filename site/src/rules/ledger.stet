@@ -106,12 +106,24 @@ pub spec fn Ledger.permits(self, offer: OfferId, positions: [Size], is_for_bundl
   }
 }
 
+// The cart and its pairings are the same, and the offer isn't shut out.
+pub spec fn Ledger.follows(self, before: Ledger, offer: OfferId) -> Bool {
+  identical(@pairings, before.pairings)
+    and @rival(offer) is none
+    and @items.size == before.items.size
+    and every at, item in @items { item.product == before.items[at].product }
+}
+
 // What these items cost after the offers so far.
 pub fn Ledger.price_of(self, positions: [Size]) -> Int { positions.sum(at => @items[at].paid) }
 
 // Takes `wanted` cents off these items, or all that they still cost if that's less.
 pub fn Ledger.take_off(edit self, offer: OfferId, positions: [Size], wanted: Int) {
   proved require @permits(offer, positions, false)
+  claim @follows(old self, offer)
+  claim every at, item in @items { positions.has(at) or item == (old @items)[at] }
+  spec price = positions.sum(at => (old @items)[at].paid)
+  claim total(@discounts) == total(old @discounts) + max(min(wanted, price), 0)
 
   prices = positions.map(at => @items[at].paid)
   cents = min(wanted, prices.sum())
@@ -124,6 +136,8 @@ pub fn Ledger.take_off(edit self, offer: OfferId, positions: [Size], wanted: Int
 // The same, and uses the items up. A bundle that would save nothing isn't made.
 pub fn Ledger.bundle(edit self, offer: OfferId, members: [Size], wanted: Int) {
   proved require @permits(offer, members, true)
+  claim @follows(old self, offer)
+  claim every at, item in @items { members.has(at) or item == (old @items)[at] }
 
   cents = min(wanted, @price_of(members))
   if cents <= 0 { return }

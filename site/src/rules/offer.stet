@@ -43,3 +43,8 @@ pub fn Offer.covers(self, product: Product) -> Bool {
   is_extra = @reward is :add_on(_, extras, _) and product.is_in(extras)
   (product.is_in(@targets) or is_extra) and not product.is_in(@exceptions)
 }
+
+pub table Reward.makes_bundles(self) -> Bool {
+  :percent_off(_) or :amount_off_each(_) or :amount_off(_)   => false
+  :multibuy(_, _) or :bundle_price(_, _) or :add_on(_, _, _) => true
+}

@@ -1,0 +1,81 @@
+// How each kind of reward picks its items, and how much it asks the ledger to take off them.
+import ./catalog { Target }
+import ./ledger { Ledger, has_no_repeats }
+import ./money { Percent, percent_of }
+import ./offer { Count, Offer }
+
+pub fn apply(edit ledger: Ledger, offer: Offer) {
+  proved require ledger.rival(offer.id) is none
+
+  open = available(ledger, offer, offer.targets)
+  match offer.reward {
+    :percent_off(percent) =>
+      ledger.take_off(offer.id, open, percent_of(ledger.price_of(open), percent))
+    :amount_off(amount) => ledger.take_off(offer.id, open, amount.units)
+    :amount_off_each(amount) => for at in open { ledger.take_off(offer.id, [at], amount.units) }
+    :multibuy(paid, free) =>
+      bundle_in_sets(edit ledger, offer, paid + free, prices => prices[paid..].sum())
+    :bundle_price(size, price) =>
+      bundle_in_sets(edit ledger, offer, size, prices => prices.sum() - price.units)
+    :add_on(count, extras, percent) =>
+      bundle_with_extras(edit ledger, offer, count, extras, percent)
+  }
+}
+
+// The positions of the items among `targets` that the offer is free to use, dearest first.
+fn available(ledger: Ledger, offer: Offer, targets: [Target]) -> List<Size> {
+  proved require ledger.rival(offer.id) is none
+  claim ledger.permits(offer.id, result, offer.reward.makes_bundles())
+
+  var found = List<Size>()
+  for at, item in ledger.items {
+    is_wanted = item.product.is_in(targets) and not item.product.is_in(offer.exceptions)
+    is_open = item.obstacle(offer.id, offer.reward.makes_bundles(), ledger.pairings) is none
+    if is_wanted and is_open { found.push(at) }
+  }
+
+  found.sort_by(at => -ledger.items[at].paid)
+  found
+}
+
+// Makes sets from the dearest items down, which saves the shopper the most. `saving_on` is given a
+// set's prices, dearest first.
+fn bundle_in_sets(edit ledger: Ledger, offer: Offer, size: Size, saving_on: fn([Int]) -> Int) {
+  proved require size > 0 and offer.reward.makes_bundles() and ledger.rival(offer.id) is none
+
+  var open = available(ledger, offer, offer.targets)
+  while open.size >= size {
+    invariant ledger.permits(offer.id, open, true)
+
+    members = copy open[..size]
+    open.remove_range(0, size)
+    ledger.bundle(offer.id, members, saving_on(members.map(at => ledger.items[at].paid)))
+  }
+}
+
+// Makes bundles of `count` items that are bought, and one extra that's discounted.
+fn bundle_with_extras(
+  edit ledger: Ledger,
+  offer: Offer,
+  count: Count,
+  extras: [Target],
+  percent: Percent,
+) {
+  proved require offer.reward.makes_bundles() and ledger.rival(offer.id) is none
+
+  // An item that could be on either side is kept until last, in case the other side needs it.
+  var to_buy = available(ledger, offer, offer.targets)
+  var to_add = available(ledger, offer, extras)
+  to_buy.sort_by(at => ledger.items[at].product.is_in(extras))
+  to_add.sort_by(at => ledger.items[at].product.is_in(offer.targets))
+
+  while to_buy.size >= count {
+    invariant ledger.permits(offer.id, to_buy, true) and ledger.permits(offer.id, to_add, true)
+
+    extra = to_add.first_where(at => not to_buy[..count].has(at)) else break
+    members = to_buy[..count] + [extra]
+    to_buy.retain(at => not members.has(at))
+    to_add.retain(at => not members.has(at))
+    ledger.bundle(offer.id, members, percent_of(ledger.items[extra].paid, percent))
+  }
+}
