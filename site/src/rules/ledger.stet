@@ -15,6 +15,10 @@ pub data Item {
   bundled_by: OfferId? = none,
 }
 
+pub fn Item.is_discounted_by(self, offer: OfferId) -> Bool {
+  @savings.any(saving => saving.offer == offer)
+}
+
 // Why an offer has to pass over an item that it covers.
 pub type Obstacle = used_up_by(OfferId) | discounted_by(OfferId) | already_free
 
@@ -92,6 +96,10 @@ pub fn Ledger.new(contents: [Product], allowed: Pairings) -> Ledger {
     items: contents.map(product => Item { product, paid: product.price.units }),
   }
 }
+
+pub fn Ledger.subtotal(self) -> Int { @items.sum(item => item.product.price.units) }
+pub fn Ledger.discount(self) -> Int { @discounts.sum(saving => saving.cents) }
+pub fn Ledger.to_pay(self) -> Int { @items.sum(item => item.paid) }
 
 // The first offer that has applied and that shuts this one out of the cart.
 pub fn Ledger.rival(self, offer: OfferId) -> OfferId? {

@@ -6,6 +6,7 @@ import ./offer { Count, Offer }
 
 pub fn apply(edit ledger: Ledger, offer: Offer) {
   proved require ledger.rival(offer.id) is none
+  claim ledger.follows(old ledger, offer.id)
 
   open = available(ledger, offer, offer.targets)
   match offer.reward {
@@ -19,6 +20,22 @@ pub fn apply(edit ledger: Ledger, offer: Offer) {
       bundle_in_sets(edit ledger, offer, size, prices => prices.sum() - price.units)
     :add_on(count, extras, percent) =>
       bundle_with_extras(edit ledger, offer, count, extras, percent)
+  }
+}
+
+// Whether there are enough free items for the reward to be given once.
+pub fn has_enough_items(ledger: Ledger, offer: Offer) -> Bool {
+  proved require ledger.rival(offer.id) is none
+
+  open = available(ledger, offer, offer.targets).size
+  match offer.reward {
+    :percent_off(_) | :amount_off(_) | :amount_off_each(_) => open > 0
+    :multibuy(paid, free) => open >= paid + free
+    :bundle_price(size, _) => open >= size
+    :add_on(count, extras, _) => {
+      has_extra = not available(ledger, offer, extras).is_empty()
+      open >= count and has_extra and available(ledger, offer, offer.targets + extras).size > count
+    }
   }
 }
 
