@@ -15,6 +15,8 @@ pub data Item {
   bundled_by: OfferId? = none,
 }
 
+pub fn Item.is_below_cost(self) -> Bool { @paid < @product.cost.units }
+
 pub fn Item.is_discounted_by(self, offer: OfferId) -> Bool {
   @savings.any(saving => saving.offer == offer)
 }
