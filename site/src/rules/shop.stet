@@ -1,0 +1,23 @@
+// Everything that the owner has entered.
+import ./cart { Cart }
+import ./catalog { Product, ProductId }
+import ./checkout { Checkout }
+import ./offer { Offer, OfferId }
+import ./pairings { Pairings }
+
+// The offers are in the order that they're applied. Products, offers and carts all take their ids
+// from `next_id`.
+pub data Shop {
+  products: List<Product> = [],
+  offers: List<Offer> = [],
+  pairings: Pairings = Pairings(),
+  carts: List<Cart> = [],
+  next_id: Int = 1,
+}
+
+pub fn Shop.check_out(self, cart: Cart) -> Checkout {
+  checkout.check_out(cart, @products, @offers, @pairings)
+}
+
+pub fn Shop.product(self, id: ProductId) -> Product? { @products.first_where(it => it.id == id) }
+pub fn Shop.offer(self, id: OfferId) -> Offer? { @offers.first_where(it => it.id == id) }
