@@ -1,0 +1,21 @@
+.top-bar {
+  display: flex;
+  flex-wrap: wrap;
+  gap: 0 1.25rem;
+  align-items: center;
+  padding: 0 1.25rem;
+  border-bottom: 1px solid var(--border);
+  background: var(--card);
+}
+
+h1 { display: flex; gap: 0.5rem; align-items: center; min-height: 3.25rem; font-size: 1.1rem; }
+
+.workspace {
+  display: grid;
+  grid-template-columns: minmax(0, 1fr);
+  gap: 1.25rem;
+  align-items: start;
+  max-width: 100rem;
+  margin-inline: auto;
+  padding: 1rem 1.25rem 3rem;
+}

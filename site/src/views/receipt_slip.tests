@@ -1,0 +1,32 @@
+import test_tabs { css, open_tab }
+import ./reading { open_cart, totals }
+
+with test_tabs
+
+// By hand: $14.00 for the third coffee, $1.75 for half a croissant, 15% of the $55.00 that's
+// outside the treat's bundle, and then $10.00.
+test "the first receipt has every saving, and they add up" {
+  tab = open_tab("/")
+  expect tab.texts(css(".goods span")) == [
+    "2 × House blend", "$28.00", "1 × Kona roast", "$18.00", "1 × Green tea", "$9.00",
+    "1 × Croissant", "$3.50", "1 × Honey", "$11.00", "1 × Bowl", "$12.00",
+  ]
+  expect tab.texts(css(".saving .amount")).join(" ")
+    == "−$8.53 −$2.93 −$2.88 −$5.47 −$1.87 −$1.85 −$1.26 −$1.34 −$0.49 −$0.53 −$1.65 −$1.63 −$1.80 −$1.77"
+  expect totals(tab) == ["$81.50", "−$34.00", "$47.50"]
+  expect tab.texts(css(".margin dd")) == ["$39.60", "$7.90"]
+}
+
+test "only the line that's below cost is flagged" {
+  tab = open_tab("/")
+  expect tab.count(css(".flag")) == 1
+  expect tab.texts(css(".receipt-line:nth-child(2) .flag span")) == ["1 below cost", "$1.69 lost"]
+}
+
+test "each cart has its own receipt" {
+  tab = open_tab("/")
+  expect tab.texts(css(".cart-summary small")) == ["$47.50 1 below cost", "$38.00", "$45.25"]
+  open_cart(tab, "Just over $50")
+  expect totals(tab) == ["$52.00", "−$14.00", "$38.00"]
+  expect tab.count(css(".flag")) == 0
+}
