@@ -17,6 +17,12 @@ h1, h2, h3, p { margin: 0; }
   .screen-only { display: none !important; }
 }
 
+/* A section's title and its sentence, with any buttons beside them. */
+.heading { display: flex; gap: 0.5rem; align-items: center; margin-bottom: 0.75rem; }
+.heading hgroup { flex: 1; margin: 0; }
+.heading h2 { font-size: 1.2rem; }
+.heading hgroup p { margin: 0; color: var(--muted-foreground); font-size: 0.82rem; }
+
 /* The offers' colors leave out red, which always means "below cost". */
 [class*="color-"] {
   --on-offer: light-dark(#fff, #141311);

@@ -19,3 +19,7 @@ h1 { display: flex; gap: 0.5rem; align-items: center; min-height: 3.25rem; font-
   margin-inline: auto;
   padding: 1rem 1.25rem 3rem;
 }
+
+@media screen and (min-width: 860px) {
+  .workspace { grid-template-columns: clamp(18rem, 23vw, 21rem) minmax(0, 1fr); }
+}

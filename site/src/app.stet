@@ -1,4 +1,6 @@
 import icons { Icon }
+import widgets/tooltips
+import ./views/offer_list { OfferList }
 import ./views/test_bench { TestBench }
 
 view Page() {
@@ -7,7 +9,9 @@ view Page() {
       <h1><Icon name={icons.layers}/>"Discount Stacking Tester"</h1>
     </header>
     <div class="workspace">
+      <OfferList/>
       <main><TestBench/></main>
     </div>
+    <tooltips.Tooltips/>
   </div>
 }

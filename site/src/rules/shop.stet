@@ -3,7 +3,7 @@ import ./cart { Cart }
 import ./catalog { Product, ProductId }
 import ./checkout { Checkout }
 import ./offer { Offer, OfferId }
-import ./pairings { Pairings }
+import ./pairings { Pairing, Pairings }
 
 // The offers are in the order that they're applied. Products, offers and carts all take their ids
 // from `next_id`.
@@ -21,3 +21,12 @@ pub fn Shop.check_out(self, cart: Cart) -> Checkout {
 
 pub fn Shop.product(self, id: ProductId) -> Product? { @products.first_where(it => it.id == id) }
 pub fn Shop.offer(self, id: OfferId) -> Offer? { @offers.first_where(it => it.id == id) }
+
+pub fn Shop.switch_offer(edit self, id: OfferId, is_on: Bool) {
+  if edit @offers.first_where(it => it.id == id) is some(offer) { offer.is_on = is_on }
+}
+
+// The other offers that this one is paired with in this way.
+pub fn Shop.partners(self, id: OfferId, pairing: Pairing) -> List<Offer> {
+  @offers.filter(other => other.id != id and @pairings.between(id, other.id) == pairing)
+}

@@ -1,4 +1,7 @@
 // The shop that's open.
 import ../rules/example { example_shop }
+import ../rules/shop { Shop }
 
 pub var shop = example_shop()
+
+pub fn change(make_change: fn(edit Shop)) { make_change(edit @shop) }

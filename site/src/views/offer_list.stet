@@ -1,0 +1,67 @@
+import extra/sortable { Sortable }
+import ../rules/offer { Offer }
+import ../rules/wording
+import ../state/document
+import ./offer_badge { OfferBadge }
+
+pub view OfferList() {
+  <section class="offers screen-only" aria-label="Offers">
+    <header class="heading">
+      <hgroup><h2>"Offers"</h2><p>"They apply from the top. Drag to reorder."</p></hgroup>
+    </header>
+    if document.shop.offers.is_empty() {
+      <p class="empty">"No offers yet, so everyone pays shelf prices."</p>
+    }
+    <Sortable
+      items={document.shop.offers}
+      id={offer => offer.id}
+      name={offer => offer.name}
+      label="Offers in order"
+      on.move={document.change(shop => value.apply(edit shop.offers, offer => offer.id))}
+    >
+      view row(offer) { <OfferCard offer={offer}/> }
+    </Sortable>
+  </section>
+}
+
+view OfferCard(offer: Offer) {
+  stacked = document.shop.partners(offer.id, :stack)
+  separate = document.shop.partners(offer.id, :separate)
+
+  <article class="offer color-{offer.color.name}" class.off={not offer.is_on}>
+    <header>
+      <OfferBadge id={offer.id}/>
+      <h3>{offer.name}</h3>
+      <input
+        type="checkbox"
+        role="switch"
+        aria-label="{offer.name} is on"
+        checked={offer.is_on}
+        on.change={document.change(shop => shop.switch_offer(offer.id, checked))}
+      />
+    </header>
+    <p class="reward">{wording.reward_text(document.shop, offer)}</p>
+    for at, condition in offer.conditions key at {
+      <p class="condition">{wording.condition_text(document.shop, condition)}</p>
+    }
+    if not document.shop.products.any(product => offer.covers(product)) {
+      <p class="warning">"It covers none of your products."</p>
+    }
+    <footer>
+      <Partners label="Stacks with" offers={stacked}/>
+      <Partners label="Separate from" offers={separate}/>
+      if stacked.is_empty() and separate.is_empty() { "Combines with no other offer" }
+    </footer>
+  </article>
+}
+
+view Partners(label: Str, offers: [Offer]) {
+  if offers.is_empty() { return }
+
+  sentence = "{label} {wording.listed(offers.map(offer => offer.name), "and")}"
+
+  <span class="partners" role="img" aria-label={sentence} data-tip={sentence}>
+    {label}
+    for offer in offers { <OfferBadge id={offer.id}/> }
+  </span>
+}

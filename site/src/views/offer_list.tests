@@ -1,0 +1,39 @@
+import test_tabs { css, open_tab }
+import ./reading { open_cart, totals }
+
+with test_tabs
+
+test "each offer says what it gives, when, and with which others" {
+  tab = open_tab("/")
+  expect tab.texts(css(".offer .reward")) == [
+    "3 for the price of 2 from Drinks",
+    "Buy 1 from Drinks, get 1 from Bakery at 50% off",
+    "15% off the whole shop",
+    "$10.00 off the total for the whole shop",
+    "25% off Kitchen",
+  ]
+  expect tab.texts(css(".offer .condition"))
+    == ["Coupon WELCOME15", "Spend $50.00 after earlier offers", "Members only"]
+  expect tab.attribute(css(".offer.color-violet .partners:first-child"), "aria-label")
+    == "Stacks with Three for two and Big basket"
+  expect tab.attribute(css(".offer.color-violet .partners:last-child"), "aria-label")
+    == "Separate from Half-price treat"
+}
+
+test "an offer that's switched off leaves the receipt" {
+  tab = open_tab("/")
+  tab.click("Big basket is on")
+  expect totals(tab) == ["$81.50", "−$24.00", "$57.50"]
+  tab.click("Big basket is on")
+  expect totals(tab) == ["$81.50", "−$34.00", "$47.50"]
+}
+
+test "moving the threshold to the top lets a cart reach it" {
+  tab = open_tab("/")
+  open_cart(tab, "Just over $50")
+  tab.drag(css(".offer h3", text: "Big basket"), css(".offer h3", text: "Three for two"))
+  expect tab.texts(css(".offer h3"))[..2] == ["Big basket", "Three for two"]
+
+  // The $10.00 leaves each coffee at $11.31, and then one is free.
+  expect totals(tab) == ["$52.00", "−$21.31", "$30.69"]
+}
