@@ -17,6 +17,14 @@ h1, h2, h3, p { margin: 0; }
   .screen-only { display: none !important; }
 }
 
+.panel {
+  min-width: 0;
+  padding: 0.9rem 1rem;
+  border: 1px solid var(--border);
+  border-radius: 12px;
+  background: var(--card);
+}
+
 /* A section's title and its sentence, with any buttons beside them. */
 .heading { display: flex; gap: 0.5rem; align-items: center; margin-bottom: 0.75rem; }
 .heading hgroup { flex: 1; margin: 0; }

@@ -21,3 +21,16 @@ pub fn Cart.quantity(self, product: ProductId) -> Quantity { @quantities.get(pro
 pub fn Cart.contents(self, catalog: [Product]) -> List<Product> {
   catalog.flat_map(product => List.filled(@quantity(product.id), product))
 }
+
+pub fn Cart.set_quantity(edit self, product: ProductId, quantity: Quantity) {
+  if quantity == 0 { _ = @quantities.swap_remove(product) } else { @quantities[product] = quantity }
+}
+
+// Does nothing if the quantity would go out of range.
+pub fn Cart.add(edit self, product: ProductId, more: Int) {
+  @set_quantity(product, Quantity.of(@quantity(product) + more) else return)
+}
+
+pub fn Cart.toggle_coupon(edit self, code: Str) {
+  if @coupons.has(code) { @coupons.retain(it => it != code) } else { @coupons.push(code) }
+}

@@ -1,5 +1,5 @@
 // Everything that the owner has entered.
-import ./cart { Cart }
+import ./cart { Cart, CartId }
 import ./catalog { Product, ProductId }
 import ./checkout { Checkout }
 import ./offer { Offer, OfferId }
@@ -29,4 +29,31 @@ pub fn Shop.switch_offer(edit self, id: OfferId, is_on: Bool) {
 // The other offers that this one is paired with in this way.
 pub fn Shop.partners(self, id: OfferId, pairing: Pairing) -> List<Offer> {
   @offers.filter(other => other.id != id and @pairings.between(id, other.id) == pairing)
+}
+
+// The codes that the offers ask for, each once.
+pub fn Shop.coupons(self) -> List<Text> {
+  var codes = List<Text>()
+  for condition in @offers.flat_map(offer => offer.conditions) {
+    if condition is :coupon(code) and not codes.has(code) { codes.push(code) }
+  }
+
+  codes
+}
+
+pub fn Shop.new_id(edit self) -> Int {
+  @next_id += 1
+  @next_id - 1
+}
+
+// Adds the cart under a new id, with a number after its name if that's taken.
+pub fn Shop.add_cart(edit self, cart: Cart) {
+  var name = cart.name, number = 1
+  while @carts.any(it => it.name == name) {
+    number += 1
+    name = "{cart.name} {number}"
+  }
+
+  id = CartId(@new_id())
+  @carts.push(Cart { ..cart, id, name })
 }

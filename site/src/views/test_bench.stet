@@ -1,17 +1,24 @@
+import icons { Icon }
 import widgets/tabs
 import ../rules/cart { Cart }
 import ../rules/receipt { Receipt }
 import ../state/bench
 import ../state/document
+import ./cart_editor { CartEditor }
 import ./cart_tabs { CartTabs }
 import ./receipt_slip { ReceiptSlip }
 
 pub view TestBench() {
+  <div class="cart-bar screen-only">
+    if bench.cart is some(cart) { <CartTabs selected={cart.id}/> }
+    <button class="ghost" on.click={bench.add_empty_cart()}>
+      <Icon name={icons.plus}/>"Add cart"
+    </button>
+  </div>
   if bench.cart is some(cart) {
-    <div class="cart-bar screen-only">
-      <CartTabs selected={cart.id}/>
-    </div>
     <tabs.Panel id="carts"><Trial cart={cart} key={cart.id}/></tabs.Panel>
+  } else {
+    <p class="empty panel">"Add a cart to try your offers on."</p>
   }
 }
 
@@ -19,7 +26,9 @@ view Trial(cart: Cart) {
   live sale = document.shop.check_out(cart)
 
   <div class="trial">
-    <div class="stack screen-only"></div>
+    <div class="stack screen-only">
+      <CartEditor cart={cart}/>
+    </div>
     <ReceiptSlip title={cart.name} receipt={Receipt.of(@sale.ledger)}/>
   </div>
 }
