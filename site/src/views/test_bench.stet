@@ -6,6 +6,7 @@ import ../state/bench
 import ../state/document
 import ./cart_editor { CartEditor }
 import ./cart_tabs { CartTabs }
+import ./item_chart { ItemChart }
 import ./receipt_slip { ReceiptSlip }
 
 pub view TestBench() {
@@ -28,6 +29,11 @@ view Trial(cart: Cart) {
   <div class="trial">
     <div class="stack screen-only">
       <CartEditor cart={cart}/>
+      if @sale.ledger.items.is_empty() {
+        <p class="empty panel">"Put something in the cart to see what the offers do to it."</p>
+      } else {
+        <ItemChart items={@sale.ledger.items}/>
+      }
     </div>
     <ReceiptSlip title={cart.name} receipt={Receipt.of(@sale.ledger)}/>
   </div>

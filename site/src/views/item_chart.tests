@@ -1,0 +1,33 @@
+import test_tabs { css, open_tab }
+import ./reading { open_cart }
+
+with test_tabs
+
+test "each item has its own price, and says which offer used it up" {
+  tab = open_tab("/")
+  expect tab.texts(css(".item-row .price b"))
+    == ["$6.83", "$6.83", "$8.81", "$6.40", "$2.48", "$7.72", "$8.43"]
+  expect tab.count(css("[aria-label='Used up by Three for two']")) == 3
+  expect tab.count(css("[aria-label='Used up by Half-price treat']")) == 2
+  expect tab.texts(css(".below-cost .name b")) == ["Kona roast"]
+  expect tab.texts(css(".below-cost small")) == ["$1.69 under"]
+}
+
+// Of $18.00, the shopper pays $8.81, and the offers take $5.47, $1.87 and $1.85. It cost $10.50.
+test "a bar is drawn to scale, with the first offer's bite at its end" {
+  tab = open_tab("/")
+  styles = [1, 2, 3, 4, 5].map(
+    n => tab.attribute(css(".below-cost .bar > :nth-child({n})"), "style") else ""
+  )
+  expect styles
+    == ["width: 48.9%;", "width: 10.3%;", "width: 10.4%;", "width: 30.4%;", "left: 58.3%;"]
+  expect tab.texts(css(".below-cost .bite")) == ["4", "3", "1"]
+}
+
+test "items that fared alike share a row" {
+  tab = open_tab("/")
+  open_cart(tab, "Club member")
+  tab.click("Big basket is on")
+  expect tab.texts(css(".item-row b"))
+    == ["Green tea", "$7.65", "Skillet", "$27.20", "2 × Bowl", "$10.20"]
+}
