@@ -2,10 +2,10 @@
 import ./catalog { Target }
 import ./checkout { Outcome }
 import ./conditions { Shortfall }
-import ./ledger { Obstacle }
 import ./money { dollars }
 import ./offer { Condition, Offer, OfferId }
 import ./shop { Shop }
+import ./usage { Fate }
 
 // Joins words as in "tea, jam or honey".
 pub fn listed(words: [Text], joiner: Str) -> Text {
@@ -79,10 +79,14 @@ fn shortfall_text(shop: Shop, shortfall: Shortfall) -> Text {
   }
 }
 
-pub fn obstacle_text(shop: Shop, obstacle: Obstacle?) -> Text {
-  match (obstacle else return "Left over") {
-    :used_up_by(other) => "Used up by {offer_name(shop, other)}"
-    :discounted_by(other) => "Doesn't stack on {offer_name(shop, other)}"
-    :already_free => "Already free"
+pub fn fate_text(shop: Shop, fate: Fate) -> Text {
+  match fate {
+    :bundled(1, cents) => "Bundle, saving {dollars(cents)}"
+    :bundled(times, cents) => "{times} bundles, each saving {dollars(cents)}"
+    :discounted => "Discounted"
+    :skipped(none) => "Left over"
+    :skipped(some(:used_up_by(other))) => "Used up by {offer_name(shop, other)}"
+    :skipped(some(:discounted_by(other))) => "Doesn't stack on {offer_name(shop, other)}"
+    :skipped(some(:already_free)) => "Already free"
   }
 }

@@ -8,6 +8,7 @@ import ./cart_editor { CartEditor }
 import ./cart_tabs { CartTabs }
 import ./item_chart { ItemChart }
 import ./receipt_slip { ReceiptSlip }
+import ./step_list { StepList }
 
 pub view TestBench() {
   <div class="cart-bar screen-only">
@@ -33,6 +34,7 @@ view Trial(cart: Cart) {
         <p class="empty panel">"Put something in the cart to see what the offers do to it."</p>
       } else {
         <ItemChart items={@sale.ledger.items}/>
+        if not @sale.steps.is_empty() { <StepList sale={@sale}/> }
       }
     </div>
     <ReceiptSlip title={cart.name} receipt={Receipt.of(@sale.ledger)}/>
