@@ -57,3 +57,12 @@ pub fn Shop.add_cart(edit self, cart: Cart) {
   id = CartId(@new_id())
   @carts.push(Cart { ..cart, id, name })
 }
+
+// Replaces the offer that has this id, or else adds it at the end of the order.
+pub fn Shop.put_offer(edit self, offer: Offer) {
+  if @offers.find_where(it => it.id == offer.id) is some(at) {
+    @offers[at] = offer
+  } else {
+    @offers.push(offer)
+  }
+}

@@ -1,0 +1,178 @@
+// An offer while it's in the form. A draft has the fields of every kind of reward, so that trying
+// another kind loses nothing, and any of them may be blank.
+import unicode
+import ./catalog { Target }
+import ./money { Percent, Price }
+import ./offer { Basis, Color, Condition, Count, Offer, OfferId, Reward }
+import ./pairings { Pairing }
+import ./shop { Shop }
+
+pub data Incomplete { advice: Text }
+
+pub table RewardKind | label: Str      | example: Str {
+  percent_off        | "Percent off"   | "15% off"
+  amount_off_each    | "Off each item" | "$2 off each"
+  amount_off         | "Off the total" | "$10 off, shared out"
+  multibuy           | "Multibuy"      | "3 for 2"
+  bundle_price       | "Bundle price"  | "Any 2 for $20"
+  add_on             | "Add-on"        | "Buy this, save on that"
+}
+
+pub table ConditionKind | label: Str {
+  coupon                | "Coupon code"
+  spend                 | "Spending threshold"
+  contains              | "Items in the cart"
+  member                | "Members only"
+}
+
+pub data RewardDraft {
+  kind: RewardKind = :percent_off,
+  percent: Percent? = 10,
+  amount: Price? = 5.00,
+  count: Count? = 2,
+  free: Count? = 1,
+  extras: List<Target> = [],
+}
+
+pub data ConditionDraft {
+  key number: Int,
+  kind: ConditionKind,
+  code: Text = "",
+  least: Price? = 50.00,
+  basis: Basis = :after_earlier_offers,
+  count: Count? = 1,
+  targets: List<Target> = [],
+}
+
+pub data Link { key other: OfferId, pairing: Pairing }
+
+// A new offer has no id until it's saved.
+pub data OfferDraft {
+  id: OfferId? = none,
+  name: Text = "",
+  reward: RewardDraft = RewardDraft {},
+  targets: List<Target> = [:everything],
+  exceptions: List<Target> = [],
+  conditions: List<ConditionDraft> = [],
+  links: List<Link>,
+}
+
+// A new offer starts out stacking with the rest, since that's the case most worth seeing.
+pub fn OfferDraft.blank(shop: Shop) -> OfferDraft {
+  OfferDraft { links: shop.offers.map(other => Link { other: other.id, pairing: :stack }) }
+}
+
+pub fn OfferDraft.of(offer: Offer, shop: Shop) -> OfferDraft {
+  others = shop.offers.map(it => it.id).filter(id => id != offer.id)
+  OfferDraft {
+    id: offer.id,
+    name: offer.name,
+    reward: reward_draft(offer.reward),
+    targets: offer.targets,
+    exceptions: offer.exceptions,
+    conditions: List.filled_by(
+      offer.conditions.size,
+      at => condition_draft(at, offer.conditions[at]),
+    ),
+    links: others.map(other => Link { other, pairing: shop.pairings.between(offer.id, other) }),
+  }
+}
+
+pub fn OfferDraft.add_condition(edit self, kind: ConditionKind) {
+  number = (@conditions.last()?.number else 0) + 1
+  @conditions.push(ConditionDraft { number, kind })
+}
+
+// Fails with advice on the first thing that's missing.
+pub fn OfferDraft.save(self, edit shop: Shop) {
+  claim if fails { identical(shop, old shop) }
+
+  name = unicode.trim(@name)
+  if name.is_empty() { fail Incomplete { advice: "Give the offer a name." } }
+  reward = @reward.finish()
+  if @targets.is_empty() {
+    fail Incomplete { advice: "Choose what the offer applies to." }
+  }
+
+  conditions = @conditions.map(condition => condition.finish())
+
+  id = @id else OfferId(shop.new_id())
+  color = shop.offer(id)?.color else least_used_color(shop)
+  is_on = shop.offer(id)?.is_on else true
+  shop.put_offer(Offer {
+    id,
+    name,
+    reward,
+    targets: @targets,
+    exceptions: @exceptions,
+    conditions,
+    color,
+    is_on,
+  })
+
+  for link in @links { shop.pairings.set(id, link.other, link.pairing) }
+}
+
+fn least_used_color(shop: Shop) -> Color {
+  Color.all.min_by(color => shop.offers.count(it => it.color == color))
+    else panic("there are colors")
+}
+
+fn reward_draft(reward: Reward) -> RewardDraft {
+  match reward {
+    :percent_off(percent) => RewardDraft { kind: :percent_off, percent }
+    :amount_off_each(amount) => RewardDraft { kind: :amount_off_each, amount }
+    :amount_off(amount) => RewardDraft { kind: :amount_off, amount }
+    :multibuy(count, free) => RewardDraft { kind: :multibuy, count, free }
+    :bundle_price(count, amount) => RewardDraft { kind: :bundle_price, count, amount }
+    :add_on(count, extras, percent) => RewardDraft { kind: :add_on, count, extras, percent }
+  }
+}
+
+fn condition_draft(number: Int, condition: Condition) -> ConditionDraft {
+  match condition {
+    :coupon(code) => ConditionDraft { number, kind: :coupon, code }
+    :spend(least, basis) => ConditionDraft { number, kind: :spend, least, basis }
+    :contains(count, targets) => ConditionDraft { number, kind: :contains, count, targets }
+    :member => ConditionDraft { number, kind: :member }
+  }
+}
+
+fn RewardDraft.finish(self) -> Reward {
+  match @kind {
+    :percent_off => :percent_off(filled(@percent, "the percentage"))
+    :amount_off_each => :amount_off_each(filled(@amount, "the amount"))
+    :amount_off => :amount_off(filled(@amount, "the amount"))
+    :multibuy =>
+      :multibuy(filled(@count, "how many to pay for"), filled(@free, "how many are free"))
+    :bundle_price =>
+      :bundle_price(filled(@count, "the bundle's size"), filled(@amount, "the bundle's price"))
+    :add_on => {
+      if @extras.is_empty() { fail Incomplete { advice: "Choose what the add-on can be." } }
+      :add_on(filled(@count, "how many to buy"), @extras, filled(@percent, "the percentage"))
+    }
+  }
+}
+
+fn ConditionDraft.finish(self) -> Condition {
+  match @kind {
+    :coupon => {
+      code = unicode.upper(unicode.trim(@code))
+      if code.is_empty() { fail Incomplete { advice: "Fill in the coupon's code." } }
+      :coupon(code)
+    }
+    :spend => :spend(filled(@least, "how much to spend"), @basis)
+    :contains => {
+      if @targets.is_empty() {
+        fail Incomplete { advice: "Choose what the cart has to hold." }
+      }
+
+      :contains(filled(@count, "how many the cart has to hold"), @targets)
+    }
+    :member => :member
+  }
+}
+
+pub fn filled<T: Copy>(field: T?, what: Str) -> T {
+  field else fail Incomplete { advice: "Fill in {what}." }
+}
