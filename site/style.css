@@ -8,6 +8,7 @@
 }
 
 h1, h2, h3, p { margin: 0; }
+h2 { font-family: var(--font-heading); }
 
 @media screen {
   body { background: light-dark(#f4f0e8, #141311); }
@@ -30,6 +31,23 @@ h1, h2, h3, p { margin: 0; }
 .heading hgroup { flex: 1; margin: 0; }
 .heading h2 { font-size: 1.2rem; }
 .heading hgroup p { margin: 0; color: var(--muted-foreground); font-size: 0.82rem; }
+
+/* The dialogs that edit something. Their buttons stay in view while the form scrolls. */
+dialog.editor { width: min(42rem, 100vw - 1rem); max-width: none; padding-bottom: 0; }
+.editor form { max-width: none; }
+.editor .advice { flex: 1 1 auto; }
+.fields { display: flex; flex-wrap: wrap; gap: 0.5rem 0.75rem; align-items: start; }
+.fields > label { flex: 1 1 8rem; min-width: 0; }
+
+.editor footer {
+  position: sticky;
+  bottom: 0;
+  align-items: center;
+  margin: 0;
+  padding-block: 0.75rem;
+  border-top: 1px solid var(--border);
+  background: var(--popover);
+}
 
 /* The offers' colors leave out red, which always means "below cost". */
 [class*="color-"] {

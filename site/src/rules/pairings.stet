@@ -25,3 +25,7 @@ pub fn Pairings.set(edit self, a: OfferId, b: OfferId, pairing: Pairing) {
 
   @allowed[pair(a, b)] = pairing
 }
+
+pub fn Pairings.forget(edit self, id: OfferId) {
+  @allowed.retain((both, _) => both.0 != id and both.1 != id)
+}

@@ -4,6 +4,7 @@ import ./catalog { Product, ProductId }
 import ./checkout { Checkout }
 import ./offer { Offer, OfferId }
 import ./pairings { Pairing, Pairings }
+import ./tally { tally }
 
 // The offers are in the order that they're applied. Products, offers and carts all take their ids
 // from `next_id`.
@@ -65,4 +66,13 @@ pub fn Shop.put_offer(edit self, offer: Offer) {
   } else {
     @offers.push(offer)
   }
+}
+
+pub fn Shop.categories(self) -> List<Text> {
+  tally(@products.map(product => product.category)).map(it => it.thing)
+}
+
+pub fn Shop.remove_offer(edit self, id: OfferId) {
+  @offers.retain(it => it.id != id)
+  @pairings.forget(id)
 }

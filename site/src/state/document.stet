@@ -4,4 +4,4 @@ import ../rules/shop { Shop }
 
 pub var shop = example_shop()
 
-pub fn change(make_change: fn(edit Shop)) { make_change(edit @shop) }
+pub fn change<E>(make_change: fn(edit Shop) fails E) fails E { make_change(edit @shop) }

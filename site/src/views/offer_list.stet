@@ -1,13 +1,21 @@
+import icons { Icon }
 import extra/sortable { Sortable }
 import ../rules/offer { Offer }
+import ../rules/offer_draft { OfferDraft }
 import ../rules/wording
 import ../state/document
 import ./offer_badge { OfferBadge }
+import ./offer_editor { OfferEditor }
 
 pub view OfferList() {
+  var editing: OfferDraft? = none
+
   <section class="offers screen-only" aria-label="Offers">
     <header class="heading">
-      <hgroup><h2>"Offers"</h2><p>"They apply from the top. Drag to reorder."</p></hgroup>
+      <hgroup><h2>"Offers"</h2><p>"Top first. Drag to reorder."</p></hgroup>
+      <button class="primary" on.click={@editing = OfferDraft.blank(document.shop)}>
+        <Icon name={icons.plus}/>"Add offer"
+      </button>
     </header>
     if document.shop.offers.is_empty() {
       <p class="empty">"No offers yet, so everyone pays shelf prices."</p>
@@ -19,12 +27,15 @@ pub view OfferList() {
       label="Offers in order"
       on.move={document.change(shop => value.apply(edit shop.offers, offer => offer.id))}
     >
-      view row(offer) { <OfferCard offer={offer}/> }
+      view row(offer) {
+        <OfferCard offer={offer} on.open={@editing = OfferDraft.of(offer, document.shop)}/>
+      }
     </Sortable>
   </section>
+  if @editing is some(draft) { <OfferEditor start={draft} on.close={@editing = none}/> }
 }
 
-view OfferCard(offer: Offer) {
+view OfferCard(offer: Offer, on.open) {
   stacked = document.shop.partners(offer.id, :stack)
   separate = document.shop.partners(offer.id, :separate)
 
@@ -32,6 +43,9 @@ view OfferCard(offer: Offer) {
     <header>
       <OfferBadge id={offer.id}/>
       <h3>{offer.name}</h3>
+      <button class="ghost icon small" aria-label="Edit {offer.name}" on.click={on.open()}>
+        <Icon name={icons.pencil}/>
+      </button>
       <input
         type="checkbox"
         role="switch"

@@ -1,0 +1,53 @@
+import widgets/dialog
+import ../rules/offer { OfferId }
+import ../rules/offer_draft { OfferDraft }
+import ../state/document
+import ./offer_fields { ConditionFields, LinkFields, RewardFields }
+
+// This is an AlertDialog so that a stray click outside doesn't throw away a half-filled form.
+pub view OfferEditor(start: OfferDraft, on.close) {
+  var draft = start
+  var advice = ""
+
+  fn save() {
+    document.change(shop => @draft.save(edit shop)) catch incomplete {
+      @advice = incomplete.advice
+      return
+    }
+
+    on.close()
+  }
+
+  fn remove(id: OfferId) {
+    document.change(shop => shop.remove_offer(id))
+    on.close()
+  }
+
+  title = if start.id is none { "New offer" } else { "Edit offer" }
+
+  <dialog.AlertDialog class="editor" aria-label={title} on.close={on.close()}>
+    <form on.submit={save()} on.input={@advice = ""}>
+      <h2>{title}</h2>
+      <label>
+        "Name"
+        <input
+          autofocus
+          autocomplete="off"
+          placeholder="As it will read on the receipt"
+          value={edit @draft.name}
+        />
+      </label>
+      <RewardFields draft={edit @draft}/>
+      <ConditionFields draft={edit @draft}/>
+      if not @draft.links.is_empty() { <LinkFields links={edit @draft.links}/> }
+      <footer>
+        if start.id is some(id) {
+          <button type="button" class="ghost danger" on.click={remove(id)}>"Delete offer"</button>
+        }
+        <p class="advice danger" role="alert">{@advice}</p>
+        <button type="button" on.click={on.close()}>"Cancel"</button>
+        <button class="primary">"Save offer"</button>
+      </footer>
+    </form>
+  </dialog.AlertDialog>
+}
