@@ -1,13 +1,38 @@
 import icons { Icon }
+import widgets/shortcuts
 import widgets/tooltips
+import ./state/document
 import ./views/offer_list { OfferList }
 import ./views/test_bench { TestBench }
+import ./views/toolbar { Toolbar }
+
+type Shortcut = undo | redo
+
+const commands = [
+  shortcuts.Command { id: Shortcut.undo, label: "Undo", keys: "mod+z" },
+  shortcuts.Command { id: Shortcut.redo, label: "Redo", keys: "mod+shift+z" },
+]
 
 view Page() {
-  <div class="app">
+  var listener = shortcuts.Listener()
+
+  fn press(key: KeyEvent) {
+    match (@listener.press(key, commands) else return) {
+      :undo => document.step_back()
+      :redo => document.step_forward()
+    }
+  }
+
+  <div class="app" on.keydown={press(event)}>
     <header class="top-bar screen-only">
       <h1><Icon name={icons.layers}/>"Discount Stacking Tester"</h1>
+      <Toolbar/>
     </header>
+    if document.is_unreadable {
+      <p class="alert warning screen-only" role="alert">
+        "The shop that was saved in this browser couldn't be read, so this is the example."
+      </p>
+    }
     <div class="workspace">
       <OfferList/>
       <main><TestBench/></main>

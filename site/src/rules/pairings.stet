@@ -1,4 +1,5 @@
 // Which offers may combine. A pair is stored once, so two offers' lists can't disagree.
+import json { Json }
 import ./offer { OfferId }
 
 pub table Pairing | label: Str | meaning: Str {
@@ -8,6 +9,8 @@ pub table Pairing | label: Str | meaning: Str {
 }
 
 pub type Pairings { allowed: Map<(OfferId, OfferId), Pairing> = Map() }
+
+pub Pairings is Json
 
 pub fn Pairings.new() -> Pairings { Pairings {} }
 
@@ -23,7 +26,7 @@ pub fn Pairings.between(self, a: OfferId, b: OfferId) -> Pairing {
 pub fn Pairings.set(edit self, a: OfferId, b: OfferId, pairing: Pairing) {
   claim @between(a, b) == pairing and @between(b, a) == pairing
 
-  @allowed[pair(a, b)] = pairing
+  if @between(a, b) != pairing { @allowed[pair(a, b)] = pairing }
 }
 
 pub fn Pairings.forget(edit self, id: OfferId) {

@@ -1,4 +1,5 @@
 // Everything that the owner has entered.
+import json { Json }
 import ./cart { Cart, CartId }
 import ./catalog { Product, ProductId }
 import ./checkout { Checkout }
@@ -9,11 +10,27 @@ import ./tally { tally }
 // The offers are in the order that they're applied. Products, offers and carts all take their ids
 // from `next_id`.
 pub data Shop {
-  products: List<Product> = [],
-  offers: List<Offer> = [],
-  pairings: Pairings = Pairings(),
-  carts: List<Cart> = [],
-  next_id: Int = 1,
+  products: List<Product>,
+  offers: List<Offer>,
+  pairings: Pairings,
+  carts: List<Cart>,
+  next_id: Int,
+}
+
+pub Shop is Json { is_saved = true }
+
+pub fn Shop.empty() -> Shop {
+  Shop { products: [], offers: [], pairings: Pairings(), carts: [], next_id: 1 }
+}
+
+// The text may have been edited by hand, so it's refused if its ids clash or could come to.
+pub fn Shop.from_json(text: Str) -> Shop? {
+  shop = try json.try_decode<Shop>(text)
+  ids = shop.products.map(it => Int(it.id))
+    + shop.offers.map(it => Int(it.id))
+    + shop.carts.map(it => Int(it.id))
+  are_ids_sound = Set.of(ids).size == ids.size and ids.all(id => id < shop.next_id)
+  if are_ids_sound and u32.of(shop.next_id) is not none { shop } else { none }
 }
 
 pub fn Shop.check_out(self, cart: Cart) -> Checkout {

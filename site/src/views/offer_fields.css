@@ -3,7 +3,7 @@ legend { margin-bottom: 0.4rem; padding: 0; font-weight: 700; }
 legend small { margin-inline-start: 0.3rem; color: var(--muted-foreground); font-weight: 400; }
 
 .kinds { display: grid; grid-template-columns: repeat(auto-fill, minmax(max(8rem, 30%), 1fr)); gap: 0.4rem; }
-.kinds button { display: grid; gap: 0; padding: 0.35rem 0.65rem; border: 1px solid var(--border); border-radius: var(--radius); }
+.kinds button { display: grid; gap: 0; justify-content: start; padding: 0.35rem 0.65rem; border: 1px solid var(--border); border-radius: var(--radius); }
 .kinds [aria-pressed="true"] { border-color: var(--ring); background: var(--selected); }
 .kinds small { color: var(--muted-foreground); }
 

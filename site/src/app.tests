@@ -1,0 +1,55 @@
+import test_tabs { css, open_tab, wait }
+import ./views/reading { totals }
+
+with test_tabs
+
+test "changes outlast a reload" {
+  tab = open_tab("/")
+  tab.click("Big basket is on")
+  tab.click("Remove one Bowl")
+  tab.reload()
+  expect totals(tab) == ["$69.50", "−$22.20", "$47.30"]
+}
+
+test "Undo and Redo go one change at a time, by button or by key" {
+  tab = open_tab("/")
+  tab.click("Big basket is on")
+  tab.click("Remove one Bowl")
+  tab.click("Undo")
+  expect totals(tab)[2] == "$57.50"
+  tab.press("control+z")
+  expect totals(tab)[2] == "$47.50" and tab.is_disabled("Undo")
+  tab.press("control+shift+z")
+  tab.click("Redo")
+  expect totals(tab)[2] == "$47.30" and tab.is_disabled("Redo")
+}
+
+test "saving an offer as it was isn't a step to undo" {
+  tab = open_tab("/")
+  tab.click("Edit Welcome coupon")
+  tab.click("Save offer")
+  expect tab.is_disabled("Undo")
+}
+
+test "two tabs keep each other's changes, even with a form open" {
+  (first, second) = (open_tab("/"), open_tab("/"))
+  first.click("Big basket is on")
+  first.click("Edit Welcome coupon")
+  first.type("Name", "Hello")
+  wait(1s)
+  second.click("Remove one Bowl")
+  wait(1s)
+  first.click("Save offer")
+  wait(1s)
+  expect totals(first)[2] == "$47.30" and second.texts(css(".offer h3"))[2] == "Hello"
+
+  first.click("Undo")
+  expect totals(first)[2] == "$47.30" and first.is_disabled("Undo")
+}
+
+test "a damaged save is reported" {
+  tab = open_tab("/")
+  tab.store(:local, "shop", "[1, 2")
+  tab.reload()
+  expect tab.has_text(css(".alert"), "couldn't be read") and totals(tab)[2] == "$47.50"
+}

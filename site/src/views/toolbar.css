@@ -1,0 +1,1 @@
+.toolbar { display: flex; margin-inline: auto -0.5rem; }
