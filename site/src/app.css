@@ -10,6 +10,9 @@
 
 h1 { display: flex; gap: 0.5rem; align-items: center; min-height: 3.25rem; font-size: 1.1rem; }
 
+.screens { align-self: stretch; border: 0; box-shadow: none; }
+.screens :global([role="tab"]) { height: auto; min-height: 2.5rem; }
+
 .workspace {
   display: grid;
   grid-template-columns: minmax(0, 1fr);

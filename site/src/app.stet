@@ -1,8 +1,11 @@
 import icons { Icon }
 import widgets/shortcuts
+import widgets/tabs
 import widgets/tooltips
 import ./state/document
+import ./state/navigation { Screen }
 import ./views/offer_list { OfferList }
+import ./views/product_table { ProductTable }
 import ./views/test_bench { TestBench }
 import ./views/toolbar { Toolbar }
 
@@ -26,6 +29,16 @@ view Page() {
   <div class="app" on.keydown={press(event)}>
     <header class="top-bar screen-only">
       <h1><Icon name={icons.layers}/>"Discount Stacking Tester"</h1>
+      <tabs.Tabs
+        id="screens"
+        class="screens"
+        aria-label="Screens"
+        items={Screen.all}
+        selected={navigation.screen}
+        on.select={navigation.go_to(value)}
+      >
+        view label(screen) { {screen.label} }
+      </tabs.Tabs>
       <Toolbar/>
     </header>
     if document.is_unreadable {
@@ -35,7 +48,14 @@ view Page() {
     }
     <div class="workspace">
       <OfferList/>
-      <main><TestBench/></main>
+      <main>
+        <tabs.Panel id="screens">
+          match navigation.screen {
+            :carts => <TestBench/>
+            :products => <ProductTable/>
+          }
+        </tabs.Panel>
+      </main>
     </div>
     <tooltips.Tooltips/>
   </div>

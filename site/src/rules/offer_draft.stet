@@ -2,12 +2,11 @@
 // another kind loses nothing, and any of them may be blank.
 import unicode
 import ./catalog { Target }
+import ./form { Incomplete, filled }
 import ./money { Percent, Price }
 import ./offer { Basis, Color, Condition, Count, Offer, OfferId, Reward }
 import ./pairings { Pairing }
 import ./shop { Shop }
-
-pub data Incomplete { advice: Text }
 
 pub table RewardKind | label: Str      | example: Str {
   percent_off        | "Percent off"   | "15% off"
@@ -171,8 +170,4 @@ fn ConditionDraft.finish(self) -> Condition {
     }
     :member => :member
   }
-}
-
-pub fn filled<T: Copy>(field: T?, what: Str) -> T {
-  field else fail Incomplete { advice: "Fill in {what}." }
 }

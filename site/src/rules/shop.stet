@@ -93,3 +93,17 @@ pub fn Shop.remove_offer(edit self, id: OfferId) {
   @offers.retain(it => it.id != id)
   @pairings.forget(id)
 }
+
+pub fn Shop.put_product(edit self, product: Product) {
+  if @products.find_where(it => it.id == product.id) is some(at) {
+    @products[at] = product
+  } else {
+    @products.push(product)
+  }
+}
+
+// An offer that names the product goes on saying so, for the owner to see and mend.
+pub fn Shop.remove_product(edit self, id: ProductId) {
+  @products.retain(it => it.id != id)
+  for edit cart in @carts { cart.set_quantity(id, 0) }
+}

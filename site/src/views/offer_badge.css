@@ -10,3 +10,5 @@
   font: 700 calc(var(--badge-size, 1.4rem) * 0.58) / 1 var(--font-sans);
   print-color-adjust: exact;
 }
+
+.offer-badges { --badge-size: 1.25rem; display: inline-flex; gap: 0.2rem; vertical-align: middle; }

@@ -1,0 +1,44 @@
+// A product while it's in the form.
+import unicode
+import ./catalog { Product, ProductId }
+import ./form { Incomplete, filled }
+import ./money { Price }
+import ./shop { Shop }
+
+pub data ProductDraft {
+  id: ProductId? = none,
+  emoji: Text = "📦",
+  name: Text = "",
+  category: Text = "",
+  price: Price? = none,
+  cost: Price? = none,
+}
+
+pub fn ProductDraft.of(product: Product) -> ProductDraft {
+  Product { id, emoji, name, category, price, cost } = product
+  ProductDraft { id, emoji, name, category, price, cost }
+}
+
+pub fn ProductDraft.save(self, edit shop: Shop) {
+  claim if fails { identical(shop, old shop) }
+
+  name = unicode.trim(@name)
+  others = shop.products.filter(it => it.id != @id)
+  if name.is_empty() { fail Incomplete { advice: "Give the product a name." } }
+  if others.any(it => is_same_name(it.name, name)) {
+    fail Incomplete { advice: "Another product has that name." }
+  }
+
+  typed = unicode.trim(@category)
+  if typed.is_empty() { fail Incomplete { advice: "Give the product a category." } }
+
+  // Otherwise "drinks" would be a new category, which the offers on "Drinks" would miss.
+  category: Text = shop.categories().first_where(it => is_same_name(it, typed)) else typed
+  price = filled(@price, "the price")
+  cost = filled(@cost, "what it costs you")
+
+  id = @id else ProductId(shop.new_id())
+  shop.put_product(Product { id, emoji: unicode.trim(@emoji), name, category, price, cost })
+}
+
+fn is_same_name(a: Str, b: Str) -> Bool { unicode.name_key(a) == unicode.name_key(b) }

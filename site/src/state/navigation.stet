@@ -1,0 +1,10 @@
+// Which screen is beside the offers.
+
+pub table Screen | label: Str {
+  carts          | "Carts"
+  products       | "Products"
+}
+
+pub var screen = Screen.carts
+
+pub fn go_to(next: Screen) { @screen = next }

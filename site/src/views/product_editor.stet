@@ -1,0 +1,64 @@
+import text_search
+import widgets/combobox
+import widgets/dialog
+import ../rules/catalog { ProductId }
+import ../rules/product_draft { ProductDraft }
+import ../state/document
+
+pub view ProductEditor(start: ProductDraft, on.close) {
+  var draft = start
+  var advice = ""
+
+  live categories =
+    document.shop.categories().filter(it => text_search.contains(it, @draft.category))
+
+  fn save() {
+    document.change(shop => @draft.save(edit shop)) catch incomplete {
+      @advice = incomplete.advice
+      return
+    }
+
+    on.close()
+  }
+
+  fn remove(id: ProductId) {
+    document.change(shop => shop.remove_product(id))
+    on.close()
+  }
+
+  title = if start.id is none { "New product" } else { "Edit product" }
+
+  <dialog.AlertDialog class="editor" aria-label={title} on.close={on.close()}>
+    <form on.submit={save()} on.input={@advice = ""}>
+      <h2>{title}</h2>
+      <div class="fields">
+        <label>"Name" <input autofocus autocomplete="off" value={edit @draft.name}/></label>
+        <label>
+          "Category"
+          <combobox.Combobox
+            aria-label="Category"
+            text={@draft.category}
+            options={@categories}
+            on.input={@draft.category = value}
+            on.pick={@draft.category = value}
+          >
+            view row(category) { {category} }
+          </combobox.Combobox>
+        </label>
+      </div>
+      <div class="fields">
+        <label>"Shelf price ($)" <input inputmode="decimal" value={edit @draft.price}/></label>
+        <label>"Your cost ($)" <input inputmode="decimal" value={edit @draft.cost}/></label>
+        <label>"Emoji" <input autocomplete="off" value={edit @draft.emoji}/></label>
+      </div>
+      <footer>
+        if start.id is some(id) {
+          <button type="button" class="ghost danger" on.click={remove(id)}>"Delete product"</button>
+        }
+        <p class="advice danger" role="alert">{@advice}</p>
+        <button type="button" on.click={on.close()}>"Cancel"</button>
+        <button class="primary">"Save product"</button>
+      </footer>
+    </form>
+  </dialog.AlertDialog>
+}
