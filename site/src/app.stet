@@ -5,6 +5,7 @@ import widgets/tooltips
 import ./state/document
 import ./state/navigation { Screen }
 import ./views/offer_list { OfferList }
+import ./views/pairing_grid { PairingGrid }
 import ./views/product_table { ProductTable }
 import ./views/test_bench { TestBench }
 import ./views/toolbar { Toolbar }
@@ -52,6 +53,7 @@ view Page() {
         <tabs.Panel id="screens">
           match navigation.screen {
             :carts => <TestBench/>
+            :combinations => <div class="stack"><PairingGrid/></div>
             :products => <ProductTable/>
           }
         </tabs.Panel>

@@ -2,6 +2,7 @@
 
 pub table Screen | label: Str {
   carts          | "Carts"
+  combinations   | "Combinations"
   products       | "Products"
 }
 
