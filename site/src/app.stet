@@ -5,6 +5,7 @@ import widgets/tooltips
 import ./state/document
 import ./state/navigation { Screen }
 import ./views/offer_list { OfferList }
+import ./views/order_list { OrderList }
 import ./views/pairing_grid { PairingGrid }
 import ./views/product_table { ProductTable }
 import ./views/test_bench { TestBench }
@@ -53,7 +54,7 @@ view Page() {
         <tabs.Panel id="screens">
           match navigation.screen {
             :carts => <TestBench/>
-            :combinations => <div class="stack"><PairingGrid/></div>
+            :combinations => <div class="stack"><PairingGrid/><OrderList/></div>
             :products => <ProductTable/>
           }
         </tabs.Panel>

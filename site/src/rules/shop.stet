@@ -107,3 +107,9 @@ pub fn Shop.remove_product(edit self, id: ProductId) {
   @products.retain(it => it.id != id)
   for edit cart in @carts { cart.set_quantity(id, 0) }
 }
+
+pub fn Shop.reorder_offers(edit self, order: [OfferId]) {
+  claim is_permutation(@offers, old @offers)
+
+  @offers.sort_by(offer => order.find(offer.id) else order.size)
+}
