@@ -1,0 +1,35 @@
+import ./fixtures { all_paired, cocoa, mug, offer_of, products, tea }
+import ./offer { Offer }
+import ./pairings { Pairing }
+
+fn searched(offers: [Offer], pairing: Pairing) -> Findings {
+  shop = Shop { ..Shop.empty(), products, offers, pairings: all_paired(pairing) }
+  var findings = Findings {}
+  for batch in batches(shop) { findings.search(batch, shop) }
+  findings
+}
+
+test "with no offers, the best cart is one item at its shelf price" {
+  findings = searched([], :stack)
+  expect findings.carts_tried == 3 * 24 + 3 * 16
+  expect findings.bargains.values().map(it => (it.item.paid, it.cart_size))
+    == [(1000, 1), (500, 1), (2000, 1)]
+}
+
+test "it finds a bargain that takes two products" {
+  free_mug = Offer {
+    ..offer_of(1, :add_on(4, [:product(mug.id)], 100)),
+    targets: [:product(cocoa.id)],
+  }
+
+  best = searched([free_mug], :stack).bargains.get(mug.id) else panic("every product is tried")
+  expect (best.item.paid, best.cart.quantity(cocoa.id), best.cart.quantity(mug.id)) == (1000, 4, 1)
+}
+
+test "it keeps back a coupon that would shut out a better one" {
+  small = Offer { ..offer_of(1, :percent_off(5)), conditions: [:coupon("SMALL")] }
+  large = Offer { ..offer_of(2, :percent_off(50)), conditions: [:coupon("LARGE"), :member] }
+  best =
+    searched([small, large], :exclusive).bargains.get(tea.id) else panic("every product is tried")
+  expect best.item.paid == 500 and best.cart.coupons == ["LARGE"] and best.cart.is_member
+}
