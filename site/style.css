@@ -19,12 +19,15 @@ h2 { font-family: var(--font-heading); }
 }
 
 .panel {
+  --background: var(--card);
   min-width: 0;
   padding: 0.9rem 1rem;
   border: 1px solid var(--border);
   border-radius: 12px;
   background: var(--card);
 }
+
+tr:has(.loss) { --row-background: var(--destructive-soft); }
 
 /* A section's title and its sentence, with any buttons beside them. */
 .heading { display: flex; gap: 0.5rem; align-items: center; margin-bottom: 0.75rem; }

@@ -8,6 +8,7 @@ import ./views/offer_list { OfferList }
 import ./views/order_list { OrderList }
 import ./views/pairing_grid { PairingGrid }
 import ./views/product_table { ProductTable }
+import ./views/stress_test { StressTest }
 import ./views/test_bench { TestBench }
 import ./views/toolbar { Toolbar }
 
@@ -55,6 +56,7 @@ view Page() {
           match navigation.screen {
             :carts => <TestBench/>
             :combinations => <div class="stack"><PairingGrid/><OrderList/></div>
+            :stress_test => <StressTest/>
             :products => <ProductTable/>
           }
         </tabs.Panel>

@@ -18,6 +18,13 @@ pub data Findings {
   carts_tried: Int = 0,
 }
 
+// Begins with the owner's own carts, so the search never misses a loss that a receipt shows.
+pub fn Findings.begin(shop: Shop) -> Findings {
+  var findings = Findings {}
+  for cart in shop.carts { findings.try_cart(cart, shop) }
+  findings
+}
+
 // A batch is the carts that are made of two products, or of one if the two are the same.
 pub data Batch { first: ProductId, second: ProductId }
 
@@ -79,6 +86,6 @@ fn shoppers(shop: Shop) -> List<Cart> {
   if codes.size > 1 { hands.push(codes) }
 
   guests = hands.map(coupons => Cart { id: CartId(0), name: "", coupons })
-  if not shop.offers.any(offer => offer.conditions.has(:member)) { return guests }
+  if not shop.offers.any(offer => offer.is_on and offer.conditions.has(:member)) { return guests }
   guests + guests.map(guest => Cart { ..guest, is_member: true })
 }

@@ -1,10 +1,10 @@
-import ./fixtures { all_paired, cocoa, mug, offer_of, products, tea }
+import ./fixtures { all_paired, cart_of, cocoa, mug, offer_of, products, tea }
 import ./offer { Offer }
 import ./pairings { Pairing }
 
 fn searched(offers: [Offer], pairing: Pairing) -> Findings {
   shop = Shop { ..Shop.empty(), products, offers, pairings: all_paired(pairing) }
-  var findings = Findings {}
+  var findings = Findings.begin(shop)
   for batch in batches(shop) { findings.search(batch, shop) }
   findings
 }
@@ -32,4 +32,10 @@ test "it keeps back a coupon that would shut out a better one" {
   best =
     searched([small, large], :exclusive).bargains.get(tea.id) else panic("every product is tried")
   expect best.item.paid == 500 and best.cart.coupons == ["LARGE"] and best.cart.is_member
+}
+
+test "the owner's own carts count, however large" {
+  bulk = Offer { ..offer_of(1, :percent_off(50)), conditions: [:contains(90, [:everything])] }
+  shop = Shop { ..Shop.empty(), products, offers: [bulk], carts: [cart_of(teas: 90)] }
+  expect Findings.begin(shop).bargains.get(tea.id)?.item.paid == 500
 }

@@ -1,4 +1,5 @@
 // Puts offers, and what became of them, into plain sentences.
+import ./cart { Cart }
 import ./catalog { Target }
 import ./checkout { Outcome }
 import ./conditions { Shortfall }
@@ -89,4 +90,11 @@ pub fn fate_text(shop: Shop, fate: Fate) -> Text {
     :skipped(some(:discounted_by(other))) => "Doesn't stack on {offer_name(shop, other)}"
     :skipped(some(:already_free)) => "Already free"
   }
+}
+
+pub fn cart_text(shop: Shop, cart: Cart) -> Text {
+  held = shop.products.filter(it => cart.quantity(it.id) > 0)
+  var parts = held.map(it => "{cart.quantity(it.id)} × {it.name}") + cart.coupons
+  if cart.is_member { parts.push("member") }
+  parts.join(", ")
 }

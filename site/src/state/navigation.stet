@@ -3,6 +3,7 @@
 pub table Screen | label: Str {
   carts          | "Carts"
   combinations   | "Combinations"
+  stress_test    | "Stress test"
   products       | "Products"
 }
 

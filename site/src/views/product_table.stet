@@ -36,12 +36,8 @@ pub view ProductTable() {
     data_table.column("offers", "Covered by", has_data: false),
     data_table.actions_column("Edit"),
   ]
-  live table = data_table.table(
-    document.shop.products.map(it => row_for(it)),
-    row => "{row.id}",
-    @columns,
-    is_paged: false,
-  )
+  live table =
+    data_table.table(document.shop.products.map(it => row_for(it)), row => "{row.id}", @columns)
 
   <section class="panel" aria-label="Products">
     <header class="heading">
@@ -79,6 +75,7 @@ pub view ProductTable() {
         }
       }
     </data_table.Table>
+    if @table.page_count > 1 { <data_table.Footer table={@table}/> }
   </section>
   if @editing is some(draft) {
     <ProductEditor start={draft} on.close={@editing = none}/>

@@ -1,0 +1,77 @@
+import icons { Icon }
+import ../rules/stress { Findings }
+import ../rules/wording
+import ../state/document
+import ./bargain_table { BargainTable }
+
+// The search lets the page draw after each run of this many carts.
+const carts_between_pauses = 400
+
+pub view StressTest() {
+  // These stay on the screen, dimmed, until the next search has finished.
+  var findings: Findings? = none
+  var progress: F64? = 0.0
+
+  task search {
+    restart on document.shop
+
+    shop = copy document.shop
+    batches = stress.batches(shop)
+    var found = Findings.begin(shop), next_pause = 0
+    for done, batch in batches {
+      if found.carts_tried >= next_pause {
+        @progress = F64(done) / F64(batches.size)
+        next_pause = found.carts_tried + carts_between_pauses
+        await sleep(1ms)
+      }
+
+      found.search(batch, shop)
+    }
+
+    @findings = found
+    @progress = none
+  }
+
+  <section class="panel" aria-label="Stress test">
+    <header class="heading">
+      <hgroup>
+        <h2>"How low can a shopper get it?"</h2>
+        <p>"The page plays the bargain hunter, and starts again whenever you change an offer."</p>
+      </hgroup>
+      if @progress is some(part) { <progress aria-label="Searching" value={part}></progress> }
+    </header>
+    if document.shop.products.is_empty() {
+      <p class="empty">"Add something to sell first, under Products."</p>
+    } else if @findings is some(findings) {
+      <div class="stack" class.stale={@progress is not none}>
+        <Verdict findings={findings}/>
+        <BargainTable bargains={findings.bargains.values()}/>
+        <small class="muted scope">
+          "It tried {findings.carts_tried.with_commas()} carts: yours, and then up to {stress.most_alone} of one product, or up to {stress.most_in_a_pair} each of two, "
+          "with no coupon, each coupon and all of them, and as a member if that matters. A larger or more mixed cart could go lower."
+        </small>
+      </div>
+    }
+  </section>
+}
+
+view Verdict(findings: Findings) {
+  losers = findings.bargains.count((_, bargain) => bargain.item.is_below_cost())
+  untried = document.shop.offers.filter(offer => offer.is_on and not findings.applied.has(offer.id))
+
+  if losers > 0 {
+    <p class="alert danger">
+      <Icon name={icons.triangle_alert}/>
+      "{losers.with_noun("product", "products")} can be had below cost."
+    </p>
+  } else {
+    <p class="alert success">
+      <Icon name={icons.shield_check}/>"Nothing sold below cost in the carts that were tried."
+    </p>
+  }
+  if not untried.is_empty() {
+    <p class="alert warning">
+      "None of these carts set off {wording.listed(untried.map(it => it.name), "or")}, so try that by hand."
+    </p>
+  }
+}

@@ -1,0 +1,46 @@
+import test_tabs { BrowserTab, css, open_tab, role, wait }
+import ./reading { totals }
+
+with test_tabs
+
+// Only the multibuy and the coupon are left on.
+fn stressed() -> BrowserTab {
+  tab = open_tab("/")
+  for name in ["Half-price treat", "Big basket", "Kitchen club"] { tab.click("{name} is on") }
+  tab.click(role(:tab, "Stress test"))
+  tab
+}
+
+// Three Konas for $36.00, less 15%, are $10.20 each. There are the 3 example carts, and then
+// 12 × 24 + 66 × 16 for each of 2 shoppers.
+test "the worst bargain comes first, and its cart rings up the same" {
+  tab = stressed()
+  wait(1s)
+  expect tab.texts(css(".alert")) == ["1 product can be had below cost."]
+  expect tab.has_text(css(".scope"), "It tried 2,691 carts")
+  expect tab.texts(css("tbody td"))[..4] == ["🌋 Kona roast", "$10.20", "$10.50", "−$0.30"]
+  expect tab.texts(css("tbody .offer-badge"))[..2] == ["1", "3"]
+
+  tab.click("3 × Kona roast, WELCOME15")
+  expect tab.value("Cart name") == "Cheapest Kona roast" and totals(tab)[2] == "$30.60"
+  expect tab.texts(css(".flag span")) == ["3 below cost", "$0.90 lost"]
+}
+
+test "a change in the middle of a search starts it again" {
+  tab = stressed()
+  wait(2ms)
+  expect tab.is_visible(role(:progressbar))
+  tab.click("Welcome coupon is on")
+  wait(1s)
+  expect tab.texts(css(".alert")) == ["Nothing sold below cost in the carts that were tried."]
+}
+
+test "it owns up to an offer that none of its carts set off" {
+  tab = open_tab("/")
+  tab.click("Edit Big basket")
+  tab.type("Spend at least ($)", "5000")
+  tab.click("Save offer")
+  tab.click(role(:tab, "Stress test"))
+  wait(1s)
+  expect tab.is_visible("None of these carts set off Big basket, so try that by hand.")
+}
