@@ -1,6 +1,8 @@
 import icons { Icon }
+import widgets/dialog
 import widgets/shortcuts
 import widgets/tabs
+import widgets/toasts
 import widgets/tooltips
 import ./state/document
 import ./state/navigation { Screen }
@@ -62,6 +64,8 @@ view Page() {
         </tabs.Panel>
       </main>
     </div>
+    <dialog.ConfirmDialog/>
+    <toasts.ToastList/>
     <tooltips.Tooltips/>
   </div>
 }

@@ -1,5 +1,8 @@
 import icons { Icon }
+import uploads
+import widgets/menus
 import ../state/document
+import ../state/files
 
 pub view Toolbar() {
   <div class="toolbar">
@@ -21,5 +24,21 @@ pub view Toolbar() {
     >
       <Icon name={icons.redo_2}/>
     </button>
+    <uploads.FileButton
+      class="ghost icon"
+      aria-label="Open a shop file"
+      data-tip="Open a shop file"
+      accept=".json"
+      multiple={false}
+      on.files={for file in value { files.open(file) }}
+    >
+      <Icon name={icons.folder_open}/>
+    </uploads.FileButton>
+    <menus.Menu class="ghost">
+      view label() { "Shop" <Icon name={icons.chevron_down}/> }
+      <menus.MenuItem on.click={files.download()}>"Download as a file"</menus.MenuItem>
+      <menus.MenuItem on.click={files.start_empty()}>"Start an empty shop"</menus.MenuItem>
+      <menus.MenuItem on.click={files.restore_example()}>"Go back to the example"</menus.MenuItem>
+    </menus.Menu>
   </div>
 }

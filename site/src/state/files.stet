@@ -1,0 +1,44 @@
+// Swapping the whole shop for another, and keeping one in a file.
+import browser
+import json
+import widgets/dialog
+import widgets/toasts
+import ../rules/example { example_shop }
+import ../rules/shop { Shop }
+import ./document
+import ./navigation
+
+pub fn download() {
+  Files.download(File([json.pretty(json.encode(document.shop))], "shop.json"))
+}
+
+pub action open(file: File) {
+  queue if running
+
+  text = await Files.read_text(file) else ""
+  if Shop.from_json(text) is some(shop) {
+    await replace_with(shop, "Open the shop in this file?")
+  } else {
+    toasts.show("That file isn't a shop that this page can read.", kind: :error)
+  }
+}
+
+pub action start_empty() {
+  skip if running
+
+  await replace_with(Shop.empty(), "Start an empty shop?")
+}
+
+pub action restore_example() {
+  skip if running
+
+  await replace_with(example_shop(), "Go back to the example?")
+}
+
+fn replace_with(next: Shop, question: Str) {
+  detail = "It replaces your products, offers and carts. Undo can bring them back until you close or reload this page."
+  if not await dialog.confirm(question, detail: detail, accept: "Replace") { return }
+
+  document.change(shop => shop = next)
+  navigation.go_to(if next.products.is_empty() { :products } else { :carts })
+}
