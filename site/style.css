@@ -19,7 +19,6 @@ h2 { font-family: var(--font-heading); }
 }
 
 .panel {
-  --background: var(--card);
   min-width: 0;
   padding: 0.9rem 1rem;
   border: 1px solid var(--border);

@@ -26,3 +26,11 @@ h1 { display: flex; gap: 0.5rem; align-items: center; min-height: 3.25rem; font-
 @media screen and (min-width: 860px) {
   .workspace { grid-template-columns: clamp(18rem, 23vw, 21rem) minmax(0, 1fr); }
 }
+
+@media (max-width: 760px) {
+  .top-bar { column-gap: 0; }
+  .top-bar, .workspace { padding-inline: 0.75rem; }
+  h1 { font-size: 0.95rem; }
+  h1 :global(svg) { display: none; }
+  .screens { order: 1; width: 100%; }
+}

@@ -1,4 +1,4 @@
-import test_tabs { css, open_tab, wait }
+import test_tabs { css, open_tab, role, wait }
 import ./views/reading { totals }
 
 with test_tabs
@@ -52,4 +52,17 @@ test "a damaged save is reported" {
   tab.store(:local, "shop", "[1, 2")
   tab.reload()
   expect tab.has_text(css(".alert"), "couldn't be read") and totals(tab)[2] == "$47.50"
+}
+
+test "every screen fits a phone, where the offers start folded" {
+  tab = open_tab("/")
+  tab.resize(360, 740)
+  expect not tab.is_visible("Edit Big basket")
+  tab.click("Show all 5")
+  expect tab.is_visible("Edit Big basket")
+  for screen in Screen.all {
+    tab.click(role(:tab, screen.label))
+    wait(1s)
+    expect not tab.overflows_horizontally(css("html"))
+  }
 }

@@ -2,7 +2,7 @@ ul { margin: 0; padding: 0; }
 
 .item-row {
   display: grid;
-  grid-template-columns: minmax(7.5rem, 29%) minmax(0, 1fr) 4.6rem;
+  grid-template-columns: minmax(8.2rem, 26%) minmax(0, 1fr) 4.6rem;
   gap: 0.6rem;
   align-items: center;
   min-height: 2rem;

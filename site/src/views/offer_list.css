@@ -35,3 +35,15 @@ footer {
 }
 
 .partners { display: inline-flex; flex-wrap: wrap; gap: 0.18rem; align-items: center; }
+
+.tip { margin-top: 0.75rem; color: var(--muted-foreground); font-size: 0.82rem; }
+
+@media (width < 860px) {
+  .folded > :global(:not(header)), .folded hgroup p { display: none; }
+  .folded .heading { margin: 0; }
+}
+
+@media (width >= 860px) {
+  .offers { position: sticky; top: 0.5rem; max-height: calc(100dvh - 1rem); margin: -4px; padding: 4px; overflow-y: auto; }
+  .fold { display: none; }
+}

@@ -1,5 +1,6 @@
 import icons { Icon }
 import extra/sortable { Sortable }
+import ../rules/example { example_shop }
 import ../rules/offer { Offer }
 import ../rules/offer_draft { OfferDraft }
 import ../rules/wording
@@ -10,10 +11,21 @@ import ./offer_editor { OfferEditor }
 pub view OfferList() {
   var editing: OfferDraft? = none
 
-  <section class="offers screen-only" aria-label="Offers">
+  // On a phone the list starts folded, or it would push every screen out of sight.
+  var is_unfolded = false
+
+  fn add_offer() {
+    @editing = OfferDraft.blank(document.shop)
+    @is_unfolded = true
+  }
+
+  <section class="offers screen-only" class.folded={not @is_unfolded} aria-label="Offers">
     <header class="heading">
       <hgroup><h2>"Offers"</h2><p>"Top first. Drag to reorder."</p></hgroup>
-      <button class="primary" on.click={@editing = OfferDraft.blank(document.shop)}>
+      <button class="fold" aria-expanded={@is_unfolded} on.click={@is_unfolded = not @is_unfolded}>
+        if @is_unfolded { "Hide" } else { "Show all {document.shop.offers.size}" }
+      </button>
+      <button class="primary" on.click={add_offer()}>
         <Icon name={icons.plus}/>"Add offer"
       </button>
     </header>
@@ -31,6 +43,13 @@ pub view OfferList() {
         <OfferCard offer={offer} on.open={@editing = OfferDraft.of(offer, document.shop)}/>
       }
     </Sortable>
+    if document.shop == example_shop() {
+      <p class="tip">
+        "This example sells a coffee below cost. Drag "
+        <b>"Half-price treat"</b>
+        " to the top, and the red flag goes."
+      </p>
+    }
   </section>
   if @editing is some(draft) { <OfferEditor start={draft} on.close={@editing = none}/> }
 }

@@ -37,3 +37,10 @@ test "moving the threshold to the top lets a cart reach it" {
   // The $10.00 leaves each coffee at $11.31, and then one is free.
   expect totals(tab) == ["$52.00", "−$21.31", "$30.69"]
 }
+
+test "the example's tip does what it says" {
+  tab = open_tab("/")
+  expect tab.is_visible(css(".tip")) and tab.count(css(".flag")) == 1
+  tab.drag(css(".offer h3", text: "Half-price treat"), css(".offer h3", text: "Three for two"))
+  expect not tab.is_visible(css(".tip")) and tab.count(css(".flag")) == 0
+}

@@ -12,7 +12,9 @@ pub view OrderList() {
     <header class="heading">
       <hgroup>
         <h2>"Does the order matter?"</h2>
-        <p>"What the same cart would come to with your offers in other orders."</p>
+        <p>
+          "What the same cart would come to with your offers in other orders. The dots are the offers that apply."
+        </p>
       </hgroup>
     </header>
     if bench.cart is some(cart) {
