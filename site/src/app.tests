@@ -66,3 +66,17 @@ test "every screen fits a phone, where the offers start folded" {
     expect not tab.overflows_horizontally(css("html"))
   }
 }
+
+test "a form that's saved after another tab has emptied the shop leaves a shop that can be read" {
+  (screen, opener, saver) =
+    each(("Carts", "Edit Big basket", "Save offer"), ("Products", "Edit Jam", "Save product"))
+  (first, second) = (open_tab("/"), open_tab("/"))
+  first.click(role(:tab, screen))
+  first.click(opener)
+  for target in ["Shop", "Start an empty shop", "Replace"] { second.click(target) }
+  wait(1s)
+  first.click(saver)
+  first.reload()
+  first.click(role(:tab, screen))
+  expect first.count(css(".alert")) == 0 and first.is_visible(opener)
+}

@@ -95,7 +95,8 @@ pub fn OfferDraft.save(self, edit shop: Shop) {
 
   conditions = @conditions.map(condition => condition.finish())
 
-  id = @id else OfferId(shop.new_id())
+  // Another tab may have removed the offer, and then its id is no longer reserved.
+  id = shop.offers.first_where(it => it.id == @id)?.id else OfferId(shop.new_id())
   color = shop.offer(id)?.color else least_used_color(shop)
   is_on = shop.offer(id)?.is_on else true
   shop.put_offer(Offer {
@@ -109,7 +110,9 @@ pub fn OfferDraft.save(self, edit shop: Shop) {
     is_on,
   })
 
-  for link in @links { shop.pairings.set(id, link.other, link.pairing) }
+  for link in @links {
+    if shop.offer(link.other) is not none { shop.pairings.set(id, link.other, link.pairing) }
+  }
 }
 
 fn least_used_color(shop: Shop) -> Color {

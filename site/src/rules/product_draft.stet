@@ -37,7 +37,8 @@ pub fn ProductDraft.save(self, edit shop: Shop) {
   price = filled(@price, "the price")
   cost = filled(@cost, "what it costs you")
 
-  id = @id else ProductId(shop.new_id())
+  // Another tab may have removed the product, and then its id is no longer reserved.
+  id = shop.products.first_where(it => it.id == @id)?.id else ProductId(shop.new_id())
   shop.put_product(Product { id, emoji: unicode.trim(@emoji), name, category, price, cost })
 }
 
