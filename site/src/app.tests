@@ -1,4 +1,6 @@
+import json
 import test_tabs { css, open_tab, role, wait }
+import ./rules/example { example_shop }
 import ./views/reading { totals }
 
 with test_tabs
@@ -79,4 +81,27 @@ test "a form that's saved after another tab has emptied the shop leaves a shop t
   first.reload()
   first.click(role(:tab, screen))
   expect first.count(css(".alert")) == 0 and first.is_visible(opener)
+}
+
+// 297 drinks make 99 bundles. The coupon takes 15% of the other 1,089 prices, and then $10.00 goes.
+test "a full cart of the dearest goods is exact to the cent" {
+  var shop = example_shop()
+  for edit product in shop.products {
+    product.price = 99_999.99
+    shop.carts[0].set_quantity(product.id, 99)
+  }
+
+  tab = open_tab("/")
+  tab.store(:local, "shop", json.encode(shop))
+  tab.reload()
+  expect totals(tab) == ["$118,799,988.12", "−$26,235,007.38", "$92,564,980.74"]
+  tab.click(role(:tab, "Combinations"))
+  expect tab.has_text(css(".verdict"), "the 10 orders within one move of yours")
+}
+
+test "nothing that someone clicks or types makes the page panic" {
+  set_time_limit(120s)
+  tab = open_tab("/")
+  tab.click(role(:tab, Screen.all[each(0..Screen.all.size)].label))
+  tab.run_random_steps(80)
 }
