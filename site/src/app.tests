@@ -96,7 +96,9 @@ test "a full cart of the dearest goods is exact to the cent" {
   tab.reload()
   expect totals(tab) == ["$118,799,988.12", "−$26,235,007.38", "$92,564,980.74"]
   tab.click(role(:tab, "Combinations"))
-  expect tab.has_text(css(".verdict"), "the 10 orders within one move of yours")
+  expect tab.is_visible("Trying the other orders…")
+  wait(1s)
+  expect tab.has_text(css(".verdict"), "across all 24 orders")
 }
 
 test "nothing that someone clicks or types makes the page panic" {

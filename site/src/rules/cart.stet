@@ -16,6 +16,8 @@ pub data Cart {
 
 pub fn Cart.quantity(self, product: ProductId) -> Quantity { @quantities.get(product) else 0 }
 
+pub fn Cart.size(self) -> Int { @quantities.values().sum() }
+
 // One entry for each single item. They're in the catalog's order, so the order in which a cart was
 // filled never changes its receipt.
 pub fn Cart.contents(self, catalog: [Product]) -> List<Product> {

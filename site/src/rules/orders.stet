@@ -4,41 +4,55 @@ import ./checkout { check_out }
 import ./offer { Offer, OfferId }
 import ./shop { Shop }
 
-// Orders times items. More than this would keep the page waiting.
-const max_work = 20_000
+// Work is counted as orders times items. One limit keeps a comparison to a few seconds, and the
+// other lets the page draw meanwhile.
+const max_work = 50_000
+const work_per_advance = 1000
 
-// What a cart comes to, with one of the `count` orders that lead there. `applied` lists the offers
+// What a cart comes to, with an order that leads there. `applied` lists the offers
 // that apply in that order.
 pub data Ending {
   to_pay: Int,
   below_cost: Int,
   order: List<OfferId>,
   applied: List<OfferId>,
-  count: Int = 1,
   is_current: Bool,
 }
 
 // The endings run from the highest total to the lowest. If there were too many orders to try them
 // all, only those that are one move away were tried.
-pub data Comparison { contenders: Int, is_complete: Bool, endings: List<Ending> }
+pub type Comparison {
+  pub readonly contenders: Int,
+  pub readonly is_complete: Bool,
+  pub readonly endings: List<Ending> = [],
+  pub readonly tried: Size = 0,
+  orders: List<List<Size>>,
+}
 
-pub fn Comparison.tried(self) -> Int { @endings.sum(ending => ending.count) }
-
-pub fn compare(shop: Shop, cart: Cart) -> Comparison {
-  contenders = shop.offers.filter(offer => could_apply(offer, shop, cart))
-  is_complete = can_try_all(contenders.size, cart.contents(shop.products).size)
-  orders = if is_complete { all_orders(contenders) } else { nearby_orders(contenders) }
-
-  var endings = List<Ending>()
-  for order in orders {
-    ending = ending_of(put_in_place(order, shop.offers), shop, cart)
-    same =
-      endings.find_where(it => it.to_pay == ending.to_pay and it.below_cost == ending.below_cost)
-    if same is some(at) { endings[at].count += 1 } else { endings.push(ending) }
+pub fn Comparison.begin(shop: Shop, cart: Cart) -> Comparison {
+  var places = List<Size>()
+  for place, offer in shop.offers {
+    if could_apply(offer, shop, cart) { places.push(place) }
   }
 
-  endings.sort_by(ending => (-ending.to_pay, ending.below_cost))
-  Comparison { contenders: contenders.size, is_complete, endings }
+  is_complete = can_try_all(places.size, cart.size())
+  orders = if is_complete { all_orders(places) } else { nearby_orders(places) }
+  Comparison { contenders: places.size, is_complete, orders }
+}
+
+pub fn Comparison.is_done(self) -> Bool { @tried == @orders.size }
+
+// Tries the next few orders. Of those that end alike, the first is kept, which may be the owner's.
+pub fn Comparison.advance(edit self, shop: Shop, cart: Cart) {
+  end = min(@tried + work_per_advance.ceil_div(cart.size() + 1), @orders.size)
+  for order in @orders[@tried..end] {
+    ending = ending_of(put_in_place(order, shop.offers), shop, cart)
+    is_known = @endings.any(it => it.to_pay == ending.to_pay and it.below_cost == ending.below_cost)
+    if not is_known { @endings.push(ending) }
+  }
+
+  @tried = end
+  @endings.sort_by(ending => (-ending.to_pay, ending.below_cost))
 }
 
 // Other offers only lower prices and take items away. So one whose conditions or items fall short
@@ -84,15 +98,10 @@ fn nearby_orders<T: Copy>(things: [T]) -> List<List<T>> {
   orders
 }
 
-// Puts these offers, in this order, into the places that they hold among all the offers.
-fn put_in_place(order: [Offer], offers: [Offer]) -> List<Offer> {
-  var placed: List<Offer> = offers, next = 0
-  for edit offer in placed {
-    if not order.any(it => it.id == offer.id) { continue }
-    offer = order[next]
-    next += 1
-  }
-
+// Shuffles the offers that are at these places into this order, and leaves the rest where they are.
+fn put_in_place(order: [Size], offers: [Offer]) -> List<Offer> {
+  var placed: List<Offer> = offers
+  for turn, place in order.sorted() { placed[place] = offers[order[turn]] }
   placed
 }
 

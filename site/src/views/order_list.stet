@@ -27,16 +27,33 @@ pub view OrderList() {
 }
 
 view Endings(cart: Cart) {
-  live comparison = orders.compare(document.shop, cart)
+  var finished: Comparison? = none
 
-  highest = @comparison.endings.first()?.to_pay else return
+  task compare {
+    restart on document.shop, cart
 
-  <p class="verdict">{verdict(@comparison)}</p>
-  <ul>
-    for ending in @comparison.endings key "{ending.to_pay} {ending.below_cost}" {
-      <EndingRow ending={ending} highest={highest}/>
+    (shop, basket) = (copy document.shop, copy cart)
+    var comparison = Comparison.begin(shop, basket)
+    loop {
+      comparison.advance(shop, basket)
+      if comparison.is_done() { break }
+      @finished = none
+      await sleep(1ms)
     }
-  </ul>
+
+    @finished = comparison
+  }
+
+  if @finished is some(comparison) {
+    <p class="verdict">{verdict(comparison)}</p>
+    <ul>
+      for ending in comparison.endings key "{ending.to_pay} {ending.below_cost}" {
+        <EndingRow ending={ending} highest={comparison.endings[0].to_pay}/>
+      }
+    </ul>
+  } else {
+    <p class="verdict muted" role="status">"Trying the other orders…"</p>
+  }
 }
 
 view EndingRow(ending: Ending, highest: Int) {
@@ -63,7 +80,7 @@ fn verdict(comparison: Comparison) -> Text {
   endings = comparison.endings
   gap = endings[0].to_pay - endings[endings.size - 1].to_pay
   finding: Text = if gap == 0 { "stays the same" } else { "moves by {dollars(gap)}" }
-  tried = comparison.tried().with_commas()
+  tried = comparison.tried.with_commas()
   if comparison.is_complete {
     "The total {finding} across all {tried} orders of the {comparison.contenders} offers that could apply."
   } else {

@@ -1,4 +1,4 @@
-import test_tabs { css, open_tab, role }
+import test_tabs { css, open_tab, role, wait }
 import ./reading { open_cart, totals }
 
 with test_tabs
@@ -22,4 +22,20 @@ test "every total that an order can lead to is listed, and can be chosen" {
   expect tab.texts(css(".current b")) == ["$30.69"]
   tab.click(role(:tab, "Carts"))
   expect totals(tab)[2] == "$30.69"
+}
+
+test "it says so when it couldn't try every order, or had none to try" {
+  tab = open_tab("/")
+  for name in ["A", "B", "C", "D"] {
+    tab.click("Add offer")
+    tab.type("Name", name)
+    tab.click("Save offer")
+  }
+
+  tab.click("Add cart")
+  tab.click(role(:tab, "Combinations"))
+  expect tab.is_visible("No. Fewer than two offers could apply to this cart.")
+  open_cart(tab, "Coupon stacker")
+  wait(1s)
+  expect tab.has_text(css(".verdict"), "the 50 orders within one move of yours")
 }
