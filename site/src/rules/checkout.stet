@@ -25,6 +25,7 @@ pub data Checkout { ledger: Ledger, steps: List<Step> }
 
 pub fn check_out(cart: Cart, products: [Product], offers: [Offer], allowed: Pairings) -> Checkout {
   claim identical(result.ledger.pairings, allowed)
+  claim result.ledger.items.map(item => item.product) == cart.contents(products)
   claim result.steps.map(step => step.offer) == offers
   claim result.steps.sum(step => step.saved) == total(result.ledger.discounts)
 
@@ -48,6 +49,7 @@ pub fn check_out(cart: Cart, products: [Product], offers: [Offer], allowed: Pair
 
 fn try_offer(edit ledger: Ledger, offer: Offer, cart: Cart) -> Outcome {
   claim identical(ledger.pairings, old ledger.pairings)
+  claim ledger.items.map(item => item.product) == (old ledger.items).map(item => item.product)
 
   if not offer.is_on { return :switched_off }
 

@@ -149,6 +149,14 @@ pub fn Ledger.bundle(edit self, offer: OfferId, members: [Size], wanted: Int) {
   claim @follows(old self, offer)
   claim every at, item in @items { members.has(at) or item == (old @items)[at] }
 
+  // Nothing is taken off unless the bundle is recorded.
+  spec before = total(old @discounts)
+  claim if total(@discounts) != before {
+    @bundles.last() is some(made)
+      and made.members == members
+      and made.cents == total(@discounts) - before
+  }
+
   cents = min(wanted, @price_of(members))
   if cents <= 0 { return }
 

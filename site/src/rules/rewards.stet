@@ -1,12 +1,15 @@
 // How each kind of reward picks its items, and how much it asks the ledger to take off them.
 import ./catalog { Target }
-import ./ledger { Ledger, has_no_repeats }
+import ./ledger { Item, Ledger }
 import ./money { Percent, percent_of }
 import ./offer { Count, Offer }
 
 pub fn apply(edit ledger: Ledger, offer: Offer) {
   proved require ledger.rival(offer.id) is none
   claim ledger.follows(old ledger, offer.id)
+
+  // An offer that makes bundles takes nothing off an item that's already in one.
+  claim if offer.reward.makes_bundles() { spares_bundled(ledger.items, old ledger.items) }
 
   open = available(ledger, offer, offer.targets)
   match offer.reward {
@@ -21,6 +24,11 @@ pub fn apply(edit ledger: Ledger, offer: Offer) {
     :add_on(count, extras, percent) =>
       bundle_with_extras(edit ledger, offer, count, extras, percent)
   }
+}
+
+pub spec fn spares_bundled(after: [Item], before: [Item]) -> Bool {
+  after.size == before.size
+    and every at, item in before { item.bundled_by is none or after[at] == item }
 }
 
 // Whether there are enough free items for the reward to be given once.
