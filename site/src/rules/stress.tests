@@ -39,3 +39,9 @@ test "the owner's own carts count, however large" {
   shop = Shop { ..Shop.empty(), products, offers: [bulk], carts: [cart_of(teas: 90)] }
   expect Findings.begin(shop).bargains.get(tea.id)?.item.paid == 500
 }
+
+test "it hands over every coupon if they stack" {
+  offers =
+    [1, 2].map(id => Offer { ..offer_of(id, :percent_off(50)), conditions: [:coupon("C{id}")] })
+  expect searched(offers, :stack).bargains.get(tea.id)?.item.paid == 250
+}

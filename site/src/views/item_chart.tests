@@ -31,3 +31,12 @@ test "items that fared alike share a row" {
   expect tab.texts(css(".item-row b"))
     == ["Green tea", "$7.65", "Skillet", "$27.20", "2 × Bowl", "$10.20"]
 }
+
+test "a product that costs more than its price keeps its cost mark on the bar" {
+  tab = open_tab("/")
+  for target in ["Products", "Edit Jam"] { tab.click(target) }
+  tab.type("Your cost ($)", "13")
+  for target in ["Save product", "Carts", "Add cart", "Add one Jam"] { tab.click(target) }
+  expect tab.attribute(css(".below-cost .paid"), "style") == "width: 50%;"
+  expect tab.attribute(css(".below-cost .cost"), "style") == "left: 100%;"
+}

@@ -45,3 +45,22 @@ test "a changed cost moves the flag, and a deleted product leaves the carts" {
   tab.click(role(:tab, "Carts"))
   expect tab.texts(css(".cart-summary small")) == ["$47.50", "$38.00", "$28.05"]
 }
+
+test "an offer that's switched off covers nothing" {
+  tab = open_tab("/")
+  tab.click(role(:tab, "Products"))
+  tab.click("Welcome coupon is on")
+  expect tab.count(css("td [aria-label='Big basket and Kitchen club']")) == 3
+}
+
+test "an offer warns when the last of its products is deleted" {
+  tab = open_tab("/")
+  tab.click(role(:tab, "Products"))
+  for name in ["Skillet", "Bowl", "Scoop"] {
+    expect tab.count(css(".offer .warning")) == 0
+    tab.click("Edit {name}")
+    tab.click("Delete product")
+  }
+
+  expect tab.texts(css(".offer.color-pink .warning")) == ["It covers none of your products."]
+}
