@@ -30,8 +30,8 @@ pub view ProductTable() {
   live columns = [
     data_table.column("name", "Product"),
     data_table.column("category", "Category"),
-    data_table.column("price", "Shelf price"),
-    data_table.column("cost", "Your cost"),
+    data_table.column("price", "Price"),
+    data_table.column("cost", "Cost"),
     data_table.column("margin", "Margin"),
     data_table.column("offers", "Covered by", has_data: false),
     data_table.actions_column("Edit"),
