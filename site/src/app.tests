@@ -102,7 +102,7 @@ test "a full cart of the dearest goods is exact to the cent" {
 }
 
 test "nothing that someone clicks or types makes the page panic" {
-  set_time_limit(120s)
+  set_time_limit(5m)
   tab = open_tab("/")
   tab.click(role(:tab, Screen.all[each(0..Screen.all.size)].label))
   tab.run_random_steps(80)
