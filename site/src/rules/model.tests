@@ -1,84 +1,81 @@
-// Compares the checkout with a slow, plain till that shares none of its code, on generated sales.
+// Compares the checkout with a slow, plain till that shares none of its pricing, on generated
+// sales.
+import random
+import ./cart { Cart }
 import ./catalog { Product, Target }
-import ./checkout { check_out }
-import ./fixtures { cart_of, cocoa, mug, products, tea }
-import ./money { Price }
-import ./offer { Condition, Offer, OfferId, Reward }
-import ./pairings { Pairing, Pairings }
+import ./ledger { Bundle, Item, Saving }
+import ./offer { Condition, Offer }
+import ./pairings { Pairings }
 import ./receipt { Receipt }
+import ./sales { draw_shop }
+import ./shop { Shop }
 
-const target_lists: List<List<Target>> = [
-  [:everything],
-  [:category("Drinks")],
-  [:product(tea.id)],
-  [:product(cocoa.id), :category("Ware")],
-]
+data Till { cart: Cart, allowed: Pairings, items: List<Item> = [], bundles: List<Bundle> = [] }
 
-const rewards: List<Reward> = [
-  :multibuy(2, 1),
-  :multibuy(1, 2),
-  :percent_off(33),
-  :percent_off(100),
-  :amount_off(7.77),
-  :amount_off_each(6.00),
-  :bundle_price(2, 13.99),
-  :bundle_price(3, 0),
-  :add_on(1, [:product(mug.id)], 50),
-  :add_on(2, [:everything], 100),
-]
+fn Till.new(shop: Shop, cart: Cart) -> Till {
+  var till = Till { cart, allowed: shop.pairings }
+  for product in shop.products {
+    for _ in 0..(cart.quantities.get(product.id) else 0) {
+      till.items.push(Item { product, paid: product.price.units })
+    }
+  }
 
-const thresholds: List<Price> = [0, 0, 30.00, 60.00]
+  till
+}
 
-fn offer_from(id: Int, dice: (u8, u8, u8)) -> Offer {
-  Offer {
-    id: OfferId(id),
-    name: "",
-    reward: rewards[dice.0 % rewards.size],
-    targets: target_lists[dice.1 % target_lists.size],
-    exceptions: if dice.1 % 5 == 4 { [:product(cocoa.id)] } else { [] },
-    conditions: [Condition.spend(thresholds[dice.2 % thresholds.size], :after_earlier_offers)],
+fn is_listed(product: Product, targets: [Target]) -> Bool {
+  targets.has(:everything)
+    or targets.has(:category(product.category))
+    or targets.has(:product(product.id))
+}
+
+fn rounded(cents: Int, percent: Int) -> Int { (cents * percent + 50) / 100 }
+
+fn Till.to_pay(self) -> Int { @items.sum(item => item.paid) }
+fn Till.price(self, chosen: [Size]) -> Int { chosen.sum(at => @items[at].paid) }
+
+fn Till.meets(self, condition: Condition) -> Bool {
+  match condition {
+    :spend(least, :after_earlier_offers) => @to_pay() >= least.units
+    :spend(least, :at_shelf_prices) => @items.sum(item => item.product.price.units) >= least.units
+    :contains(count, targets) => @items.count(item => is_listed(item.product, targets)) >= count
+    :coupon(code) => @cart.coupons.has(code)
+    :member => @cart.is_member
   }
 }
 
-data Tag { product: Product, price: Int, offers: List<OfferId> = [], is_used_up: Bool = false }
-data Till { tags: List<Tag>, allowed: Pairings }
+fn Till.open(self, offer: Offer, targets: [Target], is_bundle: Bool) -> List<Size> {
+  var open = List<Size>()
+  for at, item in @items {
+    if not is_listed(item.product, targets) or is_listed(item.product, offer.exceptions) {
+      continue
+    }
 
-fn Till.open(self, offer: Offer, targets: [Target], is_bundle: Bool) -> List<Int> {
-  List
-    .filled_by(@tags.size, at => Int(at))
-    .filter(at => {
-      tag = @tags[at]
-      tag.product.is_in(targets)
-        and not tag.product.is_in(offer.exceptions)
-        and tag.price > 0
-        and not (is_bundle and tag.is_used_up)
-        and tag.offers.all(other => @allowed.between(other, offer.id) == :stack)
-    })
-    .sorted_by(at => -@tags[at].price)
+    if is_bundle and @bundles.any(bundle => bundle.members.has(at)) { continue }
+    if item.savings.any(it => @allowed.between(it.offer, offer.id) != :stack) { continue }
+    if item.paid > 0 { open.push(at) }
+  }
+
+  open.sorted_by(at => -@items[at].paid)
 }
 
-fn Till.price(self, chosen: [Int]) -> Int { chosen.sum(at => @tags[at].price) }
-
 // Each item's share is the step between two rounded-down running totals.
-fn Till.mark_down(edit self, offer: Offer, chosen: [Int], wanted: Int, is_bundle: Bool) -> Bool {
+fn Till.mark_down(edit self, offer: Offer, chosen: [Size], wanted: Int) {
   whole = @price(chosen)
   cents = min(wanted, whole)
-  if cents <= 0 { return false }
+  if cents <= 0 { return }
 
   var running = 0
   for at in chosen {
-    edit tag = @tags[at]
-    share = cents * (running + tag.price) / whole - cents * running / whole
-    running += tag.price
-    tag.price -= share
-    tag.offers.push(offer.id)
-    if is_bundle { tag.is_used_up = true }
+    edit item = @items[at]
+    share = cents * (running + item.paid) / whole - cents * running / whole
+    running += item.paid
+    item.paid -= share
+    item.savings.push(Saving { offer: offer.id, cents: share })
   }
-
-  true
 }
 
-fn Till.next_bundle(self, offer: Offer) -> (List<Int>, Int)? {
+fn Till.next_bundle(self, offer: Offer) -> (List<Size>, Int)? {
   open = @open(offer, offer.targets, true)
   match offer.reward {
     :multibuy(paid, free) if open.size >= paid + free =>
@@ -86,64 +83,54 @@ fn Till.next_bundle(self, offer: Offer) -> (List<Int>, Int)? {
     :bundle_price(size, price) if open.size >= size =>
       (copy open[..size], @price(open[..size]) - price.units)
     :add_on(count, extras, percent) if open.size >= count => {
-      bought = copy open.sorted_by(at => @tags[at].product.is_in(extras))[..count]
-      others = @open(offer, extras, true).filter(at => not bought.has(at))
+      bought = copy open.sorted_by(at => is_listed(@items[at].product, extras))[..count]
+      others = @open(offer, extras, true)
+        .filter(at => not bought.has(at) and rounded(@items[at].paid, percent) > 0)
       extra = try others.sorted_by(at => open.has(at)).first()
-      (bought + [extra], (@tags[extra].price * percent + 50) / 100)
+      (bought + [extra], rounded(@items[extra].paid, percent))
     }
     else => none
   }
 }
 
 fn Till.run(edit self, offer: Offer) {
-  if offer.conditions[0] is :spend(least, _) and @tags.sum(tag => tag.price) < least.units {
-    return
-  }
+  if not offer.is_on or not offer.conditions.all(condition => @meets(condition)) { return }
 
-  if @tags.any(tag => tag.offers.any(it => @allowed.between(it, offer.id) == :exclusive)) { return }
+  earlier = @items.flat_map(item => item.savings)
+  if earlier.any(it => @allowed.between(it.offer, offer.id) == :exclusive) { return }
 
   open = @open(offer, offer.targets, false)
   match offer.reward {
-    :percent_off(percent) => _ = @mark_down(offer, open, (@price(open) * percent + 50) / 100, false)
-    :amount_off(amount) => _ = @mark_down(offer, open, amount.units, false)
-    :amount_off_each(amount) => for at in open { _ = @mark_down(offer, [at], amount.units, false) }
-    else => loop {
+    :percent_off(percent) => @mark_down(offer, open, rounded(@price(open), percent))
+    :amount_off(amount) => @mark_down(offer, open, amount.units)
+    :amount_off_each(amount) => for at in open { @mark_down(offer, [at], amount.units) }
+    :multibuy(_, _) | :bundle_price(_, _) | :add_on(_, _, _) => loop {
       (members, cents) = @next_bundle(offer) else break
-      if not @mark_down(offer, members, cents, true) { break }
+      if cents <= 0 { break }
+      @mark_down(offer, members, cents)
+      @bundles.push(Bundle { offer: offer.id, members, cents })
+      for at in members { @items[at].bundled_by = offer.id }
     }
   }
 }
 
-test "the checkout agrees with a plain till" (
-  amounts: (u8, u8, u8),
-  dice: [(u8, u8, u8); 5],
-  links: [u8; 25],
-) {
-  cart = cart_of(teas: amounts.0 % 7, cocoas: amounts.1 % 7, mugs: amounts.2 % 7)
-  offers = List.filled_by(5, at => offer_from(at, dice[at]))
-  var allowed = Pairings()
-  for a in 0..5 {
-    for b in 0..a {
-      allowed.set(OfferId(a), OfferId(b), Pairing.all[links[a * 5 + b] % 5 % 3])
+test "the checkout agrees with a plain till" (seed: u64) {
+  var rng = random.new(seed)
+  for _ in 0..30 {
+    shop = draw_shop(edit rng)
+    sale = shop.check_out(shop.carts[0])
+    printed = Receipt.of(sale.ledger).lines.flat_map(line => line.savings)
+    var till = Till(shop, shop.carts[0])
+    for turn, offer in shop.offers {
+      (step, before) = (sale.steps[turn], till.to_pay())
+      till.run(offer)
+      expect step.to_pay == till.to_pay()
+      expect step.saved == before - step.to_pay
+      expect (step.outcome == :applied) == (step.saved > 0)
+      expect printed.filter(it => it.offer == offer.id).sum(it => it.cents) == step.saved
     }
-  }
 
-  sale = check_out(cart, products, offers, allowed)
-  printed = Receipt.of(sale.ledger).lines.flat_map(line => line.savings)
-  var till = Till {
-    tags: cart.contents(products).map(product => Tag { product, price: product.price.units }),
-    allowed,
+    expect sale.ledger.items == till.items
+    expect sale.ledger.bundles == till.bundles
   }
-
-  for step in sale.steps {
-    before = till.tags.sum(tag => tag.price)
-    till.run(step.offer)
-    expect step.to_pay == till.tags.sum(tag => tag.price)
-    expect step.saved == before - step.to_pay
-    expect printed.filter(it => it.offer == step.offer.id).sum(it => it.cents) == step.saved
-  }
-
-  expect sale.ledger.items.map(item => item.paid) == till.tags.map(tag => tag.price)
-  expect sale.ledger.items.map(item => item.bundled_by is not none)
-    == till.tags.map(tag => tag.is_used_up)
 }

@@ -94,6 +94,9 @@ fn bundle_with_extras(
   to_buy.sort_by(at => ledger.items[at].product.is_in(extras))
   to_add.sort_by(at => ledger.items[at].product.is_in(offer.targets))
 
+  // An extra that's too cheap to save a cent would waste the items that were bought with it.
+  to_add.retain(at => percent_of(ledger.items[at].paid, percent) > 0)
+
   while to_buy.size >= count {
     invariant ledger.permits(offer.id, to_buy, true) and ledger.permits(offer.id, to_add, true)
 

@@ -73,3 +73,10 @@ test "an exception is on neither side of an add-on" {
   expect sets(after([no_mugs], [tea, tea, mug])).is_empty()
   expect sets(after([no_mugs], [tea, tea, cocoa, mug])) == [[0, 1, 2]]
 }
+
+test "an extra that's too cheap to save a cent doesn't stand in the way of a dearer one" {
+  sweet = product(9, "Sweet", "Treats", 0.04, 0)
+  with_tea = Offer { ..offer_of(1, :add_on(1, [:everything], 10)), targets: [:product(tea.id)] }
+  expect prices(after([with_tea], [tea, tea, sweet])) == [950, 950, 4]
+  expect sets(after([with_tea], [tea, sweet])).is_empty()
+}
