@@ -23,14 +23,40 @@ pub fn Shop.empty() -> Shop {
   Shop { products: [], offers: [], pairings: Pairings(), carts: [], next_id: 1 }
 }
 
+pub fn Shop.to_file(self) -> Text {
+  claim if @has_sound_ids() { Shop.from_json(result) == self }
+
+  json.pretty(json.encode(self))
+}
+
+// Refuses an unknown field too, since an offer with its "conditions" misspelled would go to
+// everyone.
+pub fn Shop.from_file(text: Str) -> Shop? {
+  claim result is none or result == Shop.from_json(text)
+
+  _ = json.decode_strict<Shop>(text) catch _ { return none }
+  Shop.from_json(text)
+}
+
 // The text may have been edited by hand, so it's refused if its ids clash or could come to.
 pub fn Shop.from_json(text: Str) -> Shop? {
   shop = try json.try_decode<Shop>(text)
-  ids = shop.products.map(it => Int(it.id))
-    + shop.offers.map(it => Int(it.id))
-    + shop.carts.map(it => Int(it.id))
-  are_ids_sound = Set.of(ids).size == ids.size and ids.all(id => id < shop.next_id)
-  if are_ids_sound and u32.of(shop.next_id) is not none { shop } else { none }
+  if shop.has_sound_ids() { shop } else { none }
+}
+
+// The copy that the browser keeps comes back as it was.
+pub proof fn reads_back(shop: Shop) {
+  require shop.has_sound_ids()
+  claim Shop.from_json(json.encode(shop)) == shop
+}
+
+fn Shop.has_sound_ids(self) -> Bool {
+  ids = @ids()
+  Set.of(ids).size == ids.size and ids.all(id => id < @next_id) and u32.of(@next_id) is not none
+}
+
+fn Shop.ids(self) -> List<Int> {
+  @products.map(it => Int(it.id)) + @offers.map(it => Int(it.id)) + @carts.map(it => Int(it.id))
 }
 
 pub fn Shop.check_out(self, cart: Cart) -> Checkout {

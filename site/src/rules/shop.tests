@@ -1,4 +1,8 @@
+import random
 import ./example { example_shop }
+import ./offer_draft { OfferDraft }
+import ./product_draft { ProductDraft }
+import ./sales { draw_shop }
 
 expect Shop.from_json(json.encode(example_shop())) == example_shop()
 expect Shop.from_json(`{"name": "some other file"}`) is none
@@ -35,4 +39,61 @@ test "a pair that's listed both ways goes by the page's own listing" {
   shop = example_with_pair(`[[23,21],"stack"],[[21,23],"separate"]`)
   expect shop.pairings.between(OfferId(21), OfferId(23)) == :separate
   expect shop.pairings.between(OfferId(23), OfferId(21)) == :separate
+}
+
+test "a shop with a misspelled field is refused" {
+  field = each("conditions", "exceptions", "targets", "is_on", "allowed", "quantities")
+  expect Shop.from_file(example_shop().to_file().replace("\"{field}\"", "\"{field}x\"")) is none
+}
+
+// This is written out, so that a change to the format can't go unnoticed by changing both its ends.
+test "a file with each reward and condition that the example lacks still opens" {
+  shop = Shop.from_file(
+    `{"products":[],"offers":[`
+      + `{"id":1,"name":"A","reward":{"amount_off_each":0.05},"is_on":false},`
+      + `{"id":2,"name":"B","reward":{"bundle_price":[2,13.99]},"exceptions":[{"product":3}],`
+      + `"conditions":[{"contains":[4,["everything"]]},{"spend":[30.00,"at_shelf_prices"]}]}`
+      + `],"pairings":{"allowed":[[[1,2],"exclusive"]]},"carts":[],"next_id":4}`
+  )
+
+  expect shop?.offers == [
+    Offer { id: OfferId(1), name: "A", reward: :amount_off_each(0.05), is_on: false },
+    Offer {
+      id: OfferId(2),
+      name: "B",
+      reward: :bundle_price(2, 13.99),
+      exceptions: [:product(ProductId(3))],
+      conditions: [:contains(4, [:everything]), :spend(30.00, :at_shelf_prices)],
+    },
+  ]
+}
+
+type Change = add_product | add_offer | copy_cart | remove_product(u8) | remove_offer(u8)
+
+fn make(change: Change, edit shop: Shop) {
+  match change {
+    :add_product => ProductDraft {
+      name: "New {shop.next_id}",
+      category: "Ware",
+      price: 0.10,
+      cost: 0,
+    }.save(edit shop)
+    :add_offer => OfferDraft { ..OfferDraft.blank(shop), name: "New" }.save(edit shop)
+    :copy_cart => shop.add_cart(copy shop.carts[0])
+    :remove_product(die) => shop.remove_product(ProductId(die % shop.next_id))
+    :remove_offer(die) => shop.remove_offer(OfferId(die % shop.next_id))
+  }
+}
+
+test "any shop comes back from its file, whatever is added or removed" (
+  seed: u64,
+  changes: [Change; 6],
+) {
+  var rng = random.new(seed)
+  var shop = draw_shop(edit rng)
+  expect Shop.from_file(shop.to_file()) == shop
+  for change in changes {
+    make(change, edit shop)
+    expect Shop.from_file(shop.to_file()) == shop
+  }
 }

@@ -1,6 +1,5 @@
 // Swapping the whole shop for another, and keeping one in a file.
 import browser
-import json
 import widgets/dialog
 import widgets/toasts
 import ../rules/example { example_shop }
@@ -9,14 +8,14 @@ import ./document
 import ./navigation
 
 pub fn download() {
-  Files.download(File([json.pretty(json.encode(document.shop))], "shop.json"))
+  Files.download(File([document.shop.to_file()], "shop.json"))
 }
 
 pub action open(file: File) {
   queue if running
 
   text = await Files.read_text(file) else ""
-  if Shop.from_json(text) is some(shop) {
+  if Shop.from_file(text) is some(shop) {
     await replace_with(shop, "Open the shop in this file?")
   } else {
     toasts.show("That file isn't a shop that this page can read.", kind: :error)

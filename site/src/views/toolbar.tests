@@ -1,4 +1,7 @@
+import random
 import test_tabs { BrowserTab, css, open_tab }
+import ../rules/example { example_shop }
+import ../rules/sales { draw_shop }
 import ./reading { totals }
 
 with test_tabs
@@ -45,7 +48,19 @@ test "a downloaded shop opens as it was" {
 
 test "some other file is refused, and changes nothing" {
   tab = open_tab("/")
-  open_file(tab, each("", "\{}", "name,price"))
+  misspelled = example_shop().to_file().replace("conditions", "condtions")
+  open_file(tab, each("", "\{}", "name,price", misspelled))
   expect tab.is_visible("That file isn't a shop that this page can read.")
   expect totals(tab)[2] == "$47.50"
+}
+
+test "a generated shop is opened, outlasts a reload, and is downloaded unchanged" {
+  var rng = random.new(each(0..8))
+  text = draw_shop(edit rng).to_file()
+  tab = open_tab("/")
+  open_file(tab, text)
+  tab.click("Replace")
+  tab.reload()
+  from_menu(tab, "Download as a file")
+  expect tab.downloads()[0].text() == text
 }
