@@ -1,4 +1,6 @@
+import random
 import ./fixtures { all_paired, cart_of, offer_of, products }
+import ./sales { draw_shop }
 
 expect all_orders([1, 2, 3]) == [[1, 2, 3], [1, 3, 2], [2, 1, 3], [2, 3, 1], [3, 1, 2], [3, 2, 1]]
 expect nearby_orders([1, 2, 3]) == [[1, 2, 3], [2, 1, 3], [2, 3, 1], [1, 3, 2], [3, 1, 2]]
@@ -32,3 +34,59 @@ test "with many offers, only single moves are tried" {
 }
 
 expect compare(shop_with([offer_of(1, :percent_off(10))]), cart_of()).tried == 1
+
+// Puts each offer into every gap. It leaves no offer out, and shares no code with `all_orders`.
+fn every_order(offers: [Offer]) -> List<List<Offer>> {
+  var orders: List<List<Offer>> = [[]]
+  for offer in offers {
+    orders = orders.flat_map(
+      order => List.filled_by(order.size + 1, gap => order[..gap] + [offer] + order[gap..])
+    )
+  }
+
+  orders
+}
+
+fn figures(shop: Shop, offers: [Offer]) -> (Int, Int) {
+  items = check_out(shop.carts[0], shop.products, offers, shop.pairings).ledger.items
+  (items.sum(item => item.paid), items.count(item => item.paid < item.product.cost.units))
+}
+
+test "the comparison finds what trying every order of every offer finds" (seed: u64) {
+  var rng = random.new(seed)
+  shop = draw_shop(edit rng, most_offers: 5)
+  found = compare(shop, shop.carts[0])
+  possible = Set.of(every_order(shop.offers).map(offers => figures(shop, offers)))
+
+  listed = found.endings.map(it => (it.to_pay, it.below_cost))
+  expect found.is_complete and Set.of(listed) == possible and listed.size == possible.size
+  expect listed == listed.sorted_by(it => (-it.0, it.1))
+  expect found.endings.filter(it => it.is_current).map(it => (it.to_pay, it.below_cost))
+    == [figures(shop, shop.offers)]
+}
+
+test "using an ending's order leads to that ending" (seed: u64) {
+  var rng = random.new(seed)
+  shop = draw_shop(edit rng, most_offers: 5)
+  for ending in compare(shop, shop.carts[0]).endings {
+    var reordered = copy shop
+    reordered.reorder_offers(ending.order)
+    steps = reordered.check_out(shop.carts[0]).steps
+    expect figures(shop, reordered.offers) == (ending.to_pay, ending.below_cost)
+    expect steps.filter(step => step.saved > 0).map(step => step.offer.id) == ending.applied
+  }
+}
+
+test "a comparison that takes several advances misses no order" {
+  offers = [
+    offer_of(1, :amount_off(100.00)), offer_of(2, :amount_off(10.00)),
+    offer_of(3, :percent_off(50)),
+  ]
+  (shop, cart) = (shop_with(offers), cart_of(teas: 99, cocoas: 99, mugs: 99))
+  var comparison = Comparison.begin(shop, cart)
+  comparison.advance(shop, cart)
+  expect not comparison.is_done()
+
+  // Half of $3,465.00, less each amount, or half of it if it came before the percentage.
+  expect compare(shop, cart).endings.map(it => it.to_pay) == [167_750, 167_250, 162_750, 162_250]
+}
