@@ -2,10 +2,11 @@
 import ./cart { Cart }
 import ./catalog { Product }
 import ./conditions { Shortfall, shortfall }
-import ./ledger { Ledger, Obstacle, total }
+import ./ledger { Item, Ledger, Obstacle, total }
 import ./offer { Offer, OfferId }
 import ./pairings { Pairings }
 import ./rewards
+import ./terms { bundle_size, keeps_bundle_terms }
 
 pub type Outcome =
   | applied
@@ -29,6 +30,13 @@ pub fn check_out(cart: Cart, products: [Product], offers: [Offer], allowed: Pair
   claim result.steps.map(step => step.offer) == offers
   claim result.steps.sum(step => step.saved) == total(result.ledger.discounts)
 
+  // An item that a multibuy, bundle price or add-on has discounted is in one of its bundles.
+  claim every item in result.ledger.items {
+    every saving in item.savings {
+      any step in result.steps { explains(step, saving.offer, item) }
+    }
+  }
+
   var ledger = Ledger(cart.contents(products), allowed)
   var steps = List<Step>()
   for offer in offers {
@@ -47,9 +55,15 @@ pub fn check_out(cart: Cart, products: [Product], offers: [Offer], allowed: Pair
   Checkout { ledger, steps }
 }
 
+pub spec fn explains(step: Step, offer: OfferId, item: Item) -> Bool {
+  step.offer.id == offer and (bundle_size(step.offer.reward) is none or item.bundled_by == offer)
+}
+
 fn try_offer(edit ledger: Ledger, offer: Offer, cart: Cart) -> Outcome {
   claim identical(ledger.pairings, old ledger.pairings)
   claim ledger.items.map(item => item.product) == (old ledger.items).map(item => item.product)
+  claim every at, item in ledger.items { item.follows((old ledger.items)[at], offer.id) }
+  claim identical(ledger, old ledger) or keeps_bundle_terms(ledger, old ledger, offer)
 
   if not offer.is_on { return :switched_off }
 

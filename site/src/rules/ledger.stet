@@ -50,6 +50,10 @@ pub type Ledger {
   claim every bundle in @bundles {
     every at in bundle.members { at < @items.size and @items[at].bundled_by == bundle.offer }
   }
+  // An item is marked as used up only if it's in one of that offer's bundles.
+  claim every at, item in @items {
+    if item.bundled_by is some(offer) { is_in_bundle(at, offer, @bundles) }
+  }
   // No price falls below zero, and no offer raises one.
   claim every item in @items { is_priced_fairly(item) }
   // The savings on the items add up to the cart's discount.
@@ -74,6 +78,21 @@ pub spec fn are_disjoint(bundles: [Bundle]) -> Bool {
   every later, bundle in bundles {
     has_no_repeats(bundle.members) and every earlier in 0..later {
       every at in bundle.members { not bundles[earlier].members.has(at) }
+    }
+  }
+}
+
+pub spec fn is_in_bundle(at: Size, offer: OfferId, bundles: [Bundle]) -> Bool {
+  any bundle in bundles { bundle.offer == offer and bundle.members.has(at) }
+}
+
+// The earlier bundles are as they were, and each new one is this offer's and has `size` items.
+pub spec fn adds_bundles(after: [Bundle], before: [Bundle], offer: OfferId, size: Int) -> Bool {
+  after.size >= before.size and every at, bundle in after {
+    if at < before.size {
+      bundle == before[at]
+    } else {
+      bundle.offer == offer and bundle.members.size == size
     }
   }
 }
@@ -116,12 +135,41 @@ pub spec fn Ledger.permits(self, offer: OfferId, positions: [Size], is_for_bundl
   }
 }
 
-// The cart and its pairings are the same, and the offer isn't shut out.
+// Only this offer has been at work since `before`, and it isn't shut out.
 pub spec fn Ledger.follows(self, before: Ledger, offer: OfferId) -> Bool {
   identical(@pairings, before.pairings)
     and @rival(offer) is none
     and @items.size == before.items.size
-    and every at, item in @items { item.product == before.items[at].product }
+    and every at, item in @items { item.follows(before.items[at], offer) }
+}
+
+pub spec fn Item.follows(self, before: Item, offer: OfferId) -> Bool {
+  @product == before.product
+    and @paid <= before.paid
+    and (before.bundled_by is none or @bundled_by == before.bundled_by)
+    and every saving in @savings { saving.offer == offer or before.savings.has(saving) }
+}
+
+// All that the offer has done since `before` is to make bundles of `size` items that were in none.
+pub spec fn Ledger.has_only_bundled(self, before: Ledger, offer: OfferId, size: Int) -> Bool {
+  opaque
+  @follows(before, offer)
+    and adds_bundles(@bundles, before.bundles, offer, size)
+    and every at, item in @items {
+      item == before.items[at] or (before.items[at].bundled_by is none and item.bundled_by == offer)
+    }
+}
+
+pub proof fn bundling_chains(
+  first: Ledger,
+  second: Ledger,
+  third: Ledger,
+  offer: OfferId,
+  size: Size,
+) {
+  require second.has_only_bundled(first, offer, size)
+    and third.has_only_bundled(second, offer, size)
+  claim third.has_only_bundled(first, offer, size)
 }
 
 // What these items cost after the offers so far.
@@ -132,6 +180,8 @@ pub fn Ledger.take_off(edit self, offer: OfferId, positions: [Size], wanted: Int
   proved require @permits(offer, positions, false)
   claim @follows(old self, offer)
   claim every at, item in @items { positions.has(at) or item == (old @items)[at] }
+  claim @bundles == old @bundles
+  claim every at, item in @items { item.bundled_by == (old @items)[at].bundled_by }
   spec price = positions.sum(at => (old @items)[at].paid)
   claim total(@discounts) == total(old @discounts) + max(min(wanted, price), 0)
 
@@ -155,6 +205,15 @@ pub fn Ledger.bundle(edit self, offer: OfferId, members: [Size], wanted: Int) {
     @bundles.last() is some(made)
       and made.members == members
       and made.cents == total(@discounts) - before
+  }
+
+  claim @has_only_bundled(old self, offer, members.size)
+  spec due = min(wanted, members.sum(at => (old @items)[at].paid))
+  claim if due <= 0 { identical(self, old self) }
+  claim if due > 0 {
+    total(@discounts) == before + due
+      and @bundles.size == old @bundles.size + 1
+      and every at in members { @items[at].bundled_by == offer }
   }
 
   cents = min(wanted, @price_of(members))

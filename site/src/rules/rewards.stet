@@ -1,8 +1,9 @@
 // How each kind of reward picks its items, and how much it asks the ledger to take off them.
 import ./catalog { Target }
-import ./ledger { Item, Ledger }
+import ./ledger { Item, Ledger, bundling_chains }
 import ./money { Percent, percent_of }
 import ./offer { Count, Offer }
+import ./terms { keeps_bundle_terms }
 
 pub fn apply(edit ledger: Ledger, offer: Offer) {
   proved require ledger.rival(offer.id) is none
@@ -10,6 +11,9 @@ pub fn apply(edit ledger: Ledger, offer: Offer) {
 
   // An offer that makes bundles takes nothing off an item that's already in one.
   claim if offer.reward.makes_bundles() { spares_bundled(ledger.items, old ledger.items) }
+
+  // Each item that it discounts is put in one of its bundles, and each of those is full.
+  claim keeps_bundle_terms(ledger, old ledger, offer)
 
   open = available(ledger, offer, offer.targets)
   match offer.reward {
@@ -48,7 +52,8 @@ pub fn has_enough_items(ledger: Ledger, offer: Offer) -> Bool {
 }
 
 // The positions of the items among `targets` that the offer is free to use, dearest first.
-fn available(ledger: Ledger, offer: Offer, targets: [Target]) -> List<Size> {
+// Those that cost under `least` cents are left out.
+fn available(ledger: Ledger, offer: Offer, targets: [Target], least: Int = 1) -> List<Size> {
   proved require ledger.rival(offer.id) is none
   claim ledger.permits(offer.id, result, offer.reward.makes_bundles())
 
@@ -56,7 +61,7 @@ fn available(ledger: Ledger, offer: Offer, targets: [Target]) -> List<Size> {
   for at, item in ledger.items {
     is_wanted = item.product.is_in(targets) and not item.product.is_in(offer.exceptions)
     is_open = item.obstacle(offer.id, offer.reward.makes_bundles(), ledger.pairings) is none
-    if is_wanted and is_open { found.push(at) }
+    if is_wanted and is_open and item.paid >= least { found.push(at) }
   }
 
   found.sort_by(at => -ledger.items[at].paid)
@@ -67,14 +72,18 @@ fn available(ledger: Ledger, offer: Offer, targets: [Target]) -> List<Size> {
 // set's prices, dearest first.
 fn bundle_in_sets(edit ledger: Ledger, offer: Offer, size: Size, saving_on: fn([Int]) -> Int) {
   proved require size > 0 and offer.reward.makes_bundles() and ledger.rival(offer.id) is none
+  claim ledger.has_only_bundled(old ledger, offer.id, size)
 
   var open = available(ledger, offer, offer.targets)
   while open.size >= size {
     invariant ledger.permits(offer.id, open, true)
+    invariant ledger.has_only_bundled(old ledger, offer.id, size)
 
     members = copy open[..size]
     open.remove_range(0, size)
+    spec before = ledger
     ledger.bundle(offer.id, members, saving_on(members.map(at => ledger.items[at].paid)))
+    proof bundling_chains(old ledger, before, ledger, offer.id, size)
   }
 }
 
@@ -87,23 +96,26 @@ fn bundle_with_extras(
   percent: Percent,
 ) {
   proved require offer.reward.makes_bundles() and ledger.rival(offer.id) is none
+  claim ledger.has_only_bundled(old ledger, offer.id, count + 1)
+
+  // An extra that's too cheap to save a cent would waste the items that were bought with it.
+  var to_buy = available(ledger, offer, offer.targets)
+  var to_add = available(ledger, offer, extras, least: money.least_that_saves(percent))
 
   // An item that could be on either side is kept until last, in case the other side needs it.
-  var to_buy = available(ledger, offer, offer.targets)
-  var to_add = available(ledger, offer, extras)
   to_buy.sort_by(at => ledger.items[at].product.is_in(extras))
   to_add.sort_by(at => ledger.items[at].product.is_in(offer.targets))
 
-  // An extra that's too cheap to save a cent would waste the items that were bought with it.
-  to_add.retain(at => percent_of(ledger.items[at].paid, percent) > 0)
-
   while to_buy.size >= count {
     invariant ledger.permits(offer.id, to_buy, true) and ledger.permits(offer.id, to_add, true)
+    invariant ledger.has_only_bundled(old ledger, offer.id, count + 1)
 
     extra = to_add.first_where(at => not to_buy[..count].has(at)) else break
     members = to_buy[..count] + [extra]
     to_buy.retain(at => not members.has(at))
     to_add.retain(at => not members.has(at))
+    spec before = ledger
     ledger.bundle(offer.id, members, percent_of(ledger.items[extra].paid, percent))
+    proof bundling_chains(old ledger, before, ledger, offer.id, members.size)
   }
 }
