@@ -1,5 +1,6 @@
 // What the shop sells, and the ways that an offer can name some of it.
 import ./money { Price }
+import ./terms { is_named }
 
 pub type ProductId = distinct Int
 
@@ -15,6 +16,8 @@ pub data Product {
 pub type Target = everything | category(Text) | product(ProductId)
 
 pub fn Product.is_in(self, targets: [Target]) -> Bool {
+  claim result == is_named(self, targets)
+
   targets.any(target => match target {
     :everything => true
     :category(name) => name == @category

@@ -6,7 +6,7 @@ import ./ledger { Item, Ledger, Obstacle, total }
 import ./offer { Offer, OfferId }
 import ./pairings { Pairings }
 import ./rewards
-import ./terms { bundle_size, keeps_bundle_terms }
+import ./terms { bundle_size, is_covered, keeps_bundle_terms, qualifies, spares_uncovered }
 
 pub type Outcome =
   | applied
@@ -30,40 +30,89 @@ pub fn check_out(cart: Cart, products: [Product], offers: [Offer], allowed: Pair
   claim result.steps.map(step => step.offer) == offers
   claim result.steps.sum(step => step.saved) == total(result.ledger.discounts)
 
-  // An item that a multibuy, bundle price or add-on has discounted is in one of its bundles.
-  claim every item in result.ledger.items {
-    every saving in item.savings {
-      any step in result.steps { explains(step, saving.offer, item) }
-    }
-  }
+  spec contents = result.ledger.contents()
+  claim follow_on(result.steps, contents.sum(product => product.price.units), result.ledger.owed())
+  claim every step in result.steps { is_deserved(step, cart, contents) }
+  claim every item in result.ledger.items { is_explained(item, result.steps) }
 
   var ledger = Ledger(cart.contents(products), allowed)
   var steps = List<Step>()
+  spec start = ledger
   for offer in offers {
-    before = ledger.discount()
-    outcome = try_offer(edit ledger, offer, cart)
-    skipped = if outcome is :applied | :too_few_items { skipped_by(offer, ledger) } else { [] }
-    steps.push(Step {
-      offer,
-      outcome,
-      saved: ledger.discount() - before,
-      to_pay: ledger.to_pay(),
-      skipped,
-    })
+    invariant ledger.contents() == start.contents()
+    invariant follow_on(steps, start.owed(), ledger.owed())
+    invariant every step in steps { is_deserved(step, cart, start.contents()) }
+    invariant every item in ledger.items { is_explained(item, steps) }
+
+    take_turn(edit ledger, edit steps, offer, cart)
   }
 
   Checkout { ledger, steps }
 }
 
+fn take_turn(edit ledger: Ledger, edit steps: List<Step>, offer: Offer, cart: Cart) {
+  proved require every item in ledger.items { is_explained(item, steps) }
+  claim every item in ledger.items { is_explained(item, steps) }
+  claim identical(ledger.pairings, old ledger.pairings)
+    and ledger.contents() == old ledger.contents()
+  claim steps.last() is some(step)
+    and steps == old steps + [step]
+    and step.offer == offer
+    and step.saved == total(ledger.discounts) - total(old ledger.discounts)
+    and step.to_pay == ledger.owed()
+    and is_deserved(step, cart, ledger.contents())
+
+  before = ledger.discount()
+  outcome = try_offer(edit ledger, offer, cart)
+  skipped = if outcome is :applied | :too_few_items { skipped_by(offer, ledger) } else { [] }
+  steps.push(Step {
+    offer,
+    outcome,
+    saved: ledger.discount() - before,
+    to_pay: ledger.to_pay(),
+    skipped,
+  })
+}
+
+// Each offer starts from what the one before it left.
+pub spec fn follow_on(steps: [Step], subtotal: Int, to_pay: Int) -> Bool {
+  to_pay == (steps.last()?.to_pay else subtotal) and every turn, step in steps {
+    step.to_pay + step.saved == if turn == 0 { subtotal } else { steps[turn - 1].to_pay }
+  }
+}
+
+// An offer takes nothing unless it's switched on, and its conditions are met when its turn comes.
+pub spec fn is_deserved(step: Step, cart: Cart, contents: [Product]) -> Bool {
+  if step.outcome != :applied { return step.saved == 0 }
+  step.saved > 0 and qualifies(step.offer, cart, contents, step.to_pay + step.saved)
+}
+
+// Each saving comes from an offer that applied and that covers the item. If that's a multibuy, a
+// bundle price or an add-on, the item is in one of its bundles.
+pub spec fn is_explained(item: Item, steps: [Step]) -> Bool {
+  every saving in item.savings {
+    any step in steps { explains(step, saving.offer, item) }
+  }
+}
+
 pub spec fn explains(step: Step, offer: OfferId, item: Item) -> Bool {
-  step.offer.id == offer and (bundle_size(step.offer.reward) is none or item.bundled_by == offer)
+  step.offer.id == offer
+    and step.outcome == :applied
+    and is_covered(item.product, step.offer)
+    and (bundle_size(step.offer.reward) is none or item.bundled_by == offer)
 }
 
 fn try_offer(edit ledger: Ledger, offer: Offer, cart: Cart) -> Outcome {
   claim identical(ledger.pairings, old ledger.pairings)
   claim ledger.items.map(item => item.product) == (old ledger.items).map(item => item.product)
-  claim every at, item in ledger.items { item.follows((old ledger.items)[at], offer.id) }
-  claim identical(ledger, old ledger) or keeps_bundle_terms(ledger, old ledger, offer)
+  claim if result != :applied { identical(ledger, old ledger) }
+  claim if result == :applied {
+    qualifies(offer, cart, old ledger.contents(), old ledger.owed())
+      and total(ledger.discounts) > total(old ledger.discounts)
+      and ledger.follows(old ledger, offer.id)
+      and spares_uncovered(ledger.items, old ledger.items, offer)
+      and keeps_bundle_terms(ledger, old ledger, offer)
+  }
 
   if not offer.is_on { return :switched_off }
 

@@ -3,6 +3,7 @@ import ./cart { Cart }
 import ./catalog { Target }
 import ./ledger { Ledger }
 import ./offer { Condition }
+import ./terms { is_met }
 
 pub type Shortfall =
   | spending(cents: Int, was_met_at_shelf_prices: Bool)
@@ -12,6 +13,8 @@ pub type Shortfall =
 
 // Returns none if the condition is met. The ledger has what earlier offers did to this cart.
 pub fn shortfall(condition: Condition, cart: Cart, ledger: Ledger) -> Shortfall? {
+  claim (result is none) == is_met(condition, cart, ledger.contents(), ledger.owed())
+
   match condition {
     :spend(least, basis) => {
       spent = match basis {

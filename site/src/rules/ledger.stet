@@ -58,6 +58,7 @@ pub type Ledger {
   claim every item in @items { is_priced_fairly(item) }
   // The savings on the items add up to the cart's discount.
   claim @items.sum(item => total(item.savings)) == total(@discounts)
+  claim every discount in @discounts { discount.cents > 0 }
   // Offers share an item only if they stack, and a cart only if they may combine.
   claim every item in @items { all_stack(item.savings, @pairings) }
   claim every a in @discounts {
@@ -122,6 +123,14 @@ pub fn Ledger.subtotal(self) -> Int { @items.sum(item => item.product.price.unit
 pub fn Ledger.discount(self) -> Int { @discounts.sum(saving => saving.cents) }
 pub fn Ledger.to_pay(self) -> Int { @items.sum(item => item.paid) }
 
+pub spec fn Ledger.contents(self) -> [Product] { @items.map(item => item.product) }
+
+pub spec fn Ledger.owed(self) -> Int {
+  claim result == @contents().sum(product => product.price.units) - total(@discounts)
+
+  @items.sum(item => item.paid)
+}
+
 // The first offer that has applied and that shuts this one out of the cart.
 pub fn Ledger.rival(self, offer: OfferId) -> OfferId? {
   @discounts.first_where(
@@ -135,10 +144,12 @@ pub spec fn Ledger.permits(self, offer: OfferId, positions: [Size], is_for_bundl
   }
 }
 
-// Only this offer has been at work since `before`, and it isn't shut out.
+// Only this offer has been at work since `before`, and it isn't shut out. If it has saved nothing,
+// it has changed nothing.
 pub spec fn Ledger.follows(self, before: Ledger, offer: OfferId) -> Bool {
   identical(@pairings, before.pairings)
     and @rival(offer) is none
+    and (total(@discounts) > total(before.discounts) or identical(self, before))
     and @items.size == before.items.size
     and every at, item in @items { item.follows(before.items[at], offer) }
 }

@@ -2,6 +2,7 @@
 import ./cart { max_quantity }
 import ./catalog { Product, Target }
 import ./money { Percent, Price }
+import ./terms { is_covered }
 
 pub type OfferId = distinct Int
 pub type Count = Int where 1 <= it <= max_quantity, "Enter a whole number from 1 to 99."
@@ -40,6 +41,8 @@ pub data Offer {
 
 // Whether the product can have any part in the reward, as something to buy or as an add-on.
 pub fn Offer.covers(self, product: Product) -> Bool {
+  claim result == is_covered(product, self)
+
   is_extra = @reward is :add_on(_, extras, _) and product.is_in(extras)
   (product.is_in(@targets) or is_extra) and not product.is_in(@exceptions)
 }

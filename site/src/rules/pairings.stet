@@ -18,8 +18,8 @@ fn pair(a: OfferId, b: OfferId) -> (OfferId, OfferId) {
   if Int(a) <= Int(b) { (a, b) } else { (b, a) }
 }
 
-// Offers don't combine until the owner says that they may. The page lists a pair with its smaller id
-// first, but a file that was edited by hand may have it the other way round.
+// Offers don't combine until the owner says that they may. The page lists a pair with its smaller
+// id first, but a file that was edited by hand may have it the other way round.
 pub fn Pairings.between(self, a: OfferId, b: OfferId) -> Pairing {
   claim match (@allowed.get((a, b)), @allowed.get((b, a))) {
     (none, none) => result == :exclusive

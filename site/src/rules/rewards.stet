@@ -3,11 +3,12 @@ import ./catalog { Target }
 import ./ledger { Item, Ledger, bundling_chains }
 import ./money { Percent, percent_of }
 import ./offer { Count, Offer }
-import ./terms { keeps_bundle_terms }
+import ./terms { is_covered, is_named, keeps_bundle_terms, spares_uncovered }
 
 pub fn apply(edit ledger: Ledger, offer: Offer) {
   proved require ledger.rival(offer.id) is none
   claim ledger.follows(old ledger, offer.id)
+  claim spares_uncovered(ledger.items, old ledger.items, offer)
 
   // An offer that makes bundles takes nothing off an item that's already in one.
   claim if offer.reward.makes_bundles() { spares_bundled(ledger.items, old ledger.items) }
@@ -56,6 +57,10 @@ pub fn has_enough_items(ledger: Ledger, offer: Offer) -> Bool {
 fn available(ledger: Ledger, offer: Offer, targets: [Target], least: Int = 1) -> List<Size> {
   proved require ledger.rival(offer.id) is none
   claim ledger.permits(offer.id, result, offer.reward.makes_bundles())
+  claim every at in result {
+    is_named(ledger.items[at].product, targets)
+      and not is_named(ledger.items[at].product, offer.exceptions)
+  }
 
   var found = List<Size>()
   for at, item in ledger.items {
@@ -73,6 +78,7 @@ fn available(ledger: Ledger, offer: Offer, targets: [Target], least: Int = 1) ->
 fn bundle_in_sets(edit ledger: Ledger, offer: Offer, size: Size, saving_on: fn([Int]) -> Int) {
   proved require size > 0 and offer.reward.makes_bundles() and ledger.rival(offer.id) is none
   claim ledger.has_only_bundled(old ledger, offer.id, size)
+  claim spares_uncovered(ledger.items, old ledger.items, offer)
 
   var open = available(ledger, offer, offer.targets)
   while open.size >= size {
@@ -95,8 +101,9 @@ fn bundle_with_extras(
   extras: [Target],
   percent: Percent,
 ) {
-  proved require offer.reward.makes_bundles() and ledger.rival(offer.id) is none
+  proved require offer.reward == :add_on(count, extras, percent) and ledger.rival(offer.id) is none
   claim ledger.has_only_bundled(old ledger, offer.id, count + 1)
+  claim spares_uncovered(ledger.items, old ledger.items, offer)
 
   // An extra that's too cheap to save a cent would waste the items that were bought with it.
   var to_buy = available(ledger, offer, offer.targets)
@@ -109,6 +116,9 @@ fn bundle_with_extras(
   while to_buy.size >= count {
     invariant ledger.permits(offer.id, to_buy, true) and ledger.permits(offer.id, to_add, true)
     invariant ledger.has_only_bundled(old ledger, offer.id, count + 1)
+    invariant every at in to_buy { is_covered((old ledger.items)[at].product, offer) }
+    invariant every at in to_add { is_covered((old ledger.items)[at].product, offer) }
+    invariant spares_uncovered(ledger.items, old ledger.items, offer)
 
     extra = to_add.first_where(at => not to_buy[..count].has(at)) else break
     members = to_buy[..count] + [extra]
