@@ -1,9 +1,12 @@
 // How each kind of reward picks its items, and how much it asks the ledger to take off them.
 import ./catalog { Target }
-import ./ledger { Item, Ledger, bundling_chains }
+import ./ledger { Item, Ledger, bundling_chains, has_no_repeats, total }
 import ./money { Percent, percent_of }
-import ./offer { Count, Offer }
-import ./terms { is_covered, is_named, keeps_bundle_terms, spares_uncovered }
+import ./offer { Count, Offer, OfferId }
+import ./terms {
+  is_covered, gives_reward, is_named, keeps_bundle_terms, open_prices, saving_in_sets,
+  spares_uncovered,
+}
 
 pub fn apply(edit ledger: Ledger, offer: Offer) {
   proved require ledger.rival(offer.id) is none
@@ -16,16 +19,17 @@ pub fn apply(edit ledger: Ledger, offer: Offer) {
   // Each item that it discounts is put in one of its bundles, and each of those is full.
   claim keeps_bundle_terms(ledger, old ledger, offer)
 
+  // It gives what's due.
+  claim gives_reward(ledger, old ledger, offer)
+
   open = available(ledger, offer, offer.targets)
   match offer.reward {
     :percent_off(percent) =>
       ledger.take_off(offer.id, open, percent_of(ledger.price_of(open), percent))
     :amount_off(amount) => ledger.take_off(offer.id, open, amount.units)
-    :amount_off_each(amount) => for at in open { ledger.take_off(offer.id, [at], amount.units) }
-    :multibuy(paid, free) =>
-      bundle_in_sets(edit ledger, offer, paid + free, prices => prices[paid..].sum())
-    :bundle_price(size, price) =>
-      bundle_in_sets(edit ledger, offer, size, prices => prices.sum() - price.units)
+    :amount_off_each(amount) => take_off_each(edit ledger, offer.id, open, amount.units)
+    :multibuy(paid, free) => bundle_in_sets(edit ledger, offer, paid + free, paid, 0)
+    :bundle_price(size, price) => bundle_in_sets(edit ledger, offer, size, 0, price.units)
     :add_on(count, extras, percent) =>
       bundle_with_extras(edit ledger, offer, count, extras, percent)
   }
@@ -62,6 +66,13 @@ fn available(ledger: Ledger, offer: Offer, targets: [Target], least: Int = 1) ->
       and not is_named(ledger.items[at].product, offer.exceptions)
   }
 
+  claim every at, item in ledger.items {
+    result.has(at) == (terms.is_open(item, offer, targets, ledger.pairings) and item.paid >= least)
+  }
+
+  spec prices = result.map(at => ledger.items[at].paid)
+  claim if least == 1 { prices == open_prices(ledger, offer, targets) }
+
   var found = List<Size>()
   for at, item in ledger.items {
     is_wanted = item.product.is_in(targets) and not item.product.is_in(offer.exceptions)
@@ -69,26 +80,78 @@ fn available(ledger: Ledger, offer: Offer, targets: [Target], least: Int = 1) ->
     if is_wanted and is_open and item.paid >= least { found.push(at) }
   }
 
+  prove has_no_repeats(found)
   found.sort_by(at => -ledger.items[at].paid)
+  prove has_no_repeats(found)
+  spec sorted = found.map(at => ledger.items[at].paid)
+  prove if least == 1 { sorted == open_prices(ledger, offer, targets) } by {
+    prove is_permutation(sorted, open_prices(ledger, offer, targets))
+    permutation_sorted(sorted, open_prices(ledger, offer, targets), (a, b) => a > b)
+  }
+
   found
 }
 
-// Makes sets from the dearest items down, which saves the shopper the most. `saving_on` is given a
-// set's prices, dearest first.
-fn bundle_in_sets(edit ledger: Ledger, offer: Offer, size: Size, saving_on: fn([Int]) -> Int) {
-  proved require size > 0 and offer.reward.makes_bundles() and ledger.rival(offer.id) is none
+fn take_off_each(edit ledger: Ledger, offer: OfferId, open: [Size], cents: Int) {
+  proved require ledger.permits(offer, open, false) and cents >= 0
+  claim ledger.follows(old ledger, offer) and ledger.bundles == old ledger.bundles
+  claim every at, item in ledger.items { open.has(at) or item == (old ledger.items)[at] }
+  spec prices = open.map(at => (old ledger.items)[at].paid)
+  claim total(ledger.discounts)
+    == total(old ledger.discounts) + prices.sum(price => min(cents, price))
+
+  for turn, at in open {
+    invariant ledger.follows(old ledger, offer)
+    invariant every other, item in ledger.items {
+      open[..turn].has(other) or item == (old ledger.items)[other]
+    }
+
+    invariant total(ledger.discounts)
+      == total(old ledger.discounts) + prices[..turn].sum(price => min(cents, price))
+
+    ledger.take_off(offer, [at], cents)
+  }
+}
+
+// Makes sets from the dearest items down, which saves the shopper the most. In each, the dearest
+// `kept` items keep their price, and the rest cost `charge` between them.
+fn bundle_in_sets(edit ledger: Ledger, offer: Offer, size: Size, kept: Size, charge: Int) {
+  proved require kept < size
+    and charge >= 0
+    and offer.reward.makes_bundles()
+    and ledger.rival(offer.id) is none
   claim ledger.has_only_bundled(old ledger, offer.id, size)
   claim spares_uncovered(ledger.items, old ledger.items, offer)
+  spec prices = open_prices(old ledger, offer, offer.targets)
+  claim if charge == 0 {
+    ledger.bundles.size == old ledger.bundles.size + prices.size / size
+  }
+
+  spec due = saving_in_sets(prices, size, kept, charge)
+  claim total(ledger.discounts) == total(old ledger.discounts) + due
 
   var open = available(ledger, offer, offer.targets)
   while open.size >= size {
+    invariant if charge == 0 {
+      open.size + (ledger.bundles.size - old ledger.bundles.size) * size == prices.size
+    }
+
+    invariant total(old ledger.discounts) + due - total(ledger.discounts)
+      == saving_in_sets(open.map(at => ledger.items[at].paid), size, kept, charge)
     invariant ledger.permits(offer.id, open, true)
     invariant ledger.has_only_bundled(old ledger, offer.id, size)
 
+    spec left = open.map(at => ledger.items[at].paid)
     members = copy open[..size]
     open.remove_range(0, size)
     spec before = ledger
-    ledger.bundle(offer.id, members, saving_on(members.map(at => ledger.items[at].paid)))
+    prove every at in members { ledger.items[at].paid > 0 }
+    prove 0
+      < members[kept..].sum(at => ledger.items[at].paid)
+      <= members.sum(at => ledger.items[at].paid)
+    prove members[kept..].map(at => ledger.items[at].paid) == left[kept..size]
+    ledger.bundle(offer.id, members, ledger.price_of(members[kept..]) - charge)
+    prove open.map(at => ledger.items[at].paid) == left[size..]
     proof bundling_chains(old ledger, before, ledger, offer.id, size)
   }
 }

@@ -2,8 +2,9 @@
 // the code that it judges, so that one slip can't change both.
 import ./cart { Cart }
 import ./catalog { Product, Target }
-import ./ledger { Item, Ledger }
+import ./ledger { Item, Ledger, total }
 import ./offer { Condition, Offer, Reward }
+import ./pairings { Pairings }
 
 pub spec fn is_named(product: Product, targets: [Target]) -> Bool {
   any target in targets {
@@ -54,4 +55,65 @@ pub spec fn keeps_bundle_terms(after: Ledger, before: Ledger, offer: Offer) -> B
     none => after.bundles == before.bundles
     some(size) => after.has_only_bundled(before, offer.id, size)
   }
+}
+
+// Whether an offer that has applied is set to Never with this one.
+pub spec fn is_shut_out(offer: Offer, ledger: Ledger) -> Bool {
+  any other in ledger.discounts {
+    other.offer != offer.id and ledger.pairings.between(offer.id, other.offer) == :exclusive
+  }
+}
+
+// Whether the offer may use this item as one of `targets`.
+pub spec fn is_open(item: Item, offer: Offer, targets: [Target], allowed: Pairings) -> Bool {
+  opaque
+  is_named(item.product, targets)
+    and not is_named(item.product, offer.exceptions)
+    and item.paid > 0
+    and (bundle_size(offer.reward) is none or item.bundled_by is none)
+    and every saving in item.savings {
+      saving.offer == offer.id or allowed.between(offer.id, saving.offer) == :stack
+    }
+}
+
+pub spec fn open_prices(ledger: Ledger, offer: Offer, targets: [Target]) -> [Int] {
+  opaque
+
+  claim result.size == ledger.items.count(item => is_open(item, offer, targets, ledger.pairings))
+
+  dearest_first(
+    ledger.items
+      .filter(item => is_open(item, offer, targets, ledger.pairings))
+      .map(item => item.paid)
+  )
+}
+
+// What the shopper is owed by an offer that the cart qualifies for.
+pub spec fn gives_reward(after: Ledger, before: Ledger, offer: Offer) -> Bool {
+  saved = total(after.discounts) - total(before.discounts)
+  prices = open_prices(before, offer, offer.targets)
+  match offer.reward {
+    :percent_off(percent) => -50 < saved * 100 - prices.sum() * percent <= 50
+    :amount_off(amount) => saved == min(amount.units, prices.sum())
+    :amount_off_each(amount) => saved == prices.sum(price => min(amount.units, price))
+    :multibuy(paid, free) => saved == saving_in_sets(prices, paid + free, paid, 0)
+      and after.bundles.size - before.bundles.size == prices.size / (paid + free)
+    :bundle_price(size, price) => saved == saving_in_sets(prices, size, 0, price.units)
+    :add_on(_, _, _) => true
+  }
+}
+
+pub spec fn dearest_first(prices: [Int]) -> [Int] {
+  opaque
+
+  claim is_permutation(result, prices)
+  claim every at in 1..result.size { result[at - 1] >= result[at] }
+
+  prices.sorted().reversed()
+}
+
+// In each full set, the first `kept` prices are paid, and the rest cost at most `charge` together.
+pub spec fn saving_in_sets(prices: [Int], size: Int, kept: Int, charge: Int) -> Int {
+  if not 0 <= kept < size <= prices.size { return 0 }
+  max(prices[kept..size].sum() - charge, 0) + saving_in_sets(prices[size..], size, kept, charge)
 }
