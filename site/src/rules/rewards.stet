@@ -4,8 +4,8 @@ import ./ledger { Item, Ledger, bundling_chains, has_no_repeats, total }
 import ./money { Percent, percent_of }
 import ./offer { Count, Offer, OfferId }
 import ./terms {
-  is_covered, gives_reward, is_named, keeps_bundle_terms, open_prices, saving_in_sets,
-  spares_uncovered,
+  is_add_on_due, is_covered, gives_reward, is_named, keeps_bundle_terms, open_prices,
+  saving_in_sets, spares_uncovered,
 }
 
 pub fn apply(edit ledger: Ledger, offer: Offer) {
@@ -167,6 +167,49 @@ fn bundle_with_extras(
   proved require offer.reward == :add_on(count, extras, percent) and ledger.rival(offer.id) is none
   claim ledger.has_only_bundled(old ledger, offer.id, count + 1)
   claim spares_uncovered(ledger.items, old ledger.items, offer)
+  spec is_due = is_add_on_due(old ledger, offer, count, extras, percent)
+  claim if is_due { total(ledger.discounts) > total(old ledger.discounts) }
+
+  sides = sides_of(ledger, offer, count, extras, percent)
+  var to_buy = copy sides.to_buy, to_add = copy sides.to_add
+  while to_buy.size >= count {
+    invariant is_usable(to_buy, ledger, offer) and is_usable(to_add, ledger, offer)
+    invariant every at in to_add { ledger.items[at].paid * percent >= 50 }
+    invariant ledger.has_only_bundled(old ledger, offer.id, count + 1)
+    invariant spares_uncovered(ledger.items, old ledger.items, offer)
+    invariant total(ledger.discounts) > total(old ledger.discounts)
+      or (to_buy == sides.to_buy and to_add == sides.to_add)
+
+    extra = to_add.first_where(at => not to_buy[..count].has(at)) else break
+    members = to_buy[..count] + [extra]
+    spec before = ledger
+    ledger.bundle(offer.id, members, percent_of(ledger.items[extra].paid, percent))
+    proof bundling_chains(old ledger, before, ledger, offer.id, members.size)
+    prove total(ledger.discounts) > total(before.discounts) >= total(old ledger.discounts)
+    proof the_rest_is_usable(to_buy, members, before, ledger, offer)
+    proof the_rest_is_usable(to_add, members, before, ledger, offer)
+    to_buy.retain(at => not members.has(at))
+    to_add.retain(at => not members.has(at))
+  }
+}
+
+// The positions that an add-on can draw on, each side in the order that it's used.
+data Sides { to_buy: List<Size>, to_add: List<Size> }
+
+fn sides_of(
+  ledger: Ledger,
+  offer: Offer,
+  count: Count,
+  extras: [Target],
+  percent: Percent,
+) -> Sides {
+  proved require offer.reward == :add_on(count, extras, percent) and ledger.rival(offer.id) is none
+  claim is_usable(result.to_buy, ledger, offer) and is_usable(result.to_add, ledger, offer)
+  claim every at in result.to_add { ledger.items[at].paid * percent >= 50 }
+  spec is_due = is_add_on_due(ledger, offer, count, extras, percent)
+  claim if is_due {
+    result.to_buy.size >= count and any at in result.to_add { not result.to_buy[..count].has(at) }
+  }
 
   // An extra that's too cheap to save a cent would waste the items that were bought with it.
   var to_buy = available(ledger, offer, offer.targets)
@@ -176,19 +219,84 @@ fn bundle_with_extras(
   to_buy.sort_by(at => ledger.items[at].product.is_in(extras))
   to_add.sort_by(at => ledger.items[at].product.is_in(offer.targets))
 
-  while to_buy.size >= count {
-    invariant ledger.permits(offer.id, to_buy, true) and ledger.permits(offer.id, to_add, true)
-    invariant ledger.has_only_bundled(old ledger, offer.id, count + 1)
-    invariant every at in to_buy { is_covered((old ledger.items)[at].product, offer) }
-    invariant every at in to_add { is_covered((old ledger.items)[at].product, offer) }
-    invariant spares_uncovered(ledger.items, old ledger.items, offer)
+  prove if is_due {
+    to_buy.size >= count and any at in to_add { not to_buy[..count].has(at) }
+  } by {
+    prove to_buy.size >= count
+    prove every at, item in ledger.items {
+      to_add.has(at) == terms.is_worth_adding(item, offer, extras, percent, ledger.pairings)
+    }
 
-    extra = to_add.first_where(at => not to_buy[..count].has(at)) else break
-    members = to_buy[..count] + [extra]
-    to_buy.retain(at => not members.has(at))
-    to_add.retain(at => not members.has(at))
-    spec before = ledger
-    ledger.bundle(offer.id, members, percent_of(ledger.items[extra].paid, percent))
-    proof bundling_chains(old ledger, before, ledger, offer.id, members.size)
+    an_extra_is_left(ledger, offer, count, extras, percent, to_buy, to_add)
+  }
+
+  Sides { to_buy, to_add }
+}
+
+spec fn is_usable(positions: [Size], ledger: Ledger, offer: Offer) -> Bool {
+  opaque
+  ledger.permits(offer.id, positions, true)
+    and every at in positions { is_covered(ledger.items[at].product, offer) }
+}
+
+proof fn the_rest_is_usable(
+  positions: [Size],
+  members: [Size],
+  before: Ledger,
+  after: Ledger,
+  offer: Offer,
+) {
+  require is_usable(positions, before, offer) and after.follows(before, offer.id)
+  require every at, item in after.items { members.has(at) or item == before.items[at] }
+  claim is_usable(positions.filter(at => not members.has(at)), after, offer)
+}
+
+// If every extra were among the first items to buy, so would every item that's of use, and there
+// are too many of those.
+proof fn an_extra_is_left(
+  ledger: Ledger,
+  offer: Offer,
+  count: Count,
+  extras: [Target],
+  percent: Percent,
+  to_buy: [Size],
+  to_add: [Size],
+) {
+  require is_add_on_due(ledger, offer, count, extras, percent) and to_buy.size >= count
+  require every at in to_buy { at < ledger.items.size }
+  require every at, item in ledger.items {
+    to_buy.has(at) == terms.is_open(item, offer, offer.targets, ledger.pairings)
+      and to_add.has(at) == terms.is_worth_adding(item, offer, extras, percent, ledger.pairings)
+  }
+
+  require every later, at in to_buy {
+    every earlier in 0..later {
+      is_named(ledger.items[at].product, extras)
+        or not is_named(ledger.items[to_buy[earlier]].product, extras)
+    }
+  }
+
+  claim any at in to_add { not to_buy[..count].has(at) }
+
+  if every at in to_add { to_buy[..count].has(at) } {
+    prove any turn in 0..count { is_named(ledger.items[to_buy[turn]].product, extras) }
+    prove every turn in count..to_buy.size { is_named(ledger.items[to_buy[turn]].product, extras) }
+    count_within(
+      ledger.items,
+      item => terms.is_of_use(item, offer, extras, percent, ledger.pairings),
+      to_buy[..count],
+    )
+  }
+}
+
+proof fn count_within(items: [Item], is_counted: fn(Item) -> Bool, positions: [Size]) {
+  require every at, item in items { positions.has(at) or not is_counted(item) }
+  claim items.count(is_counted) <= positions.size
+
+  if items.is_empty() { return }
+  last = items.size - 1
+  match positions.find(last) {
+    some(turn) => count_within(items[..last], is_counted, positions.without(turn))
+    none => count_within(items[..last], is_counted, positions)
   }
 }

@@ -99,8 +99,45 @@ pub spec fn gives_reward(after: Ledger, before: Ledger, offer: Offer) -> Bool {
     :multibuy(paid, free) => saved == saving_in_sets(prices, paid + free, paid, 0)
       and after.bundles.size - before.bundles.size == prices.size / (paid + free)
     :bundle_price(size, price) => saved == saving_in_sets(prices, size, 0, price.units)
-    :add_on(_, _, _) => true
+    :add_on(count, extras, percent) =>
+      saved > 0 or not is_add_on_due(before, offer, count, extras, percent)
   }
+}
+
+// There's an extra that would save a cent, and `count` other items to buy. Those leave out an item
+// that could be an extra but is too cheap, since of two items that fit both sides, the dearer is
+// bought.
+pub spec fn is_add_on_due(
+  ledger: Ledger,
+  offer: Offer,
+  count: Int,
+  extras: [Target],
+  percent: Int,
+) -> Bool {
+  open_prices(ledger, offer, offer.targets).size >= count
+    and ledger.items.any(item => is_worth_adding(item, offer, extras, percent, ledger.pairings))
+    and ledger.items.count(item => is_of_use(item, offer, extras, percent, ledger.pairings)) > count
+}
+
+pub spec fn is_worth_adding(
+  item: Item,
+  offer: Offer,
+  extras: [Target],
+  percent: Int,
+  allowed: Pairings,
+) -> Bool {
+  is_open(item, offer, extras, allowed) and item.paid * percent >= 50
+}
+
+pub spec fn is_of_use(
+  item: Item,
+  offer: Offer,
+  extras: [Target],
+  percent: Int,
+  allowed: Pairings,
+) -> Bool {
+  is_worth_adding(item, offer, extras, percent, allowed)
+    or (is_open(item, offer, offer.targets, allowed) and not is_named(item.product, extras))
 }
 
 pub spec fn dearest_first(prices: [Int]) -> [Int] {
