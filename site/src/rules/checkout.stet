@@ -6,7 +6,10 @@ import ./ledger { Item, Ledger, Obstacle, total }
 import ./offer { Offer, OfferId }
 import ./pairings { Pairings }
 import ./rewards
-import ./terms { bundle_size, is_covered, keeps_bundle_terms, qualifies, spares_uncovered }
+import ./terms {
+  bundle_size, has_enough, is_covered, is_due, is_fair_turn, keeps_bundle_terms, qualifies,
+  spares_uncovered,
+}
 
 pub type Outcome =
   | applied
@@ -22,7 +25,8 @@ pub data Skipped { position: Size, obstacle: Obstacle? }
 
 pub data Step { offer: Offer, outcome: Outcome, saved: Int, to_pay: Int, skipped: List<Skipped> }
 
-pub data Checkout { ledger: Ledger, steps: List<Step> }
+// `history` has the ledger before each offer's turn, and after the last. Only the claims see it.
+pub data Checkout { ledger: Ledger, steps: List<Step>, history: ProofOnly<List<Ledger>> }
 
 pub fn check_out(cart: Cart, products: [Product], offers: [Offer], allowed: Pairings) -> Checkout {
   claim identical(result.ledger.pairings, allowed)
@@ -35,19 +39,33 @@ pub fn check_out(cart: Cart, products: [Product], offers: [Offer], allowed: Pair
   claim every step in result.steps { is_deserved(step, cart, contents) }
   claim every item in result.ledger.items { is_explained(item, result.steps) }
 
+  // The cart goes from shelf prices to its receipt by one fair turn for each offer.
+  claim result.history.size == offers.size + 1 and result.history[0].is_untouched()
+  claim identical(result.history[offers.size], result.ledger)
+  claim every earlier in result.history { earlier.contents() == contents }
+  claim every turn, step in result.steps {
+    reports(step, result.history[turn + 1], result.history[turn], cart)
+  }
+
   var ledger = Ledger(cart.contents(products), allowed)
   var steps = List<Step>()
   spec start = ledger
+  var history: ProofOnly<List<Ledger>> = proof_only([ledger])
   for offer in offers {
     invariant ledger.contents() == start.contents()
     invariant follow_on(steps, start.owed(), ledger.owed())
     invariant every step in steps { is_deserved(step, cart, start.contents()) }
     invariant every item in ledger.items { is_explained(item, steps) }
+    invariant history.size == steps.size + 1 and history[0].is_untouched()
+    invariant identical(history[steps.size], ledger)
+    invariant every earlier in history { earlier.contents() == start.contents() }
+    invariant every turn, step in steps { reports(step, history[turn + 1], history[turn], cart) }
 
     take_turn(edit ledger, edit steps, offer, cart)
+    history = proof_only(history + [ledger])
   }
 
-  Checkout { ledger, steps }
+  Checkout { ledger, steps, history }
 }
 
 fn take_turn(edit ledger: Ledger, edit steps: List<Step>, offer: Offer, cart: Cart) {
@@ -61,6 +79,7 @@ fn take_turn(edit ledger: Ledger, edit steps: List<Step>, offer: Offer, cart: Ca
     and step.saved == total(ledger.discounts) - total(old ledger.discounts)
     and step.to_pay == ledger.owed()
     and is_deserved(step, cart, ledger.contents())
+    and reports(step, ledger, old ledger, cart)
 
   before = ledger.discount()
   outcome = try_offer(edit ledger, offer, cart)
@@ -72,6 +91,15 @@ fn take_turn(edit ledger: Ledger, edit steps: List<Step>, offer: Offer, cart: Ca
     to_pay: ledger.to_pay(),
     skipped,
   })
+}
+
+// The offer had a fair turn, and its step says what came of that.
+pub spec fn reports(step: Step, after: Ledger, before: Ledger, cart: Cart) -> Bool {
+  opaque
+  is_fair_turn(after, before, step.offer, cart)
+    and step.saved == total(after.discounts) - total(before.discounts)
+    and (step.outcome is :applied | :saves_nothing)
+      == (is_due(step.offer, cart, before) and has_enough(before, step.offer))
 }
 
 // Each offer starts from what the one before it left.
@@ -105,6 +133,9 @@ pub spec fn explains(step: Step, offer: OfferId, item: Item) -> Bool {
 fn try_offer(edit ledger: Ledger, offer: Offer, cart: Cart) -> Outcome {
   claim identical(ledger.pairings, old ledger.pairings)
   claim ledger.items.map(item => item.product) == (old ledger.items).map(item => item.product)
+  claim is_fair_turn(ledger, old ledger, offer, cart)
+  claim (result is :applied | :saves_nothing)
+    == (is_due(offer, cart, old ledger) and has_enough(old ledger, offer))
   claim if result != :applied { identical(ledger, old ledger) }
   claim if result == :applied {
     qualifies(offer, cart, old ledger.contents(), old ledger.owed())
@@ -114,6 +145,8 @@ fn try_offer(edit ledger: Ledger, offer: Offer, cart: Cart) -> Outcome {
       and keeps_bundle_terms(ledger, old ledger, offer)
   }
 
+  proof terms.enough_are_covered(ledger, offer)
+  proof terms.too_few_are_owed_nothing(ledger, offer)
   if not offer.is_on { return :switched_off }
 
   shortfalls = offer.conditions.filter_map(condition => shortfall(condition, cart, ledger))

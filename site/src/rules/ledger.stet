@@ -125,6 +125,10 @@ pub fn Ledger.to_pay(self) -> Int { @items.sum(item => item.paid) }
 
 pub spec fn Ledger.contents(self) -> [Product] { @items.map(item => item.product) }
 
+pub spec fn Ledger.is_untouched(self) -> Bool {
+  @discounts.is_empty() and @bundles.is_empty() and every item in @items { item.savings.is_empty() }
+}
+
 pub spec fn Ledger.owed(self) -> Int {
   claim result == @contents().sum(product => product.price.units) - total(@discounts)
 

@@ -4,7 +4,7 @@ import ./ledger { Item, Ledger, bundling_chains, has_no_repeats, total }
 import ./money { Percent, percent_of }
 import ./offer { Count, Offer, OfferId }
 import ./terms {
-  is_add_on_due, is_covered, gives_reward, is_named, keeps_bundle_terms, open_prices,
+  has_enough, is_add_on_due, is_covered, gives_reward, is_named, keeps_bundle_terms, open_prices,
   saving_in_sets, spares_uncovered,
 }
 
@@ -43,6 +43,7 @@ pub spec fn spares_bundled(after: [Item], before: [Item]) -> Bool {
 // Whether there are enough free items for the reward to be given once.
 pub fn has_enough_items(ledger: Ledger, offer: Offer) -> Bool {
   proved require ledger.rival(offer.id) is none
+  claim result == has_enough(ledger, offer)
 
   open = available(ledger, offer, offer.targets).size
   match offer.reward {
@@ -50,6 +51,7 @@ pub fn has_enough_items(ledger: Ledger, offer: Offer) -> Bool {
     :multibuy(paid, free) => open >= paid + free
     :bundle_price(size, _) => open >= size
     :add_on(count, extras, _) => {
+      proof terms.either_side_counts(ledger, offer, extras)
       has_extra = not available(ledger, offer, extras).is_empty()
       open >= count and has_extra and available(ledger, offer, offer.targets + extras).size > count
     }

@@ -88,7 +88,35 @@ pub spec fn open_prices(ledger: Ledger, offer: Offer, targets: [Target]) -> [Int
   )
 }
 
-// What the shopper is owed by an offer that the cart qualifies for.
+// Whether enough items are open for the reward to be given once.
+pub spec fn has_enough(ledger: Ledger, offer: Offer) -> Bool {
+  open = open_prices(ledger, offer, offer.targets).size
+  match offer.reward {
+    :add_on(count, extras, _) => open >= count
+      and open_prices(ledger, offer, extras).size > 0
+      and ledger.items.count(
+        item => is_open(item, offer, offer.targets, ledger.pairings)
+          or is_open(item, offer, extras, ledger.pairings)
+      ) > count
+    else => open >= (bundle_size(offer.reward) else 1)
+  }
+}
+
+pub spec fn is_due(offer: Offer, cart: Cart, ledger: Ledger) -> Bool {
+  qualifies(offer, cart, ledger.contents(), ledger.owed()) and not is_shut_out(offer, ledger)
+}
+
+// All that an offer's turn may do, and all that it has to.
+pub spec fn is_fair_turn(after: Ledger, before: Ledger, offer: Offer, cart: Cart) -> Bool {
+  opaque
+  if not is_due(offer, cart, before) { return identical(after, before) }
+  after.follows(before, offer.id)
+    and spares_uncovered(after.items, before.items, offer)
+    and keeps_bundle_terms(after, before, offer)
+    and gives_reward(after, before, offer)
+}
+
+// What the shopper is owed by an offer that's due.
 pub spec fn gives_reward(after: Ledger, before: Ledger, offer: Offer) -> Bool {
   saved = total(after.discounts) - total(before.discounts)
   prices = open_prices(before, offer, offer.targets)
@@ -153,4 +181,32 @@ pub spec fn dearest_first(prices: [Int]) -> [Int] {
 pub spec fn saving_in_sets(prices: [Int], size: Int, kept: Int, charge: Int) -> Int {
   if not 0 <= kept < size <= prices.size { return 0 }
   max(prices[kept..size].sum() - charge, 0) + saving_in_sets(prices[size..], size, kept, charge)
+}
+
+pub proof fn too_few_are_owed_nothing(ledger: Ledger, offer: Offer) {
+  claim has_enough(ledger, offer) or gives_reward(ledger, ledger, offer)
+}
+
+pub proof fn enough_are_covered(ledger: Ledger, offer: Offer) {
+  claim if has_enough(ledger, offer) {
+    any item in ledger.items { is_covered(item.product, offer) }
+  }
+}
+
+pub proof fn either_side_counts(ledger: Ledger, offer: Offer, extras: [Target]) {
+  spec allowed = ledger.pairings
+  claim open_prices(ledger, offer, offer.targets + extras).size == ledger.items.count(
+    item => is_open(item, offer, offer.targets, allowed) or is_open(item, offer, extras, allowed)
+  )
+
+  prove every item in ledger.items {
+    is_named(item.product, offer.targets + extras)
+      == (is_named(item.product, offer.targets) or is_named(item.product, extras))
+  }
+
+  count_same(
+    ledger.items,
+    item => is_open(item, offer, offer.targets + extras, allowed),
+    item => is_open(item, offer, offer.targets, allowed) or is_open(item, offer, extras, allowed),
+  )
 }
