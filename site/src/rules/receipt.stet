@@ -32,12 +32,26 @@ pub fn Receipt.of(ledger: Ledger) -> Receipt {
   claim result.lines.sum(line => line.below_cost)
     == ledger.items.count(item => item.paid < item.product.cost.units)
 
+  // Each product has one line, and that has its own items' flags, loss and savings.
+  claim result.lines.all_distinct(line => line.product.id)
+  claim every item in ledger.items { has_line(item, result.lines) }
+  claim every line in result.lines { describes(line, ledger.items) }
+  claim result.profit() == ledger.items.sum(item => item.paid - item.product.cost.units)
+
   var lines = List<Line>()
   for at, item in ledger.items {
     invariant accounts_for(lines, ledger.items[..at])
+    invariant lines.all_distinct(line => line.product.id)
+    invariant every done in ledger.items[..at] { has_line(done, lines) }
+    invariant every line in lines { describes(line, ledger.items[..at]) }
 
-    if lines.last()?.product.id != item.product.id { lines.push(Line { product: item.product }) }
-    lines[lines.size - 1].add(item, ledger)
+    place = lines.find_last_where(line => line.product.id == item.product.id) else lines.size
+    if place == lines.size { lines.push(Line { product: item.product }) }
+    prove every line in lines { describes(line, ledger.items[..at]) }
+    spec before = lines[place]
+    lines[place].add(item, ledger)
+    proof one_more_item(lines[place], before, ledger.items, at)
+    prove every other, line in lines { other == place or describes(line, ledger.items[..at + 1]) }
   }
 
   Receipt {
@@ -56,6 +70,30 @@ pub spec fn adds_up(line: Line) -> Bool {
   line.shelf_price - total(line.savings) == line.paid and line.paid >= 0
 }
 
+pub spec fn has_line(item: Item, lines: [Line]) -> Bool {
+  any line in lines { line.product.id == item.product.id }
+}
+
+pub spec fn describes(line: Line, items: [Item]) -> Bool {
+  sums_up(line, items.filter(item => item.product.id == line.product.id))
+}
+
+pub spec fn sums_up(line: Line, own: [Item]) -> Bool {
+  opaque
+  line.quantity == own.size
+    and line.shelf_price == own.sum(item => item.product.price.units)
+    and line.paid == own.sum(item => item.paid)
+    and line.below_cost == own.count(item => item.paid < item.product.cost.units)
+    and line.loss == own.sum(item => max(item.product.cost.units - item.paid, 0))
+    and every offer: OfferId {
+      saved_by(offer, line.savings) == own.sum(item => saved_by(offer, item.savings))
+    }
+}
+
+pub spec fn saved_by(offer: OfferId, savings: [Saving]) -> Int {
+  savings.sum(saving => if saving.offer == offer { saving.cents } else { 0 })
+}
+
 spec fn accounts_for(lines: [Line], items: [Item]) -> Bool {
   lines.sum(line => total(line.savings)) == items.sum(item => total(item.savings))
     and lines.sum(line => line.shelf_price) == items.sum(item => item.product.price.units)
@@ -68,7 +106,33 @@ fn turn_of(offer: OfferId, ledger: Ledger) -> Size {
   ledger.discounts.find_where(it => it.offer == offer) else panic("a saving has no discount")
 }
 
+spec fn has_added(after: Line, before: Line, item: Item) -> Bool {
+  after.product == before.product
+    and after.quantity == before.quantity + 1
+    and after.shelf_price == before.shelf_price + item.product.price.units
+    and after.paid == before.paid + item.paid
+    and after.below_cost == before.below_cost + Int(item.paid < item.product.cost.units)
+    and after.loss == before.loss + max(item.product.cost.units - item.paid, 0)
+    and total(after.savings) == total(before.savings) + total(item.savings)
+    and every offer: OfferId {
+      saved_by(offer, after.savings)
+        == saved_by(offer, before.savings) + saved_by(offer, item.savings)
+    }
+}
+
+proof fn one_more_item(after: Line, before: Line, items: [Item], at: Size) {
+  require at < items.size and items[at].product.id == before.product.id
+  require describes(before, items[..at]) and has_added(after, before, items[at])
+  claim describes(after, items[..at + 1])
+
+  spec own = items[..at].filter(item => item.product.id == before.product.id)
+  prove items[..at + 1].filter(item => item.product.id == after.product.id) == own + [items[at]]
+  prove sums_up(after, own + [items[at]])
+}
+
 fn Line.add(edit self, item: Item, ledger: Ledger) {
+  claim has_added(self, old self, item)
+
   @quantity += 1
   @shelf_price += item.product.price.units
   @paid += item.paid
@@ -83,6 +147,9 @@ fn Line.add(edit self, item: Item, ledger: Ledger) {
 // Keeps one entry for each offer, in the order that the offers ran.
 fn merge(edit savings: List<Saving>, more: [Saving], ledger: Ledger) {
   claim total(savings) == total(old savings) + total(more)
+  claim every offer: OfferId {
+    saved_by(offer, savings) == saved_by(offer, old savings) + saved_by(offer, more)
+  }
 
   for saving in more {
     if savings.find_where(it => it.offer == saving.offer) is some(at) {
