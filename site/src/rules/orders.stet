@@ -3,6 +3,7 @@ import ./cart { Cart }
 import ./checkout { check_out }
 import ./offer { Offer, OfferId }
 import ./shop { Shop }
+import ./terms
 
 // Work is counted as orders times items. One limit keeps a comparison to a few seconds, and the
 // other lets the page draw meanwhile.
@@ -60,6 +61,24 @@ pub fn Comparison.advance(edit self, shop: Shop, cart: Cart) {
 fn could_apply(offer: Offer, shop: Shop, cart: Cart) -> Bool {
   check_out(cart, shop.products, [offer], shop.pairings).steps[0].outcome is :applied
     | :saves_nothing
+}
+
+// An offer that's left out of the comparison changes nothing, wherever it stands among any others.
+pub proof fn left_out_does_nothing(shop: Shop, cart: Cart, order: [Offer], turn: Size) {
+  require turn < order.size
+  claim if could_apply(order[turn], shop, cart) returns false
+      and check_out(cart, shop.products, order, shop.pairings) returns sale {
+    sale.steps[turn].outcome != :applied and identical(sale.history[turn + 1], sale.history[turn])
+  }
+
+  if check_out(cart, shop.products, [order[turn]], shop.pairings) returns alone
+      and check_out(cart, shop.products, order, shop.pairings) returns sale {
+    prove checkout.reports(alone.steps[0], alone.history[1], alone.history[0], cart)
+      and alone.steps[0].offer == order[turn]
+    prove checkout.reports(sale.steps[turn], sale.history[turn + 1], sale.history[turn], cart)
+      and sale.steps[turn].offer == order[turn]
+    terms.going_first_is_no_worse(order[turn], cart, alone.history[0], sale.history[turn])
+  }
 }
 
 fn can_try_all(offers: Int, items: Int) -> Bool {
