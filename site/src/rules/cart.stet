@@ -21,7 +21,28 @@ pub fn Cart.size(self) -> Int { @quantities.values().sum() }
 // One entry for each single item. They're in the catalog's order, so the order in which a cart was
 // filled never changes its receipt.
 pub fn Cart.contents(self, catalog: [Product]) -> List<Product> {
+  claim every id: ProductId {
+    result.count(it => it.id == id)
+      == catalog.count(it => it.id == id) * (@quantities.get(id) else 0)
+  } by {
+    counts_each(self, catalog, id)
+  }
+
   catalog.flat_map(product => List.filled(@quantity(product.id), product))
+}
+
+proof fn counts_each(cart: Cart, catalog: [Product], id: ProductId) {
+  require every product in catalog { List.filled(cart.quantity(product.id), product) returns _ }
+  claim catalog
+      .flat_map(product => List.filled(cart.quantity(product.id), product))
+      .count(it => it.id == id)
+    == catalog.count(it => it.id == id) * cart.quantity(id)
+
+  if catalog.last() is some(last) {
+    counts_each(cart, catalog[..catalog.size - 1], id)
+    prove List.filled(cart.quantity(last.id), last).count(it => it.id == id)
+      == if last.id == id { cart.quantity(id) } else { 0 }
+  }
 }
 
 pub fn Cart.set_quantity(edit self, product: ProductId, quantity: Quantity) {

@@ -200,6 +200,14 @@ pub fn Ledger.take_off(edit self, offer: OfferId, positions: [Size], wanted: Int
   spec price = positions.sum(at => (old @items)[at].paid)
   claim total(@discounts) == total(old @discounts) + max(min(wanted, price), 0)
 
+  // Each item's share is less than a cent from its part of the discount, by price.
+  claim every at in positions {
+    (
+      ((old @items)[at].paid - @items[at].paid) * price
+        - max(min(wanted, price), 0) * (old @items)[at].paid
+    ).abs() < price
+  }
+
   prices = positions.map(at => @items[at].paid)
   cents = min(wanted, prices.sum())
   if cents <= 0 { return }
