@@ -1,6 +1,8 @@
 // A test cart: what's in it, and who brings it to the till.
 import ./catalog { Product, ProductId }
 
+part lemmas/cart
+
 pub const max_quantity = 99
 
 pub type CartId = distinct Int
@@ -29,20 +31,6 @@ pub fn Cart.contents(self, catalog: [Product]) -> List<Product> {
   }
 
   catalog.flat_map(product => List.filled(@quantity(product.id), product))
-}
-
-proof fn counts_each(cart: Cart, catalog: [Product], id: ProductId) {
-  require every product in catalog { List.filled(cart.quantity(product.id), product) returns _ }
-  claim catalog
-      .flat_map(product => List.filled(cart.quantity(product.id), product))
-      .count(it => it.id == id)
-    == catalog.count(it => it.id == id) * cart.quantity(id)
-
-  if catalog.last() is some(last) {
-    counts_each(cart, catalog[..catalog.size - 1], id)
-    prove List.filled(cart.quantity(last.id), last).count(it => it.id == id)
-      == if last.id == id { cart.quantity(id) } else { 0 }
-  }
 }
 
 pub fn Cart.set_quantity(edit self, product: ProductId, quantity: Quantity) {

@@ -5,6 +5,8 @@ import ./money
 import ./offer { OfferId }
 import ./pairings { Pairings }
 
+part lemmas/ledger
+
 pub data Saving { offer: OfferId, cents: Int }
 
 // A single item, such as one of three mugs. `paid` is its price after the offers so far.
@@ -173,18 +175,6 @@ pub spec fn Ledger.has_only_bundled(self, before: Ledger, offer: OfferId, size: 
     and every at, item in @items {
       item == before.items[at] or (before.items[at].bundled_by is none and item.bundled_by == offer)
     }
-}
-
-pub proof fn bundling_chains(
-  first: Ledger,
-  second: Ledger,
-  third: Ledger,
-  offer: OfferId,
-  size: Size,
-) {
-  require second.has_only_bundled(first, offer, size)
-    and third.has_only_bundled(second, offer, size)
-  claim third.has_only_bundled(first, offer, size)
 }
 
 // What these items cost after the offers so far.

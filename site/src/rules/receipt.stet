@@ -3,6 +3,8 @@ import ./catalog { Product }
 import ./ledger { Item, Ledger, Saving, total }
 import ./offer { OfferId }
 
+part lemmas/receipt
+
 // `savings` has one entry for each offer. `below_cost` counts the line's items that sold for less
 // than they cost the shop, and `loss` is how much less, in all.
 pub data Line {
@@ -118,16 +120,6 @@ spec fn has_added(after: Line, before: Line, item: Item) -> Bool {
       saved_by(offer, after.savings)
         == saved_by(offer, before.savings) + saved_by(offer, item.savings)
     }
-}
-
-proof fn one_more_item(after: Line, before: Line, items: [Item], at: Size) {
-  require at < items.size and items[at].product.id == before.product.id
-  require describes(before, items[..at]) and has_added(after, before, items[at])
-  claim describes(after, items[..at + 1])
-
-  spec own = items[..at].filter(item => item.product.id == before.product.id)
-  prove items[..at + 1].filter(item => item.product.id == after.product.id) == own + [items[at]]
-  prove sums_up(after, own + [items[at]])
 }
 
 fn Line.add(edit self, item: Item, ledger: Ledger) {
