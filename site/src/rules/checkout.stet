@@ -49,18 +49,8 @@ pub fn check_out(cart: Cart, products: [Product], offers: [Offer], allowed: Pair
 
   var ledger = Ledger(cart.contents(products), allowed)
   var steps = List<Step>()
-  spec start = ledger
   var history: ProofOnly<List<Ledger>> = proof_only([ledger])
   for offer in offers {
-    invariant ledger.contents() == start.contents()
-    invariant follow_on(steps, start.owed(), ledger.owed())
-    invariant every step in steps { is_deserved(step, cart, start.contents()) }
-    invariant every item in ledger.items { is_explained(item, steps) }
-    invariant history.size == steps.size + 1 and history[0].is_untouched()
-    invariant identical(history[steps.size], ledger)
-    invariant every earlier in history { earlier.contents() == start.contents() }
-    invariant every turn, step in steps { reports(step, history[turn + 1], history[turn], cart) }
-
     take_turn(edit ledger, edit steps, offer, cart)
     history = proof_only(history + [ledger])
   }

@@ -79,12 +79,13 @@ fn available(ledger: Ledger, offer: Offer, targets: [Target], least: Int = 1) ->
 
   var found = List<Size>()
   for at, item in ledger.items {
+    invariant has_no_repeats(found) and every earlier in found { earlier < at }
+
     is_wanted = item.product.is_in(targets) and not item.product.is_in(offer.exceptions)
     is_open = item.obstacle(offer.id, offer.reward.makes_bundles(), ledger.pairings) is none
     if is_wanted and is_open and item.paid >= least { found.push(at) }
   }
 
-  prove has_no_repeats(found)
   found.sort_by(at => -ledger.items[at].paid)
   prove has_no_repeats(found)
   spec sorted = found.map(at => ledger.items[at].paid)
@@ -226,7 +227,6 @@ fn sides_of(
   prove if is_due {
     to_buy.size >= count and any at in to_add { not to_buy[..count].has(at) }
   } by {
-    prove to_buy.size >= count
     prove every at, item in ledger.items {
       to_add.has(at) == terms.is_worth_adding(item, offer, extras, percent, ledger.pairings)
     }

@@ -6,6 +6,5 @@ proof fn one_more_item(after: Line, before: Line, items: [Item], at: Size) {
   claim describes(after, items[..at + 1])
 
   spec own = items[..at].filter(item => item.product.id == before.product.id)
-  prove items[..at + 1].filter(item => item.product.id == after.product.id) == own + [items[at]]
   prove sums_up(after, own + [items[at]])
 }

@@ -41,6 +41,8 @@ proof fn an_extra_is_left(
 
   if every at in to_add { to_buy[..count].has(at) } {
     prove any turn in 0..count { is_named(ledger.items[to_buy[turn]].product, extras) }
+
+    // The items that fit both sides come last, so none of those that follow is only for buying.
     prove every turn in count..to_buy.size { is_named(ledger.items[to_buy[turn]].product, extras) }
     count_within(
       ledger.items,
