@@ -90,3 +90,11 @@ test "a comparison that takes several advances misses no order" {
   // Half of $3,465.00, less each amount, or half of it if it came before the percentage.
   expect compare(shop, cart).endings.map(it => it.to_pay) == [167_750, 167_250, 162_750, 162_250]
 }
+
+test "two orders with the same total are both listed, if only one sells below cost" {
+  off_tea = Offer { ..offer_of(1, :amount_off(5.00)), targets: [:category("Drinks")] }
+  off_mug = Offer { ..offer_of(2, :amount_off(5.00)), targets: [:category("Ware")] }
+  shop = Shop { ..shop_with([off_mug, off_tea]), pairings: all_paired(:exclusive) }
+  expect compare(shop, cart_of(teas: 1, mugs: 1)).endings.map(it => (it.to_pay, it.below_cost))
+    == [(2500, 0), (2500, 1)]
+}

@@ -97,3 +97,9 @@ test "any shop comes back from its file, whatever is added or removed" (
     expect Shop.from_file(shop.to_file()) == shop
   }
 }
+
+test "a product that's removed leaves every cart" {
+  var shop = example_shop()
+  shop.remove_product(ProductId(1))
+  expect shop.carts.map(cart => cart.size()) == [5, 2, 4]
+}
