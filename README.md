@@ -21,30 +21,61 @@ It's written in Stet, whose pages are experimental. It has been tried only in Ch
     stet prove          # proves the claims
 
 In site/src, rules/ has the pricing and its claims, state/ has what's open and saved, and views/
-draws it. Start reading at rules/ledger.stet, which every discount goes through.
+draws it. Start reading at rules/ledger.stet, which every discount goes through. rules/terms.stet
+says what an offer promises, for the claims, and rules/lemmas/ has the longer proofs.
 
 ## What's proved
 
 These hold for every cart and every list of offers, whenever a receipt is worked out.
 
-- **An item used in one bundle is never used in another.** An offer that makes bundles takes nothing
-  off an item that's already in one.
+- **An item used in one bundle is never used in another.** Each item that a multibuy, bundle price
+  or add-on discounts is recorded in one of that offer's bundles, and each bundle has its full number
+  of items. Such an offer takes nothing off an item that's already in a bundle.
 - **No price falls below zero,** and no offer raises one.
 - **The savings on the items add up to the cart's discount, to the cent.** So do those on the
   receipt's lines, and the subtotal less the discount is the amount to pay.
+- Each of the shop's products is rung up as many times as the cart holds it. The offers then take
+  their turns in your order, each on what the last one left.
+- An offer takes nothing if it's switched off or a condition is unmet at its turn, and nothing from
+  an item that it doesn't cover.
 - Two offers share an item only if they're set to Stack, and never share a cart if they're set to
   Never.
-- A receipt flags exactly as many items as were sold below cost.
-- The function that spreads a discount gives each price its proportional share, to within a cent.
+- An offer that's on, has its conditions met and isn't shut out by a Never takes exactly what it
+  should off the items that are open to it, in total. An add-on is the exception: it's proved only to
+  save something, given an extra that would save a cent and enough other items to buy, not counting
+  extras that are too cheap to save one.
+- Each product has one line on the receipt. That line has its own items' quantity, price and savings
+  from each offer, the number of them sold below cost, and how much was lost on those.
+- The ledger's `take_off` gives each item its share of a discount by price, to within a cent.
+- An offer that the comparison of orders leaves out would do nothing in any order.
+- A shop whose ids are sound reads back as it was saved. A pair of offers reads the same from either
+  side, whichever way round a file lists it, and changing one pair leaves the others alone.
+
+The proofs stop at the values in rules/, and say nothing of a call that panics. No claim covers what
+the page passes to the rules, or what it draws of their answers.
 
 ## What's only tested
 
-- Whether an offer's conditions are met, which items its reward picks and how much it asks for. These
-  have worked examples, and the rewards are compared with a plain model on generated sales.
-- That each saving and flag is on the right line of the receipt, under the right offer's name.
-- The comparison of orders, the stress test, the forms, saving and Undo.
+The generated shops in rules/sales.tests have every reward and condition, offers that are off, tied
+prices, prices of a few cents and free products.
+
+- How much an add-on saves, which items go together in a bundle, and the exact cents on each item.
+  Whole checkouts are compared with a plain till, on generated shops.
+- The reason that's given for an offer not applying, the items that it's shown to have used and
+  passed over, and the order of a receipt's lines and savings.
+- That the comparison lists every total, which is checked against trying every order of up to five
+  offers. Its shorter search, for when there are too many orders, has only examples.
+- That the stress test's bargains are real, and the lowest among the carts that it says it tries.
+- That editing keeps a shop's ids sound, and that a downloaded file passes the check for unknown fields.
+- The forms, the browser's storage and Undo.
 - All that's drawn. Page tests read back the receipts, bars, lists and tables. Printing has no test.
 - That nothing overflows or panics. The largest cart tested has 1,188 items at $99,999.99.
+
+## What's checked as it runs
+
+- Amounts, counts and percentages are checked as they're typed, or read from a file.
+- A shop is refused unless its ids are sound: all different, and below its `next_id`, which fits in
+  32 bits. A file is also refused if it has an unknown field, such as a misspelled "conditions".
 
 ## How offers are applied
 
@@ -54,12 +85,14 @@ The brief leaves these open, so check them against your own till.
   cart, either after earlier offers or at shelf prices, as you choose.
 - A pair of offers is set to **Stack** (they can share an item), **Separate** (they can share only a
   cart) or **Never** (the first to apply shuts the other out). The form starts a new offer on Stack.
+  If a file lists a pair both ways round, the listing with the smaller id first counts.
 - Multibuys, bundle prices and add-ons make bundles, as many as they can, from the dearest items
   down. A multibuy gives away the cheapest in each. An add-on first uses the items that fit only one
   of its two sides. A bundled item can still get a plain discount that stacks.
 - A bundle's saving is spread over all its items by price, so a "free" item isn't flagged just for
   being the free one. Below cost is judged item by item, and exactly at cost isn't flagged.
-- A bundle that would save nothing isn't made, and an item that's already free is passed over.
+- A bundle that would save nothing isn't made, and an item that's already free is passed over. So is
+  an add-on's extra that's too cheap to save a cent.
 - A percentage is rounded once, on the total that it covers, and half a cent goes to the shopper.
 - Money is in dollars, with no tax or shipping. An amount is at most $99,999.99, and a cart holds at
   most 99 of each product.
