@@ -86,10 +86,14 @@ fn available(ledger: Ledger, offer: Offer, targets: [Target], least: Int = 1) ->
     if is_wanted and is_open and item.paid >= least { found.push(at) }
   }
 
+  spec unsorted = found.map(at => ledger.items[at].paid)
+  spec open = ledger.items.filter(item => terms.is_open(item, offer, targets, ledger.pairings))
+  prove if least == 1 { unsorted == open.map(item => item.paid) }
   found.sort_by(at => -ledger.items[at].paid)
   prove has_no_repeats(found)
   spec sorted = found.map(at => ledger.items[at].paid)
   prove if least == 1 { sorted == open_prices(ledger, offer, targets) } by {
+    prove is_permutation(sorted, unsorted)
     prove is_permutation(sorted, open_prices(ledger, offer, targets))
     permutation_sorted(sorted, open_prices(ledger, offer, targets), (a, b) => a > b)
   }

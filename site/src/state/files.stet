@@ -7,9 +7,7 @@ import ../rules/shop { Shop }
 import ./document
 import ./navigation
 
-pub fn download() {
-  Files.download(File([document.shop.to_file()], "shop.json"))
-}
+pub fn download() { Files.download(File([document.shop.to_file()], "shop.json")) }
 
 pub action open(file: File) {
   queue if running
