@@ -83,6 +83,24 @@ test "a form that's saved after another tab has emptied the shop leaves a shop t
   expect first.count(css(".alert")) == 0 and first.is_visible(opener)
 }
 
+test "an offer for a product that another tab took away doesn't cover the next one that's added" {
+  (first, second) = (open_tab("/"), open_tab("/"))
+  first.click("Add offer")
+  first.type("Name", "Coffee week")
+  first.type(role(:field, "Applies to"), "Kona roast")
+  first.click(role(:option, "Kona roast"))
+  for target in ["Shop", "Start an empty shop", "Replace"] { second.click(target) }
+  wait(1s)
+  first.click("Save offer")
+  wait(1s)
+
+  second.click("Add product")
+  for field in ["Name", "Category"] { second.type(role(:field, field), "Rake") }
+  for field in ["Shelf price ($)", "Your cost ($)"] { second.type(field, "20") }
+  second.click("Save product")
+  expect second.texts(css(".offer .reward")) == ["10% off a deleted product"]
+}
+
 // 297 drinks make 99 bundles. The coupon takes 15% of the other 1,089 prices, and then $10.00 goes.
 test "a full cart of the dearest goods is exact to the cent" {
   var shop = example_shop()
