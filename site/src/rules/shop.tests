@@ -1,4 +1,4 @@
-import random
+import random { Rng }
 import ./example { example_shop }
 import ./offer_draft { OfferDraft }
 import ./product_draft { ProductDraft }
@@ -95,6 +95,50 @@ test "any shop comes back from its file, whatever is added or removed" (
   for change in changes {
     make(change, edit shop)
     expect Shop.from_file(shop.to_file()) == shop
+  }
+}
+
+// What a hand edit or another tab can leave: offers, carts and pairs that name things which are
+// gone, and a counter that knows nothing of those.
+fn draw_pruned_shop(edit rng: Rng) -> Shop {
+  var shop = draw_shop(edit rng)
+  next_id = rng.between(1, 3)
+  shop.next_id = next_id
+  shop.products.retain(it => Int(it.id) < next_id)
+
+  // The cart and the offers move to ids below the counter, and leave their pairs behind.
+  shop.carts[0].id = CartId(0)
+  for edit offer in shop.offers { offer.id = OfferId(-Int(offer.id)) }
+  Shop.from_file(shop.to_file()) else panic("it should open")
+}
+
+test "a new product is in no cart, and has only the offers that any like it would" (seed: u64) {
+  var rng = random.new(seed)
+  var shop = draw_pruned_shop(edit rng)
+  for _ in 0..6 {
+    make(:add_product, edit shop)
+    added = shop.products[shop.products.size - 1]
+    stranger = Product { ..added, id: ProductId(1000) }
+    expect shop.carts[0].quantity(added.id) == 0
+    expect totals_with(added, shop) == totals_with(stranger, shop)
+  }
+}
+
+// What each offer alone leaves to pay, once six of the newest product are added to the cart.
+fn totals_with(newest: Product, shop: Shop) -> List<Int> {
+  var cart = copy shop.carts[0]
+  cart.set_quantity(newest.id, 6)
+  products = shop.products[..shop.products.size - 1] + [newest]
+  shop.offers.map(it => Shop { ..shop, products, offers: [it] }.check_out(cart).ledger.to_pay())
+}
+
+test "a new offer combines with none that its form didn't list" (seed: u64) {
+  var rng = random.new(seed)
+  var shop = draw_pruned_shop(edit rng)
+  for _ in 0..6 {
+    OfferDraft { name: "New", links: [] }.save(edit shop)
+    others = shop.offers.size - 1
+    expect shop.partners(shop.offers[others].id, :exclusive).size == others
   }
 }
 
