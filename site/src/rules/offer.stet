@@ -47,6 +47,17 @@ pub fn Offer.covers(self, product: Product) -> Bool {
   (product.is_in(@targets) or is_extra) and not product.is_in(@exceptions)
 }
 
+// Whatever the offer names, in any of its parts.
+pub fn Offer.all_targets(self) -> List<Target> {
+  var named = @targets + @exceptions
+  if @reward is :add_on(_, extras, _) { named.extend(extras) }
+  for condition in @conditions {
+    if condition is :contains(_, targets) { named.extend(targets) }
+  }
+
+  named
+}
+
 pub table Reward.makes_bundles(self) -> Bool {
   :percent_off(_) or :amount_off_each(_) or :amount_off(_)   => false
   :multibuy(_, _) or :bundle_price(_, _) or :add_on(_, _, _) => true

@@ -31,6 +31,9 @@ pub fn Pairings.between(self, a: OfferId, b: OfferId) -> Pairing {
   @allowed.get((low, high)) else @allowed.get((high, low)) else :exclusive
 }
 
+// The offers in each pair that's listed.
+pub fn Pairings.offers(self) -> List<OfferId> { @allowed.keys().flat_map(((a, b)) => [a, b]) }
+
 pub proof fn reads_the_same_both_ways(pairings: Pairings, a: OfferId, b: OfferId) {
   claim pairings.between(a, b) == pairings.between(b, a)
 }

@@ -85,9 +85,22 @@ pub fn Shop.coupons(self) -> List<Text> {
   codes
 }
 
+// An offer, a cart or a pair may name something that's gone, and a newcomer mustn't be taken for
+// it.
 pub fn Shop.new_id(edit self) -> Int {
+  taken = Set.of(@ids() + @named_ids())
+  while taken.has(@next_id) { @next_id += 1 }
   @next_id += 1
   @next_id - 1
+}
+
+fn Shop.named_ids(self) -> List<Int> {
+  var products = @carts.flat_map(cart => cart.quantities.keys())
+  for target in @offers.flat_map(offer => offer.all_targets()) {
+    if target is :product(id) { products.push(id) }
+  }
+
+  products.map(id => Int(id)) + @pairings.offers().map(id => Int(id))
 }
 
 // Adds the cart under a new id, with a number after its name if that's taken.
