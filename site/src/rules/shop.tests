@@ -114,13 +114,15 @@ fn draw_pruned_shop(edit rng: Rng) -> Shop {
 
 test "a new product is in no cart, and has only the offers that any like it would" (seed: u64) {
   var rng = random.new(seed)
-  var shop = draw_pruned_shop(edit rng)
-  for _ in 0..6 {
-    make(:add_product, edit shop)
-    added = shop.products[shop.products.size - 1]
-    stranger = Product { ..added, id: ProductId(1000) }
-    expect shop.carts[0].quantity(added.id) == 0
-    expect totals_with(added, shop) == totals_with(stranger, shop)
+  for _ in 0..10 {
+    var shop = draw_pruned_shop(edit rng)
+    for _ in 0..4 {
+      make(:add_product, edit shop)
+      added = shop.products[shop.products.size - 1]
+      stranger = Product { ..added, id: ProductId(1000) }
+      expect shop.carts[0].quantity(added.id) == 0
+      expect totals_with(added, shop) == totals_with(stranger, shop)
+    }
   }
 }
 
