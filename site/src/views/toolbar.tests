@@ -2,6 +2,7 @@ import random
 import test_tabs { BrowserTab, css, open_tab }
 import ../rules/example { example_shop }
 import ../rules/sales { draw_shop }
+import ../rules/shop { Shop }
 import ./reading { totals }
 
 with test_tabs
@@ -63,4 +64,13 @@ test "a generated shop is opened, outlasts a reload, and is downloaded unchanged
   tab.reload()
   from_menu(tab, "Download as a file")
   expect tab.downloads()[0].text() == text
+}
+
+test "a shop with a high counter outlasts a reload after something is added to it" {
+  tab = open_tab("/")
+  open_file(tab, Shop { ..example_shop(), next_id: 4_294_967_295 }.to_file())
+  tab.click("Replace")
+  tab.click("Add cart")
+  tab.reload()
+  expect tab.texts(css(".alert")).is_empty() and tab.count(css(".cart-summary")) == 4
 }
