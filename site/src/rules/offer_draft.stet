@@ -85,6 +85,7 @@ pub fn OfferDraft.add_condition(edit self, kind: ConditionKind) {
 // Fails with advice on the first thing that's missing.
 pub fn OfferDraft.save(self, edit shop: Shop) {
   claim if fails { identical(shop, old shop) }
+  claim if (old shop).has_sound_ids() { shop.has_sound_ids() }
 
   name = unicode.trim(@name)
   if name.is_empty() { fail Incomplete { advice: "Give the offer a name." } }

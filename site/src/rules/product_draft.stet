@@ -21,6 +21,7 @@ pub fn ProductDraft.of(product: Product) -> ProductDraft {
 
 pub fn ProductDraft.save(self, edit shop: Shop) {
   claim if fails { identical(shop, old shop) }
+  claim if (old shop).has_sound_ids() { shop.has_sound_ids() }
 
   name = unicode.trim(@name)
   others = shop.products.filter(it => it.id != @id)

@@ -50,7 +50,7 @@ pub proof fn reads_back(shop: Shop) {
   claim Shop.from_json(json.encode(shop)) == shop
 }
 
-fn Shop.has_sound_ids(self) -> Bool {
+pub fn Shop.has_sound_ids(self) -> Bool {
   ids = @ids()
   Set.of(ids).size == ids.size and ids.all(id => id < @next_id) and u32.of(@next_id) is not none
 }
@@ -105,6 +105,8 @@ fn Shop.named_ids(self) -> List<Int> {
 
 // Adds the cart under a new id, with a number after its name if that's taken.
 pub fn Shop.add_cart(edit self, cart: Cart) {
+  claim if (old self).has_sound_ids() { @has_sound_ids() }
+
   var name = cart.name, number = 1
   while @carts.any(it => it.name == name) {
     number += 1

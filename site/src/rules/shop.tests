@@ -98,6 +98,15 @@ test "any shop comes back from its file, whatever is added or removed" (
   }
 }
 
+test "a shop that opens still does after any changes, whatever its counter" (changes: [Change; 6]) {
+  next_id = each(Int.min_value(), 0, 33, 34, 4_294_967_295, Int.max_value())
+  var shop = Shop.from_file(Shop { ..example_shop(), next_id }.to_file()) else return
+  for change in changes {
+    make(change, edit shop)
+    expect Shop.from_file(shop.to_file()) == shop
+  }
+}
+
 // What a hand edit or another tab can leave: offers, carts and pairs that name things which are
 // gone, and a counter that knows nothing of those.
 fn draw_pruned_shop(edit rng: Rng) -> Shop {
