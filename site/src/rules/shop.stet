@@ -38,7 +38,7 @@ pub fn Shop.from_file(text: Str) -> Shop? {
   Shop.from_json(text)
 }
 
-// The text may have been edited by hand, so it's refused if its ids clash or could come to.
+// The text may have been edited by hand, so it's refused if its ids clash.
 pub fn Shop.from_json(text: Str) -> Shop? {
   shop = try json.try_decode<Shop>(text)
   if shop.has_sound_ids() { shop } else { none }
@@ -51,8 +51,30 @@ pub proof fn reads_back(shop: Shop) {
 }
 
 pub fn Shop.has_sound_ids(self) -> Bool {
-  ids = @ids()
-  Set.of(ids).size == ids.size and ids.all(id => id < @next_id) and u32.of(@next_id) is not none
+  claim result == every id: Int { @holders(id) <= 1 }
+
+  var seen = Set<Int>()
+  for at, id in @ids() {
+    invariant every other: Int {
+      @ids()[..at].count(it => it == other) == Int(seen.has(other))
+    }
+
+    if seen.has(id) {
+      prove @holders(id) > 1
+      return false
+    }
+
+    seen.add(id)
+  }
+
+  true
+}
+
+// How many products, offers and carts have this id.
+pub spec fn Shop.holders(self, id: Int) -> Int {
+  @products.count(it => Int(it.id) == id)
+    + @offers.count(it => Int(it.id) == id)
+    + @carts.count(it => Int(it.id) == id)
 }
 
 fn Shop.ids(self) -> List<Int> {
@@ -88,10 +110,15 @@ pub fn Shop.coupons(self) -> List<Text> {
 // An offer, a cart or a pair may name something that's gone, and a newcomer mustn't be taken for
 // it.
 pub fn Shop.new_id(edit self) -> Int {
+  claim @holders(result) == 0 and identical(self, Shop { ..old self, next_id: @next_id })
+
   taken = Set.of(@ids() + @named_ids())
-  while taken.has(@next_id) { @next_id += 1 }
-  @next_id += 1
-  @next_id - 1
+
+  // A file's counter can be anything, so it's held far from where it would overflow.
+  var id = min(@next_id, Int.max_value() / 2)
+  while taken.has(id) { id += 1 }
+  @next_id = id + 1
+  id
 }
 
 fn Shop.named_ids(self) -> List<Int> {

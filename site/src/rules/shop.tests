@@ -11,7 +11,6 @@ test "a shop whose ids clash is refused" {
   var shop = example_shop()
   shop.products[1].id = shop.products[0].id
   expect Shop.from_json(json.encode(shop)) is none
-  expect Shop.from_json(json.encode(Shop { ..example_shop(), next_id: 33 })) is none
 }
 
 test "a shop with a negative price is refused" {
@@ -71,6 +70,7 @@ test "a file with each reward and condition that the example lacks still opens" 
 type Change = add_product | add_offer | copy_cart | remove_product(u8) | remove_offer(u8)
 
 fn make(change: Change, edit shop: Shop) {
+  ids = shop.ids()
   match change {
     :add_product => ProductDraft {
       name: "New {shop.next_id}",
@@ -80,8 +80,8 @@ fn make(change: Change, edit shop: Shop) {
     }.save(edit shop)
     :add_offer => OfferDraft { ..OfferDraft.blank(shop), name: "New" }.save(edit shop)
     :copy_cart => shop.add_cart(copy shop.carts[0])
-    :remove_product(die) => shop.remove_product(ProductId(die % shop.next_id))
-    :remove_offer(die) => shop.remove_offer(OfferId(die % shop.next_id))
+    :remove_product(die) => shop.remove_product(ProductId(ids[die % ids.size]))
+    :remove_offer(die) => shop.remove_offer(OfferId(ids[die % ids.size]))
   }
 }
 
@@ -98,9 +98,10 @@ test "any shop comes back from its file, whatever is added or removed" (
   }
 }
 
-test "a shop that opens still does after any changes, whatever its counter" (changes: [Change; 6]) {
+test "a shop opens before and after any changes, whatever its counter" (changes: [Change; 6]) {
   next_id = each(Int.min_value(), 0, 33, 34, 4_294_967_295, Int.max_value())
-  var shop = Shop.from_file(Shop { ..example_shop(), next_id }.to_file()) else return
+  var shop =
+    Shop.from_file(Shop { ..example_shop(), next_id }.to_file()) else panic("it should open")
   for change in changes {
     make(change, edit shop)
     expect Shop.from_file(shop.to_file()) == shop
