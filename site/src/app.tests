@@ -49,6 +49,43 @@ test "two tabs keep each other's changes, even with a form open" {
   expect totals(first)[2] == "$47.30" and first.is_disabled("Undo")
 }
 
+test "saving an offer's form keeps a pair that another tab has changed" {
+  (first, second) = (open_tab("/"), open_tab("/"))
+  first.click("Edit Welcome coupon")
+  first.type("Name", "Hello")
+  for target in ["Edit Big basket", "Welcome coupon: Never", "Save offer"] { second.click(target) }
+  wait(1s)
+  first.click("Save offer")
+  expect totals(first)[2] == "$57.50" and first.texts(css(".offer h3"))[2] == "Hello"
+}
+
+test "if two tabs edit the same offer, both versions are kept" {
+  (first, second) = (open_tab("/"), open_tab("/"))
+  for tab in [first, second] { tab.click("Edit Welcome coupon") }
+  second.type("Percentage", "20")
+  second.click("Save offer")
+  wait(1s)
+  first.type("Name", "Hello")
+  first.press("enter")
+  rewards = first.texts(css(".offer .reward"))
+  expect rewards[2] == "20% off the whole shop" and rewards[5] == "15% off the whole shop"
+}
+
+test "if two tabs edit the same product, both versions are kept" {
+  (first, second) = (open_tab("/"), open_tab("/"))
+  for tab in [first, second] {
+    for target in ["Products", "Edit Jam"] { tab.click(target) }
+  }
+
+  second.type("Shelf price ($)", "8.88")
+  second.click("Save product")
+  wait(1s)
+  first.type("Name", "Jelly")
+  first.press("enter")
+  prices = first.texts(css("tbody td:nth-child(3)"))
+  expect prices[7] == "$8.88" and prices[12] == "$6.50"
+}
+
 test "a damaged save is reported" {
   tab = open_tab("/")
   tab.store(:local, "shop", "[1, 2")
