@@ -154,6 +154,58 @@ test "a new offer combines with none that its form didn't list" (seed: u64) {
   }
 }
 
+// Another tab's work: some of the shop as it was, and the rest replaced under the same ids.
+fn draw_changed(edit rng: Rng, take shop: Shop) -> Shop {
+  other = draw_shop(edit rng)
+  if rng.chance(0.2) { return other }
+  if rng.chance(0.5) { shop.pairings = other.pairings }
+  for at, product in other.products {
+    if at < shop.products.size and rng.chance(0.5) {
+      shop.products[at] = Product { ..product, id: shop.products[at].id }
+    }
+  }
+
+  for at, offer in other.offers {
+    if at < shop.offers.size and rng.chance(0.5) {
+      shop.offers[at] = Offer { ..offer, id: shop.offers[at].id }
+    }
+  }
+
+  shop
+}
+
+test "a product's form replaces only what it opened with" (seed: u64) {
+  var rng = random.new(seed)
+  opened = draw_shop(edit rng)
+  theirs = draw_changed(edit rng, opened)
+  var shop = copy theirs
+  ProductDraft { ..ProductDraft.of(opened.products[0]), name: "Mine" }.save(edit shop)
+  expect shop.products.count(it => it.name == "Mine") == 1
+  expect shop.products.filter(it => it.name != "Mine")
+    == theirs.products.filter(it => it != opened.products[0])
+}
+
+test "an offer's form replaces only what it opened with, and no pair that it left alone" (
+  seed: u64,
+) {
+  var rng = random.new(seed)
+  opened = draw_shop(edit rng)
+  original = opened.offers.first() else return
+  theirs = draw_changed(edit rng, opened)
+  var shop = copy theirs
+  OfferDraft { ..OfferDraft.of(original, opened), name: "Mine" }.save(edit shop)
+  expect shop.offers.count(it => it.name == "Mine") == 1
+
+  // The form has no switch, so it can still replace an offer that was only turned on or off.
+  expect shop.offers.filter(it => it.name != "Mine")
+    == theirs.offers.filter(it => it != Offer { ..original, is_on: it.is_on })
+  for a in theirs.offers {
+    for b in theirs.offers {
+      expect shop.pairings.between(a.id, b.id) == theirs.pairings.between(a.id, b.id)
+    }
+  }
+}
+
 test "a product that's removed leaves every cart" {
   var shop = example_shop()
   shop.remove_product(ProductId(1))
