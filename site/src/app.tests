@@ -62,9 +62,11 @@ test "saving an offer's form keeps a pair that another tab has changed" {
 test "if two tabs edit the same offer, both versions are kept" {
   (first, second) = (open_tab("/"), open_tab("/"))
   for tab in [first, second] { tab.click("Edit Welcome coupon") }
+  expect first.is_visible("Delete offer") and first.count(css(".alert")) == 0
   second.type("Percentage", "20")
   second.click("Save offer")
   wait(1s)
+  expect not first.is_visible("Delete offer") and first.has_text(css(".alert"), "as a new one")
   first.type("Name", "Hello")
   first.press("enter")
   rewards = first.texts(css(".offer .reward"))
@@ -80,6 +82,7 @@ test "if two tabs edit the same product, both versions are kept" {
   second.type("Shelf price ($)", "8.88")
   second.click("Save product")
   wait(1s)
+  expect not first.is_visible("Delete product") and first.has_text(css(".alert"), "as a new one")
   first.type("Name", "Jelly")
   first.press("enter")
   prices = first.texts(css("tbody td:nth-child(3)"))

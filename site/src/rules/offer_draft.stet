@@ -43,11 +43,11 @@ pub data ConditionDraft {
   targets: List<Target> = [],
 }
 
-pub data Link { key other: OfferId, pairing: Pairing }
+// `original` is what the form opened with, here and below. A new offer has none.
+pub data Link { key other: OfferId, pairing: Pairing, original: Pairing? = none }
 
-// A new offer has no id until it's saved.
 pub data OfferDraft {
-  id: OfferId? = none,
+  original: Offer? = none,
   name: Text = "",
   reward: RewardDraft = RewardDraft {},
   targets: List<Target> = [:everything],
@@ -64,7 +64,7 @@ pub fn OfferDraft.blank(shop: Shop) -> OfferDraft {
 pub fn OfferDraft.of(offer: Offer, shop: Shop) -> OfferDraft {
   others = shop.offers.map(it => it.id).filter(id => id != offer.id)
   OfferDraft {
-    id: offer.id,
+    original: offer,
     name: offer.name,
     reward: reward_draft(offer.reward),
     targets: offer.targets,
@@ -73,8 +73,19 @@ pub fn OfferDraft.of(offer: Offer, shop: Shop) -> OfferDraft {
       offer.conditions.size,
       at => condition_draft(at, offer.conditions[at]),
     ),
-    links: others.map(other => Link { other, pairing: shop.pairings.between(offer.id, other) }),
+    links: others.map(other => {
+      pairing = shop.pairings.between(offer.id, other)
+      Link { other, pairing, original: pairing }
+    }),
   }
+}
+
+// The offer that a save would replace. There's none once another tab has edited or removed it.
+pub fn OfferDraft.replaces(self, shop: Shop) -> Offer? {
+  original = try @original
+  current = try shop.offer(original.id)
+  is_unedited = current == Offer { ..original, is_on: current.is_on }
+  if is_unedited { current } else { none }
 }
 
 pub fn OfferDraft.add_condition(edit self, kind: ConditionKind) {
@@ -96,10 +107,10 @@ pub fn OfferDraft.save(self, edit shop: Shop) {
 
   conditions = @conditions.map(condition => condition.finish())
 
-  // Another tab may have removed the offer, and then its id is no longer reserved.
-  id = shop.offers.first_where(it => it.id == @id)?.id else OfferId(shop.new_id())
-  color = shop.offer(id)?.color else least_used_color(shop)
-  is_on = shop.offer(id)?.is_on else true
+  replaced = @replaces(shop)
+  id = replaced?.id else OfferId(shop.new_id())
+  color = replaced?.color else least_used_color(shop)
+  is_on = replaced?.is_on else true
   shop.put_offer(Offer {
     id,
     name,
@@ -112,6 +123,8 @@ pub fn OfferDraft.save(self, edit shop: Shop) {
   })
 
   for link in @links {
+    // A pair that the form left alone may have been changed in another tab.
+    if replaced is not none and link.pairing == link.original { continue }
     if shop.offer(link.other) is not none { shop.pairings.set(id, link.other, link.pairing) }
   }
 }

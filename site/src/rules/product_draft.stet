@@ -5,8 +5,9 @@ import ./form { Incomplete, filled }
 import ./money { Price }
 import ./shop { Shop }
 
+// `original` is what the form opened with. A new product has none.
 pub data ProductDraft {
-  id: ProductId? = none,
+  original: Product? = none,
   emoji: Text = "📦",
   name: Text = "",
   category: Text = "",
@@ -15,8 +16,13 @@ pub data ProductDraft {
 }
 
 pub fn ProductDraft.of(product: Product) -> ProductDraft {
-  Product { id, emoji, name, category, price, cost } = product
-  ProductDraft { id, emoji, name, category, price, cost }
+  Product { emoji, name, category, price, cost, .. } = product
+  ProductDraft { original: product, emoji, name, category, price, cost }
+}
+
+// The product that a save would replace. There's none once another tab has edited or removed it.
+pub fn ProductDraft.replaces(self, shop: Shop) -> Product? {
+  shop.products.first_where(it => it == @original)
 }
 
 pub fn ProductDraft.save(self, edit shop: Shop) {
@@ -24,7 +30,7 @@ pub fn ProductDraft.save(self, edit shop: Shop) {
   claim if (old shop).has_sound_ids() { shop.has_sound_ids() }
 
   name = unicode.trim(@name)
-  others = shop.products.filter(it => it.id != @id)
+  others = shop.products.filter(it => it != @original)
   if name.is_empty() { fail Incomplete { advice: "Give the product a name." } }
   if others.any(it => is_same_name(it.name, name)) {
     fail Incomplete { advice: "Another product has that name." }
@@ -38,8 +44,7 @@ pub fn ProductDraft.save(self, edit shop: Shop) {
   price = filled(@price, "the price")
   cost = filled(@cost, "what it costs you")
 
-  // Another tab may have removed the product, and then its id is no longer reserved.
-  id = shop.products.first_where(it => it.id == @id)?.id else ProductId(shop.new_id())
+  id = @replaces(shop)?.id else ProductId(shop.new_id())
   shop.put_product(Product { id, emoji: unicode.trim(@emoji), name, category, price, cost })
 }
 

@@ -9,6 +9,8 @@ pub view OfferEditor(start: OfferDraft, on.close) {
   var draft = start
   var advice = ""
 
+  live replaced = @draft.replaces(document.shop)
+
   fn save() {
     document.change(shop => @draft.save(edit shop)) catch incomplete {
       @advice = incomplete.advice
@@ -23,7 +25,7 @@ pub view OfferEditor(start: OfferDraft, on.close) {
     on.close()
   }
 
-  title = if start.id is none { "New offer" } else { "Edit offer" }
+  title = if start.original is none { "New offer" } else { "Edit offer" }
 
   <dialog.AlertDialog class="editor" aria-label={title} on.close={on.close()}>
     <form on.submit={save()} on.input={@advice = ""}>
@@ -41,8 +43,15 @@ pub view OfferEditor(start: OfferDraft, on.close) {
       <ConditionFields draft={edit @draft}/>
       if not @draft.links.is_empty() { <LinkFields links={edit @draft.links}/> }
       <footer>
-        if start.id is some(id) {
-          <button type="button" class="ghost danger" on.click={remove(id)}>"Delete offer"</button>
+        if start.original is not none and @replaced is none {
+          <p class="alert warning" role="alert">
+            "Another tab has changed or deleted this offer, so saving will add yours as a new one."
+          </p>
+        }
+        if @replaced is some(offer) {
+          <button type="button" class="ghost danger" on.click={remove(offer.id)}>
+            "Delete offer"
+          </button>
         }
         <p class="advice danger" role="alert">{@advice}</p>
         <button type="button" on.click={on.close()}>"Cancel"</button>

@@ -9,6 +9,7 @@ pub view ProductEditor(start: ProductDraft, on.close) {
   var draft = start
   var advice = ""
 
+  live replaced = @draft.replaces(document.shop)
   live categories =
     document.shop.categories().filter(it => text_search.contains(it, @draft.category))
 
@@ -26,7 +27,7 @@ pub view ProductEditor(start: ProductDraft, on.close) {
     on.close()
   }
 
-  title = if start.id is none { "New product" } else { "Edit product" }
+  title = if start.original is none { "New product" } else { "Edit product" }
 
   <dialog.AlertDialog class="editor" aria-label={title} on.close={on.close()}>
     <form on.submit={save()} on.input={@advice = ""}>
@@ -52,8 +53,15 @@ pub view ProductEditor(start: ProductDraft, on.close) {
         <label>"Emoji" <input autocomplete="off" value={edit @draft.emoji}/></label>
       </div>
       <footer>
-        if start.id is some(id) {
-          <button type="button" class="ghost danger" on.click={remove(id)}>"Delete product"</button>
+        if start.original is not none and @replaced is none {
+          <p class="alert warning" role="alert">
+            "Another tab has changed or deleted this product, so saving will add yours as a new one."
+          </p>
+        }
+        if @replaced is some(product) {
+          <button type="button" class="ghost danger" on.click={remove(product.id)}>
+            "Delete product"
+          </button>
         }
         <p class="advice danger" role="alert">{@advice}</p>
         <button type="button" on.click={on.close()}>"Cancel"</button>
