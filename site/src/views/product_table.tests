@@ -64,3 +64,19 @@ test "an offer warns when the last of its products is deleted" {
 
   expect tab.texts(css(".offer.color-pink .warning")) == ["It covers none of your products."]
 }
+
+test "a category that's restocked gets its offers back, however it's typed" {
+  tab = open_tab("/")
+  tab.click(role(:tab, "Products"))
+  for name in ["Skillet", "Bowl", "Scoop"] {
+    tab.click("Edit {name}")
+    tab.click("Delete product")
+  }
+
+  tab.click("Add product")
+  tab.type("Name", "Pan")
+  tab.type(role(:field, "Category"), "kitchen")
+  for field in ["Shelf price ($)", "Your cost ($)"] { tab.type(field, "20") }
+  tab.click("Save product")
+  expect tab.count(css("td [aria-label='Welcome coupon, Big basket and Kitchen club']")) == 1
+}

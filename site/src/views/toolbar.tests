@@ -74,3 +74,10 @@ test "a shop with a high counter outlasts a reload after something is added to i
   tab.reload()
   expect tab.texts(css(".alert")).is_empty() and tab.count(css(".cart-summary")) == 4
 }
+
+test "a file's coupon in small letters still works after its offer has been saved" {
+  tab = open_tab("/")
+  open_file(tab, example_shop().to_file().replace("WELCOME15", "welcome15"))
+  for target in ["Replace", "Edit Welcome coupon", "Save offer"] { tab.click(target) }
+  expect totals(tab)[2] == "$47.50"
+}
