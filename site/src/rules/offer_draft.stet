@@ -2,7 +2,7 @@
 // another kind loses nothing, and any of them may be blank.
 import unicode
 import ./catalog { Target }
-import ./form { Incomplete, filled }
+import ./form { Incomplete, filled, known_spelling }
 import ./money { Percent, Price }
 import ./offer { Basis, Color, Condition, Count, Offer, OfferId, Reward }
 import ./pairings { Pairing }
@@ -105,7 +105,7 @@ pub fn OfferDraft.save(self, edit shop: Shop) {
     fail Incomplete { advice: "Choose what the offer applies to." }
   }
 
-  conditions = @conditions.map(condition => condition.finish())
+  conditions = @conditions.map(condition => condition.finish(shop))
 
   replaced = @replaces(shop)
   id = replaced?.id else OfferId(shop.new_id())
@@ -170,12 +170,12 @@ fn RewardDraft.finish(self) -> Reward {
   }
 }
 
-fn ConditionDraft.finish(self) -> Condition {
+fn ConditionDraft.finish(self, shop: Shop) -> Condition {
   match @kind {
     :coupon => {
-      code = unicode.upper(unicode.trim(@code))
+      code = unicode.trim(@code)
       if code.is_empty() { fail Incomplete { advice: "Fill in the coupon's code." } }
-      :coupon(code)
+      :coupon(known_spelling(code, shop.coupons()) else unicode.upper(code))
     }
     :spend => :spend(filled(@least, "how much to spend"), @basis)
     :contains => {

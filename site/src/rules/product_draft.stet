@@ -1,7 +1,7 @@
 // A product while it's in the form.
 import unicode
 import ./catalog { Product, ProductId }
-import ./form { Incomplete, filled }
+import ./form { Incomplete, filled, is_same_name, known_spelling }
 import ./money { Price }
 import ./shop { Shop }
 
@@ -39,13 +39,10 @@ pub fn ProductDraft.save(self, edit shop: Shop) {
   typed = unicode.trim(@category)
   if typed.is_empty() { fail Incomplete { advice: "Give the product a category." } }
 
-  // Otherwise "drinks" would be a new category, which the offers on "Drinks" would miss.
-  category: Text = shop.categories().first_where(it => is_same_name(it, typed)) else typed
+  category: Text = known_spelling(typed, shop.categories()) else typed
   price = filled(@price, "the price")
   cost = filled(@cost, "what it costs you")
 
   id = @replaces(shop)?.id else ProductId(shop.new_id())
   shop.put_product(Product { id, emoji: unicode.trim(@emoji), name, category, price, cost })
 }
-
-fn is_same_name(a: Str, b: Str) -> Bool { unicode.name_key(a) == unicode.name_key(b) }

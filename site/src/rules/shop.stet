@@ -153,8 +153,14 @@ pub fn Shop.put_offer(edit self, offer: Offer) {
   }
 }
 
+// The products' categories, and then any others that an offer still names, each once.
 pub fn Shop.categories(self) -> List<Text> {
-  tally(@products.map(product => product.category)).map(it => it.thing)
+  var names = @products.map(product => product.category)
+  for target in @offers.flat_map(offer => offer.all_targets()) {
+    if target is :category(name) { names.push(name) }
+  }
+
+  tally(names).map(it => it.thing)
 }
 
 pub fn Shop.remove_offer(edit self, id: OfferId) {
