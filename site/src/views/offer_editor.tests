@@ -80,6 +80,14 @@ test "a half-filled form says what's missing, and keeps what was typed" {
   expect tab.value("Name") == "Half done" and tab.count(css(".offer")) == 5
 }
 
+test "a name that's typed but not picked holds up the form" {
+  tab = open_tab("/")
+  tab.click("Edit Three for two")
+  tab.type(role(:field, "Except"), "Kona roast")
+  tab.click("Save offer")
+  expect tab.is_visible("Save offer") and tab.value(role(:field, "Except")) == "Kona roast"
+}
+
 test "canceling forgets the edit" {
   tab = open_tab("/")
   tab.click("Edit Welcome coupon")
