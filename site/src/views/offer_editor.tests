@@ -88,6 +88,24 @@ test "a name that's typed but not picked holds up the form" {
   expect tab.is_visible("Save offer") and tab.value(role(:field, "Except")) == "Kona roast"
 }
 
+test "the form isn't saved while any of its pickers has text, and is once that's cleared" {
+  tab = open_tab("/")
+  tab.click("Edit Half-price treat")
+  tab.click("Items in the cart")
+  pick(tab, "From", "Jam")
+  pickers = ["Buy from", "Add-on from", "Except", "From"]
+  expect tab.count(css(".picker")) == pickers.size
+  for picker in pickers {
+    tab.type(role(:field, picker), "Honye")
+    tab.press("enter")
+    expect tab.is_visible("Save offer")
+    tab.type(role(:field, picker), "")
+  }
+
+  tab.press_in("Name", "enter")
+  expect tab.is_visible("With 1 or more from Jam")
+}
+
 test "canceling forgets the edit" {
   tab = open_tab("/")
   tab.click("Edit Welcome coupon")
