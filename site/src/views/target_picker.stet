@@ -4,7 +4,8 @@ import ../rules/catalog { Target }
 import ../rules/wording
 import ../state/document
 
-// A field for any mix of categories and products.
+// A field for any mix of categories and products. Its pattern stops the form while there's text that
+// hasn't been picked, which a save would drop.
 pub view TargetPicker(label: Str, edit targets: List<Target>, offers_everything: Bool = true) {
   var search = ""
 
@@ -28,6 +29,8 @@ pub view TargetPicker(label: Str, edit targets: List<Target>, offers_everything:
     <combobox.MultiSelect
       aria-label={label}
       placeholder="Category or product"
+      pattern=" *"
+      title="Pick from the list, or clear what you've typed."
       chosen={@targets.map(it => option_for(it))}
       options={@choices
         .map(it => option_for(it))
