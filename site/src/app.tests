@@ -13,6 +13,13 @@ test "changes outlast a reload" {
   expect totals(tab) == ["$69.50", "−$22.20", "$47.30"]
 }
 
+// A test can't kill its browser. Of the storage areas, only :unsent outlasts that.
+test "a change is saved where it outlasts a crash" {
+  tab = open_tab("/")
+  tab.click("Add cart")
+  expect (tab.stored(:unsent, "shop") else "").contains("New cart")
+}
+
 test "Undo and Redo go one change at a time, by button or by key" {
   tab = open_tab("/")
   tab.click("Big basket is on")
