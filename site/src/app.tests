@@ -1,5 +1,5 @@
 import json
-import test_tabs { css, open_tab, role, wait }
+import test_tabs { TabStorageArea, css, open_tab, role, wait }
 import ./rules/example { example_shop }
 import ./views/reading { totals }
 
@@ -18,6 +18,26 @@ test "a change is saved where it outlasts a crash" {
   tab = open_tab("/")
   tab.click("Add cart")
   expect (tab.stored(:unsent, "shop") else "").contains("New cart")
+}
+
+test "a shop that an earlier version saved is carried on" {
+  var shop = example_shop()
+  shop.offers[3].is_on = false
+  tab = open_tab("/")
+  tab.store(:local, "shop", json.encode(shop))
+  tab.reload()
+  expect totals(tab)[2] == "$57.50"
+  tab.click("Remove one Bowl")
+  tab.reload()
+  expect totals(tab)[2] == "$47.30"
+}
+
+test "with no room to save, the page says so and goes on working" {
+  tab = open_tab("/")
+  tab.set_storage_full(true)
+  tab.click("Big basket is on")
+  tab.click("Remove one Bowl")
+  expect tab.has_text(role(:alert), "couldn't be saved") and totals(tab)[2] == "$47.30"
 }
 
 test "Undo and Redo go one change at a time, by button or by key" {
@@ -98,7 +118,7 @@ test "if two tabs edit the same product, both versions are kept" {
 
 test "a damaged save is reported" {
   tab = open_tab("/")
-  tab.store(:local, "shop", "[1, 2")
+  tab.store(each(TabStorageArea.unsent, :local), "shop", "[1, 2")
   tab.reload()
   expect tab.has_text(css(".alert"), "couldn't be read") and totals(tab)[2] == "$47.50"
 }

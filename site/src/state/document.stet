@@ -6,16 +6,22 @@ import ../rules/shop { Shop }
 
 var history = undo.History<Shop>.new()
 
-// Undo would erase what another tab has just done, so its change clears the history.
+// This area outlasts a crash of the browser. Undo would erase what another tab has just done, so
+// its change clears the history.
 live saved = storage.slot(
   "shop",
   example_shop(),
   from_text: Shop.from_json,
+  area: :unsent,
   on.outside_change: @history.clear(),
 )
 
-pub live shop = @saved.value
-pub live is_unreadable = @saved.is_unreadable
+// Earlier versions of the page saved the shop here. It stands in until the next change.
+live earlier = storage.slot("shop", example_shop(), from_text: Shop.from_json)
+live has_saved = @saved.found is not none or @saved.is_unreadable
+
+pub live shop = if @has_saved { @saved.value } else { @earlier.value }
+pub live is_unreadable = if @has_saved { @saved.is_unreadable } else { @earlier.is_unreadable }
 pub live can_undo = @history.can_undo()
 pub live can_redo = @history.can_redo()
 

@@ -4,8 +4,8 @@ import ../rules/catalog { Target }
 import ../rules/wording
 import ../state/document
 
-// A field for any mix of categories and products. Its pattern stops the form while there's text that
-// hasn't been picked, which a save would drop.
+// A field for any mix of categories and products. Its pattern stops the form while there's text
+// that hasn't been picked, which a save would drop.
 pub view TargetPicker(label: Str, edit targets: List<Target>, offers_everything: Bool = true) {
   var search = ""
 
