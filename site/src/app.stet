@@ -6,6 +6,7 @@ import widgets/toasts
 import widgets/tooltips
 import ./state/document
 import ./state/navigation { Screen }
+import ./views/leave_guard { LeaveGuard }
 import ./views/offer_list { OfferList }
 import ./views/order_list { OrderList }
 import ./views/pairing_grid { PairingGrid }
@@ -64,6 +65,7 @@ view Page() {
         </tabs.Panel>
       </main>
     </div>
+    if document.is_unsaved { <LeaveGuard/> }
     <dialog.ConfirmDialog/>
     <toasts.ToastList/>
     <tooltips.Tooltips/>

@@ -40,18 +40,17 @@ test "with no room to save, the page says so and goes on working" {
   expect tab.has_text(role(:alert), "couldn't be saved") and totals(tab)[2] == "$47.30"
 }
 
-// A test's tab answers no when it's asked whether to leave.
 test "the browser asks before it leaves a form that has changes, and only then" {
   opener = each("Add offer", "Edit Big basket", "Add product", "Edit Jam")
   tab = open_tab("/")
   for target in ["Products", opener] { tab.click(target) }
   tab.reload()
-  expect not tab.is_visible("Cancel")
+  expect tab.browser_messages().is_empty()
 
   for target in ["Products", opener] { tab.click(target) }
   tab.type("Name", "Half done")
   tab.reload()
-  expect tab.is_visible("Cancel") and tab.value("Name") == "Half done"
+  expect tab.browser_messages() == ["Leave site?"]
 }
 
 test "the browser asks before it leaves a change that couldn't be saved" {
@@ -59,12 +58,14 @@ test "the browser asks before it leaves a change that couldn't be saved" {
   tab.set_storage_full(true)
   tab.click("Big basket is on")
   tab.reload()
-  expect totals(tab)[2] == "$57.50"
+  expect tab.browser_messages() == ["Leave site?"]
 
+  // The first save that works has the earlier change too.
+  tab.click("Big basket is on")
   tab.set_storage_full(false)
   tab.click("Remove one Bowl")
   tab.reload()
-  expect totals(tab)[2] == "$47.30" and tab.is_disabled("Undo")
+  expect totals(tab)[2] == "$47.30" and tab.browser_messages().size == 1
 }
 
 test "Undo and Redo go one change at a time, by button or by key" {

@@ -22,6 +22,7 @@ live has_saved = @saved.found is not none or @saved.is_unreadable
 
 pub live shop = if @has_saved { @saved.value } else { @earlier.value }
 pub live is_unreadable = if @has_saved { @saved.is_unreadable } else { @earlier.is_unreadable }
+pub live is_unsaved = @saved.has_failed
 pub live can_undo = @history.can_undo()
 pub live can_redo = @history.can_redo()
 

@@ -2,6 +2,7 @@ import widgets/dialog
 import ../rules/offer { OfferId }
 import ../rules/offer_draft { OfferDraft }
 import ../state/document
+import ./leave_guard { LeaveGuard }
 import ./offer_fields { ConditionFields, LinkFields, RewardFields }
 
 // This is an AlertDialog so that a stray click outside doesn't throw away a half-filled form.
@@ -59,4 +60,5 @@ pub view OfferEditor(start: OfferDraft, on.close) {
       </footer>
     </form>
   </dialog.AlertDialog>
+  if @draft != start { <LeaveGuard/> }
 }

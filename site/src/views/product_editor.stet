@@ -4,6 +4,7 @@ import widgets/dialog
 import ../rules/catalog { ProductId }
 import ../rules/product_draft { ProductDraft }
 import ../state/document
+import ./leave_guard { LeaveGuard }
 
 pub view ProductEditor(start: ProductDraft, on.close) {
   var draft = start
@@ -69,4 +70,5 @@ pub view ProductEditor(start: ProductDraft, on.close) {
       </footer>
     </form>
   </dialog.AlertDialog>
+  if @draft != start { <LeaveGuard/> }
 }
