@@ -68,3 +68,12 @@ test "deleting every cart leaves a way to start again" {
   tab.click("Add cart")
   expect cart_names(tab) == ["New cart"]
 }
+
+test "a long name can be read on the shelf without a pointer" {
+  name = "Organic strawberry preserve, large"
+  tab = open_tab("/")
+  for target in ["Products", "Edit Jam"] { tab.click(target) }
+  tab.type("Name", name)
+  for target in ["Save product", "Carts"] { tab.click(target) }
+  expect not tab.overflows_horizontally(css(".tile strong", text: name))
+}

@@ -1,4 +1,4 @@
-import test_tabs { css, open_tab }
+import test_tabs { css, open_tab, wait }
 import ./reading { open_cart }
 
 with test_tabs
@@ -39,4 +39,14 @@ test "a product that costs more than its price keeps its cost mark on the bar" {
   for target in ["Save product", "Carts", "Add cart", "Add one Jam"] { tab.click(target) }
   expect tab.attribute(css(".below-cost .paid"), "style") == "width: 50%;"
   expect tab.attribute(css(".below-cost .cost"), "style") == "left: 100%;"
+}
+
+// The receipt only has these for both House blends together.
+test "the keyboard can find out what each offer takes from an item" {
+  tab = open_tab("/")
+  tab.press_in("Add one Scoop", "tab")
+  wait(1s)
+  expect tab.texts(css("[role=tooltip]")) == [
+    "Three for two takes $4.26. Welcome coupon takes $1.47. Big basket takes $1.44. Your cost is $6.50.",
+  ]
 }
