@@ -164,6 +164,19 @@ test "every screen fits a phone, where the offers start folded" {
   }
 }
 
+test "the keyboard reaches each tooltip, unless the page has its words elsewhere" {
+  reached = "button, :has(input), [tabindex='0'], [data-tip][tabindex='0'] *"
+
+  // These repeat the list of offers, Offer by offer, and the table of products.
+  repeated = ".partners, .offer-badges, .bundled, .tile strong"
+  tab = open_tab("/")
+  for screen in Screen.all {
+    tab.click(role(:tab, screen.label))
+    wait(1s)
+    expect tab.count(css("[data-tip]:not({reached}, {repeated})")) == 0
+  }
+}
+
 test "a form that's saved after another tab has emptied the shop leaves a shop that can be read" {
   (screen, opener, saver) =
     each(("Carts", "Edit Big basket", "Save offer"), ("Products", "Edit Jam", "Save product"))
