@@ -14,6 +14,7 @@ fn from_menu(tab: BrowserTab, item: Str) {
 
 fn open_file(tab: BrowserTab, text: Str) {
   tab.add_file("shop.json", "application/json", text.bytes)
+  tab.click("Open a shop file")
   tab.type(css("input[type=file]"), "shop.json")
 }
 
