@@ -27,6 +27,7 @@ header { margin: -0.25rem 0 0.6rem; }
 .tile {
   display: grid;
   grid-template-columns: auto minmax(0, 1fr);
+  grid-template-rows: auto 1fr auto;
   align-items: center;
   padding: 0.3rem 0.4rem 0.15rem;
   border: 1px solid var(--border);
@@ -37,7 +38,7 @@ header { margin: -0.25rem 0 0.6rem; }
 .tile.chosen { border-color: var(--input); background: light-dark(#fbf6ea, #2b2820); color: var(--foreground); }
 .emoji { font-size: 1.2rem; line-height: 1.3; }
 .tile small { font-size: 0.72rem; text-align: end; }
-.tile strong { overflow: hidden; font-size: 0.76rem; text-overflow: ellipsis; white-space: nowrap; }
+.tile strong { font-size: 0.76rem; overflow-wrap: anywhere; }
 .tile strong, .stepper { grid-column: 1 / -1; }
 .tile:not(.chosen) strong { font-weight: 400; }
 

@@ -1,5 +1,5 @@
 import icons { Icon }
-import ../rules/ledger { Item }
+import ../rules/ledger { Item, Saving }
 import ../rules/money { dollars }
 import ../rules/tally { tally }
 import ../rules/wording
@@ -52,8 +52,17 @@ view ItemRow(item: Item, count: Int) {
 
 view Bar(item: Item) {
   cost = item.product.cost.units
+  cost_text = "Your cost is {dollars(cost)}"
+  sentences = item.savings.map(it => saving_text(it)) + [cost_text]
 
-  <div class="bar">
+  // The pointer gets each part's tooltip, and the keyboard gets them together.
+  <div
+    class="bar"
+    role="group"
+    tabindex="0"
+    aria-label="Savings on {item.product.name}"
+    data-tip="{sentences.join(". ")}."
+  >
     <div
       class="paid"
       style.width="{width_of(item.paid, item)}%"
@@ -61,7 +70,7 @@ view Bar(item: Item) {
     ></div>
     for saving in item.savings.reversed() key saving.offer {
       place = document.shop.offers.find_where(it => it.id == saving.offer) else continue
-      sentence = "{wording.offer_name(document.shop, saving.offer)} takes {dollars(saving.cents)}"
+      sentence = saving_text(saving)
       <div
         class="bite color-{document.shop.offers[place].color.name}"
         style.width="{width_of(saving.cents, item)}%"
@@ -76,10 +85,14 @@ view Bar(item: Item) {
       class="cost"
       style.left="{width_of(cost, item)}%"
       role="img"
-      aria-label="Your cost is {dollars(cost)}"
-      data-tip="Your cost is {dollars(cost)}"
+      aria-label={cost_text}
+      data-tip={cost_text}
     ></div>
   </div>
+}
+
+fn saving_text(saving: Saving) -> Text {
+  "{wording.offer_name(document.shop, saving.offer)} takes {dollars(saving.cents)}"
 }
 
 // As a percentage of the bar, which has to reach the cost if that's more than the price.
