@@ -15,3 +15,8 @@ test "a huge cart of the dearest goods is still exact" {
   shares = spread(5000 * 9_999_998, List.filled(5000, 9_999_999))
   expect shares.all(share => share == 9_999_998)
 }
+
+test "a cart with 99 each of a thousand of the dearest goods can be given away" {
+  prices = List.filled(99_000, 9_999_999)
+  expect spread(prices.sum(), prices) == prices
+}
