@@ -28,7 +28,8 @@ pub fn least_that_saves(percent: Percent) -> Int {
 // Divides a discount among items in proportion to their prices.
 pub fn spread(discount: Int, prices: [Int]) -> List<Int> {
   proved require every price in prices { price >= 0 }
-  proved require 0 < discount <= prices.sum()
+  proved require 0 < discount <= prices.sum() <= Int.max_value()
+  claim never panics
   claim result.size == prices.size and result.sum() == discount
   claim every at, share in result { 0 <= share <= prices[at] }
 
