@@ -45,9 +45,9 @@ pub fn spread(discount: Int, prices: [Int]) -> List<Int> {
   for at, price in prices {
     invariant 0 <= carry < whole and shares.sum() * whole + carry == discount * prices[..at].sum()
 
-    due = discount * price + carry
-    shares.push(due / whole)
-    carry = due % whole
+    due = i128(discount) * price + carry
+    shares.push(Int(due / whole))
+    carry = Int(due % whole)
   }
 
   shares
