@@ -30,3 +30,27 @@ test "each cart has its own receipt" {
   expect totals(tab) == ["$52.00", "−$14.00", "$38.00"]
   expect tab.count(css(".flag")) == 0
 }
+
+test "printing leaves the receipt, and nothing else" {
+  tab = open_tab("/")
+  open_cart(tab, "Just over $50")
+  tab.click("Print receipt")
+  tab.set_printing(true)
+  expect tab.screen().lines()[1..] == [
+    "Receipt Just over $50",
+    "3 × House blend$42.00 1Three for two−$14.00",
+    "1 × Croissant$3.50",
+    "1 × Jam$6.50",
+    "Subtotal",
+    "$52.00",
+    "Discount",
+    "−$14.00",
+    "To pay",
+    "$38.00",
+    "For your eyes only",
+    "Cost of goods",
+    "$23.50",
+    "Profit",
+    "$14.50",
+  ]
+}
