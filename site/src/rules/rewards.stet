@@ -5,7 +5,7 @@ import ./money { Percent, percent_of }
 import ./offer { Count, Offer, OfferId }
 import ./terms {
   gives_reward, has_enough, is_add_on_due, is_covered, is_named, keeps_bundle_terms, open_prices,
-  saving_in_sets, spares_uncovered,
+  saves_on_extras, saving_in_sets, spares_uncovered,
 }
 
 part lemmas/rewards
@@ -178,6 +178,7 @@ fn bundle_with_extras(
   claim spares_uncovered(ledger.items, old ledger.items, offer)
   spec is_due = is_add_on_due(old ledger, offer, count, extras, percent)
   claim if is_due { total(ledger.discounts) > total(old ledger.discounts) }
+  claim saves_on_extras(ledger, old ledger, offer.targets, extras, percent)
 
   sides = sides_of(ledger, offer, count, extras, percent)
   var to_buy = copy sides.to_buy, to_add = copy sides.to_add
@@ -188,6 +189,12 @@ fn bundle_with_extras(
     invariant spares_uncovered(ledger.items, old ledger.items, offer)
     invariant total(ledger.discounts) > total(old ledger.discounts)
       or (to_buy == sides.to_buy and to_add == sides.to_add)
+    invariant every at in to_buy { sides.to_buy.has(at) }
+    invariant every at in to_add {
+      sides.to_add.has(at) and ledger.items[at] == (old ledger.items)[at]
+    }
+
+    invariant saves_on_extras(ledger, old ledger, offer.targets, extras, percent)
 
     extra = to_add.first_where(at => not to_buy[..count].has(at)) else break
     members = to_buy[..count] + [extra]
@@ -195,6 +202,9 @@ fn bundle_with_extras(
     ledger.bundle(offer.id, members, percent_of(ledger.items[extra].paid, percent))
     proof bundling_chains(old ledger, before, ledger, offer.id, members.size)
     prove total(ledger.discounts) > total(before.discounts) >= total(old ledger.discounts)
+    spec made = ledger.bundles[before.bundles.size]
+    prove ledger.bundles == before.bundles + [made]
+    prove terms.is_add_on_bundle(made, old ledger.items, offer.targets, extras, percent)
     proof the_rest_is_usable(to_buy, members, before, ledger, offer)
     proof the_rest_is_usable(to_add, members, before, ledger, offer)
     to_buy.retain(at => not members.has(at))
@@ -214,6 +224,8 @@ fn sides_of(
 ) -> Sides {
   proved require offer.reward == :add_on(count, extras, percent) and ledger.rival(offer.id) is none
   claim is_usable(result.to_buy, ledger, offer) and is_usable(result.to_add, ledger, offer)
+  claim every at in result.to_buy { is_named(ledger.items[at].product, offer.targets) }
+  claim every at in result.to_add { is_named(ledger.items[at].product, extras) }
   claim every at in result.to_add { ledger.items[at].paid * percent >= 50 }
   spec is_due = is_add_on_due(ledger, offer, count, extras, percent)
   claim if is_due {

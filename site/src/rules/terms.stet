@@ -2,7 +2,7 @@
 // the code that it judges, however alike they look, so that one slip can't change both.
 import ./cart { Cart }
 import ./catalog { Product, Target }
-import ./ledger { Item, Ledger, total }
+import ./ledger { Bundle, Item, Ledger, total }
 import ./offer { Condition, Offer, Reward }
 import ./pairings { Pairings }
 
@@ -129,8 +129,44 @@ pub spec fn gives_reward(after: Ledger, before: Ledger, offer: Offer) -> Bool {
     :multibuy(paid, free) => saved == saving_in_sets(prices, paid + free, paid, 0)
       and after.bundles.size - before.bundles.size == prices.size / (paid + free)
     :bundle_price(size, price) => saved == saving_in_sets(prices, size, 0, price.units)
-    :add_on(count, extras, percent) =>
-      saved > 0 or not is_add_on_due(before, offer, count, extras, percent)
+    :add_on(count, extras, percent) => (saved > 0
+        or not is_add_on_due(before, offer, count, extras, percent))
+      and saves_on_extras(after, before, offer.targets, extras, percent)
+  }
+}
+
+// All that an add-on has saved is its percentage of one extra in each of its bundles.
+pub spec fn saves_on_extras(
+  after: Ledger,
+  before: Ledger,
+  targets: [Target],
+  extras: [Target],
+  percent: Int,
+) -> Bool {
+  total(after.discounts) - total(before.discounts)
+      == after.bundles.sum(it => it.cents) - before.bundles.sum(it => it.cents)
+    and every at in before.bundles.size..after.bundles.size {
+      is_add_on_bundle(after.bundles[at], before.items, targets, extras, percent)
+    }
+}
+
+// The extra is the last of its members.
+pub spec fn is_add_on_bundle(
+  bundle: Bundle,
+  items: [Item],
+  targets: [Target],
+  extras: [Target],
+  percent: Int,
+) -> Bool {
+  opaque
+  every turn, at in bundle.members {
+    at < items.size
+      and if turn < bundle.members.size - 1 {
+        is_named(items[at].product, targets)
+      } else {
+        is_named(items[at].product, extras)
+          and -50 < bundle.cents * 100 - items[at].paid * percent <= 50
+      }
   }
 }
 
