@@ -23,6 +23,7 @@ pub fn Cart.size(self) -> Int { @quantities.values().sum() }
 // One entry for each single item. They're in the catalog's order, so the order in which a cart was
 // filled never changes its receipt.
 pub fn Cart.contents(self, catalog: [Product]) -> List<Product> {
+  claim every product in result { catalog.has(product) }
   claim every id: ProductId {
     result.count(it => it.id == id)
       == catalog.count(it => it.id == id) * (@quantities.get(id) else 0)
