@@ -9,7 +9,8 @@ meets a coupon and a spending threshold. It opens with an example shop whose sal
   made, why an offer didn't apply, and a receipt to print. Anything sold below cost is flagged in red.
 - **Combinations** has every pair of offers in a grid, and what a cart would come to in other orders.
 - **Stress test** tries thousands of small carts, and reports the lowest price that it found for each
-  product. It's a search, so a larger or more mixed cart could go lower.
+  product. It's a search, so a larger or more mixed cart could go lower. It takes about 3 seconds
+  for 50 products, and 40 for 200.
 - **Products** has your prices and costs.
 
 The shop is saved in the browser, with Undo, and can be downloaded as a file. There's no server.
@@ -24,6 +25,21 @@ In site/src, rules/ has the pricing and its claims, state/ has what's open and s
 draws it. Start reading at rules/ledger.stet, which every discount goes through. rules/terms.stet
 says what an offer promises, for the claims, and rules/lemmas/ has the longer proofs.
 
+## Open questions for the owner
+
+The brief doesn't settle these. Check the first two against your till before a sale relies on them.
+
+1. **If an item fits both sides of an add-on, should the shopper get the best pairing?** Today the
+   add-on first uses the items that fit only one side. So with "buy a drink, get anything free", two
+   Kona roasts come to $18.00, and with a $2.75 cookie as well they come to $36.00, since the cookie
+   is then the free one. The best pairing would charge $20.75.
+2. **Does an offer use an item if its share rounds to nothing?** Today it does, so that rounding never
+   decides which offers follow. One cent off three teas keeps a Separate offer off all three, where
+   it could keep it off just one.
+3. **Should a printed receipt have your costs?** Today it prints as it's shown, with the cost of
+   goods, the profit and the losses, so it isn't one to hand to a shopper.
+4. **Should Escape ask before it closes a form that has changes?** Today it's the same as Cancel.
+
 ## What's proved
 
 These hold for every cart and every list of offers, whenever a receipt is worked out.
@@ -34,22 +50,26 @@ These hold for every cart and every list of offers, whenever a receipt is worked
 - **No price falls below zero,** and no offer raises one.
 - **The savings on the items add up to the cart's discount, to the cent.** So do those on the
   receipt's lines, and the subtotal less the discount is the amount to pay.
-- Each of the shop's products is rung up as many times as the cart holds it. The offers then take
-  their turns in your order, each on what the last one left.
+- Each of the shop's products is rung up at its own price, as many times as the cart holds it. The
+  offers then take their turns in your order, each on what the last one left.
 - An offer takes nothing if it's switched off or a condition is unmet at its turn, and nothing from
   an item that it doesn't cover.
 - Two offers share an item only if they're set to Stack, and never share a cart if they're set to
   Never.
 - An offer that's on, has its conditions met and isn't shut out by a Never takes exactly what it
-  should off the items that are open to it, in total. An add-on is the exception: it's proved only to
-  save something, given an extra that would save a cent and enough other items to buy, not counting
-  extras that are too cheap to save one.
+  should off the items that are open to it, in total, unless it's an add-on.
+- An add-on takes exactly its percentage of one extra for each bundle that it makes, and the bundle's
+  other items are ones that it says to buy. It makes at least one, given an extra that would save a
+  cent and enough other items to buy, not counting extras that are too cheap to save one.
 - Each product has one line on the receipt. That line has its own items' quantity, price and savings
   from each offer, the number of them sold below cost, and how much was lost on those.
 - The ledger's `take_off` gives each item its share of a discount by price, to within a cent.
+  Working out the shares never overflows.
 - An offer that the comparison of orders leaves out would do nothing in any order.
-- A shop whose ids are sound reads back as it was saved. A pair of offers reads the same from either
-  side, whichever way round a file lists it, and changing one pair leaves the others alone.
+- A shop whose ids are all different reads back as it was saved, and they stay different when a form
+  is saved or a cart is added.
+- A pair of offers reads the same from either side, whichever way round a file lists it, and changing
+  one pair leaves the others alone.
 
 The proofs stop at the values in rules/, and say nothing of a call that panics. No claim covers what
 the page passes to the rules, or what it draws of their answers.
@@ -59,23 +79,36 @@ the page passes to the rules, or what it draws of their answers.
 The generated shops in rules/sales.tests have every reward and condition, offers that are off, tied
 prices, prices of a few cents and free products.
 
-- How much an add-on saves, which items go together in a bundle, and the exact cents on each item.
-  Whole checkouts are compared with a plain till, on generated shops.
+- How many bundles an add-on makes, which items go together in a bundle, and the exact cents on each
+  item. Whole checkouts are compared with a plain till, on generated shops.
 - The reason that's given for an offer not applying, the items that it's shown to have used and
   passed over, and the order of a receipt's lines and savings.
 - That the comparison lists every total, which is checked against trying every order of up to five
   offers. Its shorter search, for when there are too many orders, has only examples.
 - That the stress test's bargains are real, and the lowest among the carts that it says it tries.
-- That editing keeps a shop's ids sound, and that a downloaded file passes the check for unknown fields.
-- The forms, the browser's storage and Undo.
-- All that's drawn. Page tests read back the receipts, bars, lists and tables. Printing has no test.
-- That nothing overflows or panics. The largest cart tested has 1,188 items at $99,999.99.
+- That the other edits keep a shop's ids different, that nothing new is taken for a product or an
+  offer that's gone, and that a downloaded file passes the check for unknown fields.
+- The forms, the browser's storage and Undo, including what a form does to another tab's work.
+- All that's drawn. Page tests read back the receipts, bars, lists, tables and the printed text. A
+  printout of several sheets, and a crash of the browser, have only been tried by hand.
+- That nothing else overflows or panics. The largest cart tested has 1,188 items at $99,999.99.
 
 ## What's checked as it runs
 
 - Amounts, counts and percentages are checked as they're typed, or read from a file.
-- A shop is refused unless its ids are sound: all different, and below its `next_id`, which fits in
-  32 bits. A file is also refused if it has an unknown field, such as a misspelled "conditions".
+- A shop is refused unless its ids are all different. A file is also refused if it has an unknown
+  field, such as a misspelled "conditions".
+
+## How your work is kept
+
+- Each change is saved at once, and outlasts a crash. A cart's name or a typed quantity counts as a
+  change when you press Enter or leave its field.
+- The browser asks before it leaves a form that has changes, or a shop that it had no room to save.
+- If another tab changes or deletes what a form is editing, the form says so, and saves yours as a
+  new offer or product.
+- If the saved shop can't be read, the page says so and shows the example. The text stays in the
+  browser's storage, but the page has no way to download it.
+- A category or a coupon code takes the spelling that the shop already has, whatever its capitals.
 
 ## How offers are applied
 
