@@ -73,7 +73,7 @@ fn make(change: Change, edit shop: Shop) {
   ids = shop.ids()
   match change {
     :add_product => ProductDraft {
-      name: "New {shop.next_id}",
+      name: "N".repeat(shop.products.sum(it => it.name.size) + 1),  // No other is as long.
       category: "Ware",
       price: 0.10,
       cost: 0,
