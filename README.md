@@ -25,21 +25,6 @@ In site/src, rules/ has the pricing and its claims, state/ has what's open and s
 draws it. Start reading at rules/ledger.stet, which every discount goes through. rules/terms.stet
 says what an offer promises, for the claims, and rules/lemmas/ has the longer proofs.
 
-## Open questions for the owner
-
-The brief doesn't settle these. Check the first two against your till before a sale relies on them.
-
-1. **If an item fits both sides of an add-on, should the shopper get the best pairing?** Today the
-   add-on first uses the items that fit only one side. So with "buy a drink, get anything free", two
-   Kona roasts come to $18.00, and with a $2.75 cookie as well they come to $36.00, since the cookie
-   is then the free one. The best pairing would charge $20.75.
-2. **Does an offer use an item if its share rounds to nothing?** Today it does, so that rounding never
-   decides which offers follow. One cent off three teas keeps a Separate offer off all three, where
-   it could keep it off just one.
-3. **Should a printed receipt have your costs?** Today it prints as it's shown, with the cost of
-   goods, the profit and the losses, so it isn't one to hand to a shopper.
-4. **Should Escape ask before it closes a form that has changes?** Today it's the same as Cancel.
-
 ## What's proved
 
 These hold for every cart and every list of offers, whenever a receipt is worked out.
@@ -104,6 +89,8 @@ prices, prices of a few cents and free products.
 - Each change is saved at once, and outlasts a crash. A cart's name or a typed quantity counts as a
   change when you press Enter or leave its field.
 - The browser asks before it leaves a form that has changes, or a shop that it had no room to save.
+- Escape asks before it drops a form's changes, and if you decline, the form is as you left it. An
+  unchanged form closes at once, and so does Cancel.
 - If another tab changes or deletes what a form is editing, the form says so, and saves yours as a
   new offer or product.
 - If the saved shop can't be read, the page says so and shows the example. The text stays in the
@@ -119,14 +106,19 @@ The brief leaves these open, so check them against your own till.
 - A pair of offers is set to **Stack** (they can share an item), **Separate** (they can share only a
   cart) or **Never** (the first to apply shuts the other out). The form starts a new offer on Stack.
   If a file lists a pair both ways round, the listing with the smaller id first counts.
-- Multibuys, bundle prices and add-ons make bundles, as many as they can, from the dearest items
-  down. A multibuy gives away the cheapest in each. An add-on first uses the items that fit only one
-  of its two sides. A bundled item can still get a plain discount that stacks.
+- Multibuys and bundle prices make bundles, as many as they can, from the dearest items down. A
+  multibuy gives away the cheapest in each. A bundled item can still get a plain discount that stacks.
+- An add-on makes the set of bundles that saves the most from the items that are open to it, without
+  looking ahead to later offers. If a bundle's extra and one of its bought items each fit both sides,
+  the extra can't be the dearer of the two. On a tie, it takes the set with more bundles.
 - A bundle's saving is spread over all its items by price, so a "free" item isn't flagged just for
   being the free one. Below cost is judged item by item, and exactly at cost isn't flagged.
 - A bundle that would save nothing isn't made, and an item that's already free is passed over. So is
   an add-on's extra that's too cheap to save a cent.
 - A percentage is rounded once, on the total that it covers, and half a cent goes to the shopper.
+- An item counts as used by an offer even if its share rounds to nothing. So one cent off three teas
+  keeps a Separate offer off all three.
+- The printed receipt is for you and not for a shopper, so it shows your costs, profit and losses.
 - Money is in dollars, with no tax or shipping. An amount is at most $99,999.99, and a cart holds at
   most 99 of each product.
 
