@@ -40,7 +40,7 @@ pub fn draw_shop(edit rng: Rng, most_offers: Int = 6) -> Shop {
   shop
 }
 
-fn pick<T: Copy>(edit rng: Rng, choices: [T]) -> T { choices[rng.below(choices.size)] }
+pub fn pick<T: Copy>(edit rng: Rng, choices: [T]) -> T { choices[rng.below(choices.size)] }
 
 fn draw_price(edit rng: Rng) -> Price {
   if rng.chance(0.25) { Dollars.units(rng.below(3000)) } else { pick(edit rng, usual_prices) }
