@@ -111,6 +111,10 @@ The brief leaves these open, so check them against your own till.
 - An add-on makes the set of bundles that saves the most from the items that are open to it, without
   looking ahead to later offers. If a bundle's extra and one of its bought items each fit both sides,
   the extra can't be the dearer of the two. On a tie, it takes the set with more bundles.
+- Of the sets that still tie, an add-on takes the one with the fewest extras that fit both sides, and
+  makes their bundles first. Each bundle buys the items that can only be bought, and then those that
+  fit both sides, dearest first. Its extra is the dearest of its kind that's left. Items of the same
+  price go in the order that their products were added.
 - A bundle's saving is spread over all its items by price, so a "free" item isn't flagged just for
   being the free one. Below cost is judged item by item, and exactly at cost isn't flagged.
 - A bundle that would save nothing isn't made, and an item that's already free is passed over. So is

@@ -15,7 +15,10 @@ fn with_drinks(count: Count, extra: Target, percent: Percent) -> Offer {
 }
 
 fn ring_up(offer: Offer, names: [Str]) -> Ledger {
-  shop = Shop { ..example_shop(), offers: [offer] }
+  ring_up_in(Shop { ..example_shop(), offers: [offer] }, names)
+}
+
+fn ring_up_in(shop: Shop, names: [Str]) -> Ledger {
   var cart = Cart { id: CartId(31), name: "Cart" }
   for product in shop.products { cart.add(product.id, names.count(it => it == product.name)) }
   shop.check_out(cart).ledger
@@ -64,4 +67,18 @@ test "a tea can't earn half off a Kona" {
   names = ["Kona roast", "House blend", "Green tea"]
   ledger = ring_up(with_drinks(1, :category("Drinks"), 50), names)
   expect ledger.to_pay() == 3400 and sets(ledger) == ["Kona roast + House blend"]
+}
+
+test "a tie that's left goes to the extra that fits only one side" {
+  var shop = Shop { ..example_shop(), offers: [anything_free] }
+  shop.products[9].price = 18.00
+  ledger = ring_up_in(shop, ["Kona roast", "Kona roast", "Skillet"])
+  expect sets(ledger) == ["Kona roast + Skillet"]
+}
+
+// The 297 drinks earn the Skillets, Bowls and Honey. Even two Honeys are worth more than a Kona.
+test "a cart with 99 of everything gets the best of its extras" {
+  shop = example_shop()
+  names = shop.products.flat_map(product => List.filled(99, product.name[..]))
+  expect ring_up(anything_free, names).discount() == 99 * (3200 + 1200 + 1100)
 }

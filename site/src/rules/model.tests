@@ -82,15 +82,36 @@ fn Till.next_bundle(self, offer: Offer) -> (List<Size>, Int)? {
       (copy open[..paid + free], @price(open[paid..paid + free]))
     :bundle_price(size, price) if open.size >= size =>
       (copy open[..size], @price(open[..size]) - price.units)
-    :add_on(count, extras, percent) if open.size >= count => {
-      bought = copy open.sorted_by(at => is_listed(@items[at].product, extras))[..count]
-      others = @open(offer, extras, true)
-        .filter(at => not bought.has(at) and rounded(@items[at].paid, percent) > 0)
-      extra = try others.sorted_by(at => open.has(at)).first()
-      (bought + [extra], rounded(@items[extra].paid, percent))
-    }
     else => none
   }
+}
+
+// The bundles that the README's order gives, if the first `two_sided` extras fit both sides.
+fn Till.add_on_bundles(self, offer: Offer, two_sided: Int) -> List<Bundle> {
+  :add_on(count, extras, percent) = offer.reward else panic("it should be an add-on")
+  open = @open(offer, offer.targets, true)
+  var to_add = @open(offer, extras, true)
+  both = open.filter(at => to_add.has(at))
+  var to_buy = open.sorted_by(at => both.has(at)), made = List<Bundle>()
+  while to_buy.size >= count {
+    bought = copy to_buy[..count]
+    others = to_add.filter(at => not bought.has(at) and rounded(@items[at].paid, percent) > 0)
+    extra = others.first_where(at => both.has(at) == (made.size < two_sided)) else break
+    members = bought + [extra]
+    to_buy.retain(at => not members.has(at))
+    to_add.retain(at => not members.has(at))
+    made.push(Bundle { offer: offer.id, members, cents: rounded(@items[extra].paid, percent) })
+  }
+
+  made
+}
+
+fn merit(bundles: [Bundle]) -> (Int, Int) { (bundles.sum(it => it.cents), bundles.size) }
+
+fn Till.bundle(edit self, offer: Offer, members: [Size], cents: Int) {
+  @mark_down(offer, members, cents)
+  @bundles.push(Bundle { offer: offer.id, members, cents })
+  for at in members { @items[at].bundled_by = offer.id }
 }
 
 fn Till.run(edit self, offer: Offer) {
@@ -104,12 +125,19 @@ fn Till.run(edit self, offer: Offer) {
     :percent_off(percent) => @mark_down(offer, open, rounded(@price(open), percent))
     :amount_off(amount) => @mark_down(offer, open, amount.units)
     :amount_off_each(amount) => for at in open { @mark_down(offer, [at], amount.units) }
-    :multibuy(_, _) | :bundle_price(_, _) | :add_on(_, _, _) => loop {
+    :multibuy(_, _) | :bundle_price(_, _) => loop {
       (members, cents) = @next_bundle(offer) else break
       if cents <= 0 { break }
-      @mark_down(offer, members, cents)
-      @bundles.push(Bundle { offer: offer.id, members, cents })
-      for at in members { @items[at].bundled_by = offer.id }
+      @bundle(offer, members, cents)
+    }
+    :add_on(_, _, _) => {
+      var best = List<Bundle>()
+      for two_sided in 0..=@items.size / 2 {
+        tried = @add_on_bundles(offer, two_sided)
+        if merit(best) < merit(tried) { best = tried }
+      }
+
+      for bundle in best { @bundle(offer, bundle.members, bundle.cents) }
     }
   }
 }

@@ -18,13 +18,6 @@ pub fn percent_of(cents: Int, percent: Percent) -> Int {
   (cents * percent + 50) / 100
 }
 
-// The lowest price of which this percentage doesn't round to nothing.
-pub fn least_that_saves(percent: Percent) -> Int {
-  claim every cents: Int { (cents >= result) == (cents * percent >= 50) }
-
-  Int(50).ceil_div(percent)
-}
-
 // Divides a discount among items in proportion to their prices.
 pub fn spread(discount: Int, prices: [Int]) -> List<Int> {
   proved require every price in prices { price >= 0 }

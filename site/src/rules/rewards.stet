@@ -1,4 +1,5 @@
 // How each kind of reward picks its items, and how much it asks the ledger to take off them.
+import ./add_on { Sides }
 import ./catalog { Target }
 import ./ledger { Item, Ledger, bundling_chains, has_no_repeats, total }
 import ./money { Percent, percent_of }
@@ -7,8 +8,6 @@ import ./terms {
   gives_reward, has_enough, is_add_on_due, is_covered, is_named, keeps_bundle_terms, open_prices,
   saves_on_extras, saving_in_sets, spares_uncovered,
 }
-
-part lemmas/rewards
 
 pub fn apply(edit ledger: Ledger, offer: Offer) {
   proved require ledger.rival(offer.id) is none
@@ -61,8 +60,7 @@ pub fn has_enough_items(ledger: Ledger, offer: Offer) -> Bool {
 }
 
 // The positions of the items among `targets` that the offer is free to use, dearest first.
-// Those that cost under `least` cents are left out.
-fn available(ledger: Ledger, offer: Offer, targets: [Target], least: Int = 1) -> List<Size> {
+fn available(ledger: Ledger, offer: Offer, targets: [Target]) -> List<Size> {
   proved require ledger.rival(offer.id) is none
   claim ledger.permits(offer.id, result, offer.reward.makes_bundles())
   claim every at in result {
@@ -71,11 +69,11 @@ fn available(ledger: Ledger, offer: Offer, targets: [Target], least: Int = 1) ->
   }
 
   claim every at, item in ledger.items {
-    result.has(at) == (terms.is_open(item, offer, targets, ledger.pairings) and item.paid >= least)
+    result.has(at) == terms.is_open(item, offer, targets, ledger.pairings)
   }
 
   spec prices = result.map(at => ledger.items[at].paid)
-  claim if least == 1 { prices == open_prices(ledger, offer, targets) }
+  claim prices == open_prices(ledger, offer, targets)
 
   var found = List<Size>()
   for at, item in ledger.items {
@@ -83,16 +81,16 @@ fn available(ledger: Ledger, offer: Offer, targets: [Target], least: Int = 1) ->
 
     is_wanted = item.product.is_in(targets) and not item.product.is_in(offer.exceptions)
     is_open = item.obstacle(offer.id, offer.reward.makes_bundles(), ledger.pairings) is none
-    if is_wanted and is_open and item.paid >= least { found.push(at) }
+    if is_wanted and is_open { found.push(at) }
   }
 
   spec unsorted = found.map(at => ledger.items[at].paid)
   spec open = ledger.items.filter(item => terms.is_open(item, offer, targets, ledger.pairings))
-  prove if least == 1 { unsorted == open.map(item => item.paid) }
+  prove unsorted == open.map(item => item.paid)
   found.sort_by(at => -ledger.items[at].paid)
   prove has_no_repeats(found)
   spec sorted = found.map(at => ledger.items[at].paid)
-  prove if least == 1 { sorted == open_prices(ledger, offer, targets) } by {
+  prove sorted == open_prices(ledger, offer, targets) by {
     prove is_permutation(sorted, unsorted)
     prove is_permutation(sorted, open_prices(ledger, offer, targets))
     permutation_sorted(sorted, open_prices(ledger, offer, targets), (a, b) => a > b)
@@ -180,81 +178,22 @@ fn bundle_with_extras(
   claim if is_due { total(ledger.discounts) > total(old ledger.discounts) }
   claim saves_on_extras(ledger, old ledger, offer.targets, extras, percent)
 
-  sides = sides_of(ledger, offer, count, extras, percent)
-  var to_buy = copy sides.to_buy, to_add = copy sides.to_add
-  while to_buy.size >= count {
-    invariant is_usable(to_buy, ledger, offer) and is_usable(to_add, ledger, offer)
-    invariant every at in to_add { ledger.items[at].paid * percent >= 50 }
-    invariant ledger.has_only_bundled(old ledger, offer.id, count + 1)
-    invariant spares_uncovered(ledger.items, old ledger.items, offer)
-    invariant total(ledger.discounts) > total(old ledger.discounts)
-      or (to_buy == sides.to_buy and to_add == sides.to_add)
-    invariant every at in to_buy { sides.to_buy.has(at) }
-    invariant every at in to_add {
-      sides.to_add.has(at) and ledger.items[at] == (old ledger.items)[at]
-    }
-
-    invariant saves_on_extras(ledger, old ledger, offer.targets, extras, percent)
-
-    extra = to_add.first_where(at => not to_buy[..count].has(at)) else break
-    members = to_buy[..count] + [extra]
-    spec before = ledger
-    ledger.bundle(offer.id, members, percent_of(ledger.items[extra].paid, percent))
-    proof bundling_chains(old ledger, before, ledger, offer.id, members.size)
-    prove total(ledger.discounts) > total(before.discounts) >= total(old ledger.discounts)
-    spec made = ledger.bundles[before.bundles.size]
-    prove ledger.bundles == before.bundles + [made]
-    prove terms.is_add_on_bundle(made, old ledger.items, offer.targets, extras, percent)
-    proof the_rest_is_usable(to_buy, members, before, ledger, offer)
-    proof the_rest_is_usable(to_add, members, before, ledger, offer)
-    to_buy.retain(at => not members.has(at))
-    to_add.retain(at => not members.has(at))
+  var sides = sides_of(ledger, offer, extras)
+  plan = sides.best_plan(ledger.items, count, percent)
+  for turn in 0..plan.two_sided + plan.one_sided {
+    members = sides.take_bundle(count, turn < plan.two_sided)
+    ledger.bundle(offer.id, members, percent_of(ledger.items[members[count]].paid, percent))
   }
 }
 
-// The positions that an add-on can draw on, each side in the order that it's used.
-data Sides { to_buy: List<Size>, to_add: List<Size> }
+fn sides_of(ledger: Ledger, offer: Offer, extras: [Target]) -> Sides {
+  proved require ledger.rival(offer.id) is none
 
-fn sides_of(
-  ledger: Ledger,
-  offer: Offer,
-  count: Count,
-  extras: [Target],
-  percent: Percent,
-) -> Sides {
-  proved require offer.reward == :add_on(count, extras, percent) and ledger.rival(offer.id) is none
-  claim is_usable(result.to_buy, ledger, offer) and is_usable(result.to_add, ledger, offer)
-  claim every at in result.to_buy { is_named(ledger.items[at].product, offer.targets) }
-  claim every at in result.to_add { is_named(ledger.items[at].product, extras) }
-  claim every at in result.to_add { ledger.items[at].paid * percent >= 50 }
-  spec is_due = is_add_on_due(ledger, offer, count, extras, percent)
-  claim if is_due {
-    result.to_buy.size >= count and any at in result.to_add { not result.to_buy[..count].has(at) }
+  to_buy = available(ledger, offer, offer.targets)
+  to_add = available(ledger, offer, extras)
+  Sides {
+    only_bought: to_buy.filter(at => not ledger.items[at].product.is_in(extras)),
+    both: to_buy.filter(at => ledger.items[at].product.is_in(extras)),
+    only_extra: to_add.filter(at => not ledger.items[at].product.is_in(offer.targets)),
   }
-
-  // An extra that's too cheap to save a cent would waste the items that were bought with it.
-  var to_buy = available(ledger, offer, offer.targets)
-  var to_add = available(ledger, offer, extras, least: money.least_that_saves(percent))
-
-  // An item that could be on either side is kept until last, in case the other side needs it.
-  to_buy.sort_by(at => ledger.items[at].product.is_in(extras))
-  to_add.sort_by(at => ledger.items[at].product.is_in(offer.targets))
-
-  prove if is_due {
-    to_buy.size >= count and any at in to_add { not to_buy[..count].has(at) }
-  } by {
-    prove every at, item in ledger.items {
-      to_add.has(at) == terms.is_worth_adding(item, offer, extras, percent, ledger.pairings)
-    }
-
-    an_extra_is_left(ledger, offer, count, extras, percent, to_buy, to_add)
-  }
-
-  Sides { to_buy, to_add }
-}
-
-spec fn is_usable(positions: [Size], ledger: Ledger, offer: Offer) -> Bool {
-  opaque
-  ledger.permits(offer.id, positions, true)
-    and every at in positions { is_covered(ledger.items[at].product, offer) }
 }
