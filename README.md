@@ -43,9 +43,8 @@ These hold for every cart and every list of offers, whenever a receipt is worked
   Never.
 - An offer that's on, has its conditions met and isn't shut out by a Never takes exactly what it
   should off the items that are open to it, in total, unless it's an add-on.
-- An add-on takes exactly its percentage of one extra for each bundle that it makes, and the bundle's
-  other items are ones that it says to buy. It makes at least one, given an extra that would save a
-  cent and enough other items to buy, not counting extras that are too cheap to save one.
+- If it is an add-on, it makes only bundles that its rules allow, and takes exactly its percentage
+  of one extra for each. No other set of such bundles would save more, or as much in more bundles.
 - Each product has one line on the receipt. That line has its own items' quantity, price and savings
   from each offer, the number of them sold below cost, and how much was lost on those.
 - The ledger's `take_off` gives each item its share of a discount by price, to within a cent.
@@ -64,8 +63,9 @@ the page passes to the rules, or what it draws of their answers.
 The generated shops in rules/sales.tests have every reward and condition, offers that are off, tied
 prices, prices of a few cents and free products.
 
-- How many bundles an add-on makes, which items go together in a bundle, and the exact cents on each
-  item. Whole checkouts are compared with a plain till, on generated shops.
+- Which items go together in a bundle, which of two equally good sets an add-on takes, and the exact
+  cents on each item. Whole checkouts are compared with a plain till, on generated shops.
+- That one more item never makes the saving smaller, when an add-on is the only offer.
 - The reason that's given for an offer not applying, the items that it's shown to have used and
   passed over, and the order of a receipt's lines and savings.
 - That the comparison lists every total, which is checked against trying every order of up to five

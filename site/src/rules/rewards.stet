@@ -5,8 +5,8 @@ import ./ledger { Item, Ledger, bundling_chains, has_no_repeats, total }
 import ./money { Percent, percent_of }
 import ./offer { Count, Offer, OfferId }
 import ./terms {
-  gives_reward, has_enough, is_add_on_due, is_covered, is_named, keeps_bundle_terms, open_prices,
-  saves_on_extras, saving_in_sets, spares_uncovered,
+  gives_reward, has_enough, is_covered, is_named, keeps_bundle_terms, open_prices, makes_best_set,
+  saving_in_sets, spares_uncovered,
 }
 
 pub fn apply(edit ledger: Ledger, offer: Offer) {
@@ -72,6 +72,7 @@ fn available(ledger: Ledger, offer: Offer, targets: [Target]) -> List<Size> {
     result.has(at) == terms.is_open(item, offer, targets, ledger.pairings)
   }
 
+  claim add_on.is_dearest_first(result, ledger.items)
   spec prices = result.map(at => ledger.items[at].paid)
   claim prices == open_prices(ledger, offer, targets)
 
@@ -174,20 +175,32 @@ fn bundle_with_extras(
   proved require offer.reward == :add_on(count, extras, percent) and ledger.rival(offer.id) is none
   claim ledger.has_only_bundled(old ledger, offer.id, count + 1)
   claim spares_uncovered(ledger.items, old ledger.items, offer)
-  spec is_due = is_add_on_due(old ledger, offer, count, extras, percent)
-  claim if is_due { total(ledger.discounts) > total(old ledger.discounts) }
-  claim saves_on_extras(ledger, old ledger, offer.targets, extras, percent)
+  claim makes_best_set(ledger, old ledger, offer)
 
-  var sides = sides_of(ledger, offer, extras)
-  plan = sides.best_plan(ledger.items, count, percent)
-  for turn in 0..plan.two_sided + plan.one_sided {
-    members = sides.take_bundle(count, turn < plan.two_sided)
-    ledger.bundle(offer.id, members, percent_of(ledger.items[members[count]].paid, percent))
+  best = add_on.best_bundles(sides_of(ledger, offer, extras), ledger, offer, count, percent)
+  prove terms.could_make(best, ledger, offer)
+  for turn, bundle in best {
+    invariant ledger.has_only_bundled(old ledger, offer.id, count + 1)
+    invariant spares_uncovered(ledger.items, old ledger.items, offer)
+    invariant ledger.bundles == old ledger.bundles + best[..turn]
+    invariant total(ledger.discounts)
+      == total(old ledger.discounts) + best[..turn].sum(it => it.cents)
+    invariant every later in turn..best.size {
+      every at in best[later].members { ledger.items.get(at) == (old ledger.items).get(at) }
+    }
+
+    spec before = ledger
+    proof terms.a_bundle_can_be_made(bundle, old ledger, ledger, offer)
+    ledger.bundle(offer.id, bundle.members, bundle.cents)
+    proof bundling_chains(old ledger, before, ledger, offer.id, count + 1)
+    prove ledger.bundles == before.bundles + [bundle]
   }
 }
 
 fn sides_of(ledger: Ledger, offer: Offer, extras: [Target]) -> Sides {
   proved require ledger.rival(offer.id) is none
+  proved require offer.reward is :add_on(_, named, _) and named == extras
+  claim result.sorts_out(ledger, offer)
 
   to_buy = available(ledger, offer, offer.targets)
   to_add = available(ledger, offer, extras)

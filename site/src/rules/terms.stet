@@ -2,7 +2,7 @@
 // the code that it judges, however alike they look, so that one slip can't change both.
 import ./cart { Cart }
 import ./catalog { Product, Target }
-import ./ledger { Bundle, Item, Ledger, total }
+import ./ledger { Bundle, Item, Ledger, are_disjoint, has_no_repeats, total }
 import ./offer { Condition, Offer, Reward }
 import ./pairings { Pairings }
 
@@ -129,81 +129,53 @@ pub spec fn gives_reward(after: Ledger, before: Ledger, offer: Offer) -> Bool {
     :multibuy(paid, free) => saved == saving_in_sets(prices, paid + free, paid, 0)
       and after.bundles.size - before.bundles.size == prices.size / (paid + free)
     :bundle_price(size, price) => saved == saving_in_sets(prices, size, 0, price.units)
-    :add_on(count, extras, percent) => (saved > 0
-        or not is_add_on_due(before, offer, count, extras, percent))
-      and saves_on_extras(after, before, offer.targets, extras, percent)
+    :add_on(_, _, _) => makes_best_set(after, before, offer)
   }
 }
 
-// All that an add-on has saved is its percentage of one extra in each of its bundles.
-pub spec fn saves_on_extras(
-  after: Ledger,
-  before: Ledger,
-  targets: [Target],
-  extras: [Target],
-  percent: Int,
-) -> Bool {
-  total(after.discounts) - total(before.discounts)
-      == after.bundles.sum(it => it.cents) - before.bundles.sum(it => it.cents)
-    and every at in before.bundles.size..after.bundles.size {
-      is_add_on_bundle(after.bundles[at], before.items, targets, extras, percent)
-    }
+// An add-on has made the best set of bundles, and has saved just what they do.
+pub spec fn makes_best_set(after: Ledger, before: Ledger, offer: Offer) -> Bool {
+  if after.bundles.size < before.bundles.size { return false }
+  made = after.bundles[before.bundles.size..]
+  total(after.discounts) - total(before.discounts) == made.sum(it => it.cents)
+    and is_best_set(made, before, offer)
 }
 
-// The extra is the last of its members.
-pub spec fn is_add_on_bundle(
-  bundle: Bundle,
-  items: [Item],
-  targets: [Target],
-  extras: [Target],
-  percent: Int,
-) -> Bool {
+pub spec fn is_best_set(bundles: [Bundle], ledger: Ledger, offer: Offer) -> Bool {
   opaque
-  every turn, at in bundle.members {
-    at < items.size
-      and if turn < bundle.members.size - 1 {
-        is_named(items[at].product, targets)
-      } else {
-        is_named(items[at].product, extras)
-          and -50 < bundle.cents * 100 - items[at].paid * percent <= 50
-      }
+  could_make(bundles, ledger, offer) and every other: List<Bundle> {
+    if could_make(other, ledger, offer) { not beats(other, bundles) }
   }
 }
 
-// There's an extra that would save a cent, and `count` other items to buy. Those leave out an item
-// that could be an extra but is too cheap, since of two items that fit both sides, the dearer is
-// bought.
-pub spec fn is_add_on_due(
-  ledger: Ledger,
-  offer: Offer,
-  count: Int,
-  extras: [Target],
-  percent: Int,
-) -> Bool {
-  open_prices(ledger, offer, offer.targets).size >= count
-    and ledger.items.any(item => is_worth_adding(item, offer, extras, percent, ledger.pairings))
-    and ledger.items.count(item => is_of_use(item, offer, extras, percent, ledger.pairings)) > count
+// It saves more, or as much in more bundles.
+pub spec fn beats(bundles: [Bundle], other: [Bundle]) -> Bool {
+  more = bundles.sum(it => it.cents) - other.sum(it => it.cents)
+  more > 0 or (more == 0 and bundles.size > other.size)
 }
 
-pub spec fn is_worth_adding(
-  item: Item,
-  offer: Offer,
-  extras: [Target],
-  percent: Int,
-  allowed: Pairings,
-) -> Bool {
-  is_open(item, offer, extras, allowed) and item.paid * percent >= 50
+pub spec fn could_make(bundles: [Bundle], ledger: Ledger, offer: Offer) -> Bool {
+  are_disjoint(bundles) and every bundle in bundles { is_add_on_bundle(bundle, ledger, offer) }
 }
 
-pub spec fn is_of_use(
-  item: Item,
-  offer: Offer,
-  extras: [Target],
-  percent: Int,
-  allowed: Pairings,
-) -> Bool {
-  is_worth_adding(item, offer, extras, percent, allowed)
-    or (is_open(item, offer, offer.targets, allowed) and not is_named(item.product, extras))
+// The extra is the last of its members, and has to save a cent. If it and an item that's bought
+// each fit both sides, it isn't the dearer of the two.
+pub spec fn is_add_on_bundle(bundle: Bundle, ledger: Ledger, offer: Offer) -> Bool {
+  opaque
+  :add_on(count, extras, percent) = offer.reward else return false
+  if bundle.offer != offer.id or bundle.members.size != count + 1 { return false }
+  if any at in bundle.members { at >= ledger.items.size } { return false }
+
+  extra = ledger.items[bundle.members[count]]
+  is_open(extra, offer, extras, ledger.pairings)
+    and bundle.cents > 0
+    and -50 < bundle.cents * 100 - extra.paid * percent <= 50
+    and every at in bundle.members[..count] {
+      bought = ledger.items[at]
+      fit_both = is_named(bought.product, extras) and is_named(extra.product, offer.targets)
+      is_open(bought, offer, offer.targets, ledger.pairings)
+        and not (fit_both and extra.paid > bought.paid)
+    }
 }
 
 pub spec fn dearest_first(prices: [Int]) -> [Int] {

@@ -2,6 +2,53 @@ part of terms
 
 pub proof fn too_few_are_owed_nothing(ledger: Ledger, offer: Offer) {
   claim has_enough(ledger, offer) or gives_reward(ledger, ledger, offer)
+
+  prove every bundles: List<Bundle> {
+    if could_make(bundles, ledger, offer) and bundles.size > 0 { has_enough(ledger, offer) }
+  } by {
+    a_bundle_is_enough(bundles[0], ledger, offer)
+  }
+}
+
+proof fn a_bundle_is_enough(bundle: Bundle, ledger: Ledger, offer: Offer) {
+  require is_add_on_bundle(bundle, ledger, offer) and has_no_repeats(bundle.members)
+  claim has_enough(ledger, offer)
+
+  :add_on(count, extras, _) = offer.reward else return
+  allowed = ledger.pairings
+  each_is_counted(
+    ledger.items,
+    item => is_open(item, offer, offer.targets, allowed),
+    bundle.members[..count],
+  )
+  each_is_counted(
+    ledger.items,
+    item => is_open(item, offer, offer.targets, allowed) or is_open(item, offer, extras, allowed),
+    bundle.members,
+  )
+}
+
+proof fn each_is_counted(items: [Item], is_counted: fn(Item) -> Bool, positions: [Size]) {
+  require has_no_repeats(positions)
+    and every at in positions { at < items.size and is_counted(items[at]) }
+  claim items.count(is_counted) >= positions.size
+
+  if positions.is_empty() { return }
+  prove positions[0] < items.size
+  last = items.size - 1
+  match positions.find(last) {
+    some(turn) => each_is_counted(items[..last], is_counted, positions.without(turn))
+    none => each_is_counted(items[..last], is_counted, positions)
+  }
+}
+
+pub proof fn a_bundle_can_be_made(bundle: Bundle, before: Ledger, now: Ledger, offer: Offer) {
+  require is_add_on_bundle(bundle, before, offer) and has_no_repeats(bundle.members)
+  require now.follows(before, offer.id)
+  require every at in bundle.members { now.items.get(at) == before.items.get(at) }
+  claim now.permits(offer.id, bundle.members, true)
+  claim every at in bundle.members { is_covered(now.items[at].product, offer) }
+  claim 0 < bundle.cents <= bundle.members.sum(at => now.items[at].paid)
 }
 
 pub proof fn enough_are_covered(ledger: Ledger, offer: Offer) {
