@@ -1,4 +1,7 @@
-import test_tabs { BrowserTab, TabStorageArea, css, open_tab }
+import json
+import random
+import test_tabs { BrowserTab, TabStorageArea, css, open_tab, wait }
+import ../rules/example { example_shop }
 import ./reading { totals }
 
 with test_tabs
@@ -21,4 +24,53 @@ test "a damaged save outlasts an edit and a reload, until it's discarded" {
   for target in ["Discard the text", "Discard"] { tab.click(target) }
   tab.reload()
   expect tab.count(css(".alert")) == 0 and totals(tab)[0] == "$69.50"
+}
+
+fn damaged_saves() -> List<Text> {
+  whole = json.encode(example_shop())
+  ["", " [1,\r\n\"thé 🍵\" ", whole.first_bytes(500), whole.replace(`"id":2,`, `"id":1,`), "null"]
+}
+
+fn click_in_notice(tab: BrowserTab, at: Int, label: Str) {
+  tab.click(css(".unread:nth-child({at + 1}) button", text: label))
+}
+
+fn download_all(tab: BrowserTab) -> List<Text> {
+  before = tab.downloads().size
+  for at in 0..tab.count(css(".unread")) { click_in_notice(tab, at, "Download the text") }
+  tab.downloads()[before..].map(file => file.text())
+}
+
+test "whatever happens, both tabs offer just the damaged saves that weren't discarded" {
+  set_time_limit(3m)
+  var rng = random.new(each(0..4)), coming = damaged_saves(), kept = List<Text>()
+  rng.shuffle(edit coming)
+  tabs = [open_tab("/"), open_tab("/")]
+  for turn in 0..16 {
+    tab = tabs[rng.below(2)]
+    match if turn == 0 { 0 } else { rng.below(8) } {
+      0 | 1 => {
+        text = coming.pop() else continue
+        tab.store(if rng.chance(0.3) { :local } else { :unsent }, "shop", text)
+        kept.push(text)
+      }
+      2 => tab.reload()
+      3 => for target in ["Carts", "Add cart"] { tab.click(target) }
+      4 => for target in ["Shop", "Start an empty shop", "Replace"] { tab.click(target) }
+      5 => for target in ["Shop", "Go back to the example", "Replace"] { tab.click(target) }
+      6 => if not tab.is_disabled("Undo") { tab.click("Undo") }
+      else => {
+        if kept.is_empty() { continue }
+        at = rng.below(kept.size)
+        text = download_all(tab)[at]
+        click_in_notice(tab, at, "Discard the text")
+        agrees = rng.chance(0.7)
+        tab.click(if agrees { "Discard" } else { "Cancel" })
+        if agrees { kept.retain(it => it != text) }
+      }
+    }
+
+    wait(1s)
+    for either in tabs { expect download_all(either).sorted() == kept.sorted() }
+  }
 }
