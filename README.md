@@ -55,8 +55,10 @@ These hold for every cart and every list of offers, whenever a receipt is worked
 - A pair of offers reads the same from either side, whichever way round a file lists it, and changing
   one pair leaves the others alone.
 
-The proofs stop at the values in rules/, and say nothing of a call that panics. No claim covers what
-the page passes to the rules, or what it draws of their answers.
+It's also proved that the page only runs its code for discarding an unreadable save after a yes.
+
+The other proofs stop at the values in rules/, and say nothing of a call that panics. No claim covers
+what the page passes to the rules, or what it draws of their answers.
 
 ## What's only tested
 
@@ -73,7 +75,8 @@ prices, prices of a few cents and free products.
 - That the stress test's bargains are real, and the lowest among the carts that it says it tries.
 - That the other edits keep a shop's ids different, that nothing new is taken for a product or an
   offer that's gone, and that a downloaded file passes the check for unknown fields.
-- The forms, the browser's storage and Undo, including what a form does to another tab's work.
+- The forms, the browser's storage and Undo, including what a form does to another tab's work, and
+  that nothing else loses a save that couldn't be read.
 - All that's drawn. Page tests read back the receipts, bars, lists, tables and the printed text. A
   printout of several sheets, and a crash of the browser, have only been tried by hand.
 - That nothing else overflows or panics. The largest cart tested has 1,188 items at $99,999.99.
@@ -93,8 +96,10 @@ prices, prices of a few cents and free products.
   unchanged form closes at once, and so does Cancel.
 - If another tab changes or deletes what a form is editing, the form says so, and saves yours as a
   new offer or product.
-- If the saved shop can't be read, the page says so and shows the example. The text stays in the
-  browser's storage, but the page has no way to download it.
+- If the saved shop can't be read, the page shows the example and keeps the text until you discard
+  it. Each such text has a notice, with one button that downloads it exactly as it was and one that
+  discards it, after asking. Your new work is saved as usual, unless the browser has no room for
+  both. Then the text stays, and the page says that your changes couldn't be saved.
 - A category or a coupon code takes the spelling that the shop already has, whatever its capitals.
 
 ## How offers are applied

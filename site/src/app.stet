@@ -6,6 +6,7 @@ import widgets/toasts
 import widgets/tooltips
 import ./state/document
 import ./state/navigation { Screen }
+import ./state/unread
 import ./views/leave_guard { LeaveGuard }
 import ./views/offer_list { OfferList }
 import ./views/order_list { OrderList }
@@ -14,6 +15,11 @@ import ./views/product_table { ProductTable }
 import ./views/stress_test { StressTest }
 import ./views/test_bench { TestBench }
 import ./views/toolbar { Toolbar }
+import ./views/unread_notice { UnreadNotices }
+
+// A saved shop that couldn't be read is only discarded once the owner has agreed.
+claim before unread.discard(_) { dialog.confirm returned true }
+claim before document.erase_unreadable(_) { dialog.confirm returned true }
 
 type Shortcut = undo | redo
 
@@ -47,11 +53,7 @@ view Page() {
       </tabs.Tabs>
       <Toolbar/>
     </header>
-    if document.is_unreadable {
-      <p class="alert warning screen-only" role="alert">
-        "The shop that was saved in this browser couldn't be read, so this is the example."
-      </p>
-    }
+    <UnreadNotices/>
     <div class="workspace">
       <OfferList/>
       <main>

@@ -2,6 +2,7 @@ import json
 import random
 import test_tabs { BrowserTab, TabStorageArea, css, open_tab, wait }
 import ../rules/example { example_shop }
+import ../rules/shop { Shop }
 import ./reading { totals }
 
 with test_tabs
@@ -24,6 +25,43 @@ test "a damaged save outlasts an edit and a reload, until it's discarded" {
   for target in ["Discard the text", "Discard"] { tab.click(target) }
   tab.reload()
   expect tab.count(css(".alert")) == 0 and totals(tab)[0] == "$69.50"
+}
+
+test "a text that an earlier version set aside is offered too" {
+  tab = open_tab("/")
+  tab.click("Remove one Bowl")
+  tab.store(each(TabStorageArea.unsent, :local), "shop.unread", "[1, 2")
+  tab.reload()
+  expect download_all(tab) == ["[1, 2"] and not tab.has_text(css(".alert"), "the example")
+}
+
+test "a save keeps damage that the tab hadn't heard of" {
+  tab = open_with(:unsent, "[1, 2")
+  tab.store(:unsent, "shop", "[3", is_heard: false)
+  tab.click("Remove one Bowl")
+  expect download_all(tab) == ["[1, 2", "[3"]
+}
+
+test "with no room for a copy, the text stays, and discarding it keeps the unsaved work" {
+  tab = open_tab("/")
+  tab.store(:unsent, "shop", "[1, 2", is_heard: false)
+  tab.set_storage_full(true)
+  tab.reload()
+  tab.click("Remove one Bowl")
+  expect download_all(tab) == ["[1, 2"] and tab.stored(:unsent, "shop") == "[1, 2"
+  for target in ["Discard the text", "Discard"] { tab.click(target) }
+  wait(1s)
+  expect download_all(tab).is_empty() and totals(tab)[0] == "$69.50"
+}
+
+test "discarding before any edit leaves the shop on the screen as it is" {
+  tab = open_with(:local, json.encode(Shop.empty()))
+  tab.store(:unsent, "shop", "[1, 2")
+  tab.reload()
+  for target in ["Discard the text", "Discard"] { tab.click(target) }
+  tab.reload()
+  expect tab.count(css(".alert")) == 0 and totals(tab)[2] == "$47.50"
+  expect tab.stored_keys(:unsent) == ["shop"]
 }
 
 fn damaged_saves() -> List<Text> {
