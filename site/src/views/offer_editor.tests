@@ -1,12 +1,7 @@
-import test_tabs { BrowserTab, css, open_tab, role }
-import ./reading { open_cart, totals }
+import test_tabs { css, open_tab, role }
+import ./reading { open_cart, pick, totals }
 
 with test_tabs
-
-fn pick(tab: BrowserTab, field: Str, option: Str) {
-  tab.type(role(:field, field), option)
-  tab.click(role(:option, option))
-}
 
 test "a new offer is built from a reward, conditions and the offers that it combines with" {
   tab = open_tab("/")
