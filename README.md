@@ -75,8 +75,8 @@ prices, prices of a few cents and free products.
 - That the stress test's bargains are real, and the lowest among the carts that it says it tries.
 - That the other edits keep a shop's ids different, that nothing new is taken for a product or an
   offer that's gone, and that a downloaded file passes the check for unknown fields.
-- The forms, the browser's storage and Undo, including what a form does to another tab's work, and
-  that nothing else loses a save that couldn't be read.
+- The forms, the browser's storage and Undo, including what a form does to another tab's work, what
+  becomes of its picks when the shop is replaced, and that nothing else loses a save that couldn't be read.
 - All that's drawn. Page tests read back the receipts, bars, lists, tables and the printed text. A
   printout of several sheets, and a crash of the browser, have only been tried by hand.
 - That nothing else overflows or panics. The largest cart tested has 1,188 items at $99,999.99.
@@ -96,6 +96,10 @@ prices, prices of a few cents and free products.
   unchanged form closes at once, and so does Cancel.
 - If another tab changes or deletes what a form is editing, the form says so, and saves yours as a
   new offer or product.
+- An offer's form never passes a pick or a pair on to something that took its place in another tab.
+  A product that's gone is saved as "a deleted product", and a pair with an offer that's gone is
+  dropped. Something with the same id and name counts as the same. If the id has another name, the
+  page can't tell a renaming from a replacement, so the form stops until you've chosen that again.
 - If the saved shop can't be read, the page shows the example and keeps the text until you discard
   it. Each such text has a notice, with one button that downloads it exactly as it was and one that
   discards it, after asking. Your new work is saved as usual, unless the browser has no room for

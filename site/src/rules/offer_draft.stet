@@ -1,11 +1,11 @@
 // An offer while it's in the form. A draft has the fields of every kind of reward, so that trying
 // another kind loses nothing, and any of them may be blank.
 import unicode
-import ./catalog { Target }
 import ./form { Incomplete, filled, known_spelling }
 import ./money { Percent, Price }
 import ./offer { Basis, Color, Condition, Count, Offer, OfferId, Reward }
 import ./pairings { Pairing }
+import ./pick { Pick, confirmed, picks_of, whole_shop }
 import ./shop { Shop }
 
 pub table RewardKind | label: Str      | example: Str {
@@ -30,7 +30,7 @@ pub data RewardDraft {
   amount: Price? = 5.00,
   count: Count? = 2,
   free: Count? = 1,
-  extras: List<Target> = [],
+  extras: List<Pick> = [],
 }
 
 pub data ConditionDraft {
@@ -40,42 +40,53 @@ pub data ConditionDraft {
   least: Price? = 50.00,
   basis: Basis = :after_earlier_offers,
   count: Count? = 1,
-  targets: List<Target> = [],
+  targets: List<Pick> = [],
 }
 
-// `original` is what the form opened with, here and below. A new offer has none.
-pub data Link { key other: OfferId, pairing: Pairing, original: Pairing? = none }
+// `original` is what the form opened with, here and below. A new offer has none. `name` is what
+// the other offer was called when the pair was chosen, which is kept for the same reason as a
+// pick's.
+pub data Link { key other: OfferId, name: Text, pairing: Pairing, original: Pairing? = none }
+
+pub fn Link.choose(edit self, pairing: Pairing, shop: Shop) {
+  @pairing = pairing
+  if shop.offer(@other) is some(other) and other.name != @name {
+    self = Link { other: other.id, name: other.name, pairing }
+  }
+}
 
 pub data OfferDraft {
   original: Offer? = none,
   name: Text = "",
   reward: RewardDraft = RewardDraft {},
-  targets: List<Target> = [:everything],
-  exceptions: List<Target> = [],
+  targets: List<Pick> = [whole_shop],
+  exceptions: List<Pick> = [],
   conditions: List<ConditionDraft> = [],
   links: List<Link>,
 }
 
 // A new offer starts out stacking with the rest, since that's the case most worth seeing.
 pub fn OfferDraft.blank(shop: Shop) -> OfferDraft {
-  OfferDraft { links: shop.offers.map(other => Link { other: other.id, pairing: :stack }) }
+  OfferDraft {
+    links: shop.offers.map(other => Link { other: other.id, name: other.name, pairing: :stack }),
+  }
 }
 
 pub fn OfferDraft.of(offer: Offer, shop: Shop) -> OfferDraft {
-  others = shop.offers.map(it => it.id).filter(id => id != offer.id)
+  others = shop.offers.filter(it => it.id != offer.id)
   OfferDraft {
     original: offer,
     name: offer.name,
-    reward: reward_draft(offer.reward),
-    targets: offer.targets,
-    exceptions: offer.exceptions,
+    reward: reward_draft(offer.reward, shop),
+    targets: picks_of(offer.targets, shop),
+    exceptions: picks_of(offer.exceptions, shop),
     conditions: List.filled_by(
       offer.conditions.size,
-      at => condition_draft(at, offer.conditions[at]),
+      at => condition_draft(at, offer.conditions[at], shop),
     ),
     links: others.map(other => {
-      pairing = shop.pairings.between(offer.id, other)
-      Link { other, pairing, original: pairing }
+      pairing = shop.pairings.between(offer.id, other.id)
+      Link { other: other.id, name: other.name, pairing, original: pairing }
     }),
   }
 }
@@ -86,6 +97,20 @@ pub fn OfferDraft.replaces(self, shop: Shop) -> Offer? {
   current = try shop.offer(original.id)
   is_unedited = current == Offer { ..original, is_on: current.is_on }
   if is_unedited { current } else { none }
+}
+
+// The pairs that a save would set. One that the form left alone may have been changed in another
+// tab.
+fn OfferDraft.links_to_save(self, shop: Shop) -> List<Link> {
+  is_new = @replaces(shop) is none
+  @links.filter(
+    link => (is_new or link.pairing != link.original) and shop.offer(link.other) is not none
+  )
+}
+
+// Those of them whose other offer has been renamed or replaced.
+pub fn OfferDraft.links_in_doubt(self, shop: Shop) -> List<Link> {
+  @links_to_save(shop).filter(link => shop.offer(link.other)?.name != link.name)
 }
 
 pub fn OfferDraft.add_condition(edit self, kind: ConditionKind) {
@@ -100,33 +125,28 @@ pub fn OfferDraft.save(self, edit shop: Shop) {
 
   name = unicode.trim(@name)
   if name.is_empty() { fail Incomplete { advice: "Give the offer a name." } }
-  reward = @reward.finish()
+  reward = @reward.finish(shop)
   if @targets.is_empty() {
     fail Incomplete { advice: "Choose what the offer applies to." }
   }
 
+  targets = confirmed(@targets, shop)
+  exceptions = confirmed(@exceptions, shop)
   conditions = @conditions.map(condition => condition.finish(shop))
+  if @links_in_doubt(shop).first() is some(link) {
+    fail Incomplete {
+      advice: "Another tab has renamed or replaced {link.name}. Choose that pair again.",
+    }
+  }
 
+  links = @links_to_save(shop)
   replaced = @replaces(shop)
   id = replaced?.id else OfferId(shop.new_id())
   color = replaced?.color else least_used_color(shop)
   is_on = replaced?.is_on else true
-  shop.put_offer(Offer {
-    id,
-    name,
-    reward,
-    targets: @targets,
-    exceptions: @exceptions,
-    conditions,
-    color,
-    is_on,
-  })
+  shop.put_offer(Offer { id, name, reward, targets, exceptions, conditions, color, is_on })
 
-  for link in @links {
-    // A pair that the form left alone may have been changed in another tab.
-    if replaced is not none and link.pairing == link.original { continue }
-    if shop.offer(link.other) is not none { shop.pairings.set(id, link.other, link.pairing) }
-  }
+  for link in links { shop.pairings.set(id, link.other, link.pairing) }
 }
 
 fn least_used_color(shop: Shop) -> Color {
@@ -134,27 +154,37 @@ fn least_used_color(shop: Shop) -> Color {
     else panic("there are colors")
 }
 
-fn reward_draft(reward: Reward) -> RewardDraft {
+fn reward_draft(reward: Reward, shop: Shop) -> RewardDraft {
   match reward {
     :percent_off(percent) => RewardDraft { kind: :percent_off, percent }
     :amount_off_each(amount) => RewardDraft { kind: :amount_off_each, amount }
     :amount_off(amount) => RewardDraft { kind: :amount_off, amount }
     :multibuy(count, free) => RewardDraft { kind: :multibuy, count, free }
     :bundle_price(count, amount) => RewardDraft { kind: :bundle_price, count, amount }
-    :add_on(count, extras, percent) => RewardDraft { kind: :add_on, count, extras, percent }
+    :add_on(count, extras, percent) => RewardDraft {
+      kind: :add_on,
+      count,
+      extras: picks_of(extras, shop),
+      percent,
+    }
   }
 }
 
-fn condition_draft(number: Int, condition: Condition) -> ConditionDraft {
+fn condition_draft(number: Int, condition: Condition, shop: Shop) -> ConditionDraft {
   match condition {
     :coupon(code) => ConditionDraft { number, kind: :coupon, code }
     :spend(least, basis) => ConditionDraft { number, kind: :spend, least, basis }
-    :contains(count, targets) => ConditionDraft { number, kind: :contains, count, targets }
+    :contains(count, targets) => ConditionDraft {
+      number,
+      kind: :contains,
+      count,
+      targets: picks_of(targets, shop),
+    }
     :member => ConditionDraft { number, kind: :member }
   }
 }
 
-fn RewardDraft.finish(self) -> Reward {
+fn RewardDraft.finish(self, shop: Shop) -> Reward {
   match @kind {
     :percent_off => :percent_off(filled(@percent, "the percentage"))
     :amount_off_each => :amount_off_each(filled(@amount, "the amount"))
@@ -165,7 +195,11 @@ fn RewardDraft.finish(self) -> Reward {
       :bundle_price(filled(@count, "the bundle's size"), filled(@amount, "the bundle's price"))
     :add_on => {
       if @extras.is_empty() { fail Incomplete { advice: "Choose what the add-on can be." } }
-      :add_on(filled(@count, "how many to buy"), @extras, filled(@percent, "the percentage"))
+      :add_on(
+        filled(@count, "how many to buy"),
+        confirmed(@extras, shop),
+        filled(@percent, "the percentage"),
+      )
     }
   }
 }
@@ -183,7 +217,7 @@ fn ConditionDraft.finish(self, shop: Shop) -> Condition {
         fail Incomplete { advice: "Choose what the cart has to hold." }
       }
 
-      :contains(filled(@count, "how many the cart has to hold"), @targets)
+      :contains(filled(@count, "how many the cart has to hold"), confirmed(@targets, shop))
     }
     :member => :member
   }

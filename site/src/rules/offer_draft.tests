@@ -48,8 +48,8 @@ test "a new offer goes last, with a color of its own and a tidy code" {
 }
 
 test "only the fields of the chosen reward have to be filled in" {
-  expect RewardDraft { kind: :multibuy, percent: none }.finish() == :multibuy(2, 1)
-  expect RewardDraft { kind: :multibuy, free: none }.finish() fails Incomplete {
+  expect RewardDraft { kind: :multibuy, percent: none }.finish(Shop.empty()) == :multibuy(2, 1)
+  expect RewardDraft { kind: :multibuy, free: none }.finish(Shop.empty()) fails Incomplete {
     advice: "Fill in how many are free.",
   }
 }

@@ -193,7 +193,16 @@ test "an offer's form replaces only what it opened with, and no pair that it lef
   original = opened.offers.first() else return
   theirs = draw_changed(edit rng, opened)
   var shop = copy theirs
-  OfferDraft { ..OfferDraft.of(original, opened), name: "Mine" }.save(edit shop)
+
+  // The owner chooses again wherever the form asks her to.
+  links = OfferDraft.of(original, opened).links
+  var draft = OfferDraft { ..OfferDraft.of(original, theirs), name: "Mine", links }
+  in_doubt = draft.links_in_doubt(theirs)
+  for edit link in draft.links {
+    if in_doubt.has(link) { link.choose(link.pairing, theirs) }
+  }
+
+  draft.save(edit shop)
   expect shop.offers.count(it => it.name == "Mine") == 1
 
   // The form has no switch, so it can still replace an offer that was only turned on or off.

@@ -23,7 +23,8 @@ pub action open(file: File) {
 pub action start_empty() {
   skip if running
 
-  await replace_with(Shop.empty(), "Start an empty shop?")
+  // The ids carry on, so that a form in another tab can tell that what it picked is gone.
+  await replace_with(Shop { ..Shop.empty(), next_id: document.shop.next_id }, "Start an empty shop?")
 }
 
 pub action restore_example() {

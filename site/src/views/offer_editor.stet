@@ -42,7 +42,7 @@ pub view OfferEditor(start: OfferDraft, on.close) {
       </label>
       <RewardFields draft={edit @draft}/>
       <ConditionFields draft={edit @draft}/>
-      if not @draft.links.is_empty() { <LinkFields links={edit @draft.links}/> }
+      if not @draft.links.is_empty() { <LinkFields draft={edit @draft}/> }
       <footer>
         if start.original is not none and @replaced is none {
           <p class="alert warning" role="alert">

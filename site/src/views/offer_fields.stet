@@ -1,7 +1,7 @@
 // The three parts of the offer form.
 import icons { Icon }
 import ../rules/offer_draft {
-  ConditionDraft, ConditionKind, Link, OfferDraft, RewardDraft, RewardKind,
+  ConditionDraft, ConditionKind, OfferDraft, RewardDraft, RewardKind,
 }
 import ../rules/pairings { Pairing }
 import ../rules/wording
@@ -126,24 +126,26 @@ view ConditionSettings(edit condition: ConditionDraft) {
   }
 }
 
-pub view LinkFields(edit links: List<Link>) {
+pub view LinkFields(edit draft: OfferDraft) {
+  live in_doubt = @draft.links_in_doubt(document.shop)
+
   <fieldset>
     <legend>
       "Combines with " <small>"Stack shares items. Separate shares only the cart."</small>
     </legend>
-    for at, link in @links {
+    for at, link in @draft.links {
       name = wording.offer_name(document.shop, link.other)
       <div class="partner">
         <OfferBadge id={link.other}/>
-        <span>{name}</span>
+        <span>{name} if @in_doubt.has(link) { " (choose again)" }</span>
         <div class="segmented" role="group" aria-label={name}>
           for pairing in Pairing.all {
             <button
               type="button"
               class="small"
               aria-label="{name}: {pairing.label}"
-              aria-pressed={link.pairing == pairing}
-              on.click={@links[at].pairing = pairing}
+              aria-pressed={link.pairing == pairing and not @in_doubt.has(link)}
+              on.click={@draft.links[at].choose(pairing, document.shop)}
             >
               {pairing.label}
             </button>

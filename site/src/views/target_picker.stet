@@ -1,26 +1,31 @@
 import text_search
 import widgets/combobox { Option }
 import ../rules/catalog { Target }
-import ../rules/wording
+import ../rules/pick { Pick, picks_of, whole_shop }
 import ../state/document
 
 // A field for any mix of categories and products. Its pattern stops the form while there's text
 // that hasn't been picked, which a save would drop.
-pub view TargetPicker(label: Str, edit targets: List<Target>, offers_everything: Bool = true) {
+pub view TargetPicker(label: Str, edit targets: List<Pick>, offers_everything: Bool = true) {
   var search = ""
 
-  live choices = all_targets().filter(it => offers_everything or it != :everything)
+  live choices =
+    picks_of(all_targets(), document.shop).filter(it => offers_everything or it != whole_shop)
 
   fn choose(options: [Option]) {
     known = @targets + @choices
-    picked =
-      options.filter_map(option => known.first_where(it => option_for(it).value == option.value))
+    var picked = List<Pick>()
+    for pick in options.filter_map(option => known.first_where(it => it.key() == option.value)) {
+      // Picking a renamed product takes the place of the pick under its old name.
+      picked.retain(it => not it.has_same_target(pick))
+      picked.push(pick)
+    }
 
     // Beside the whole shop, any other choice would mean nothing, so the newer of the two wins.
-    @targets = if picked.last() == :everything {
-      [:everything]
+    @targets = if picked.last() == whole_shop {
+      [whole_shop]
     } else {
-      picked.filter(it => it != :everything)
+      picked.filter(it => it != whole_shop)
     }
   }
 
@@ -46,13 +51,6 @@ fn all_targets() -> List<Target> {
   [Target.everything] + categories + document.shop.products.map(it => Target.product(it.id))
 }
 
-fn option_for(target: Target) -> Option {
-  match target {
-    :everything => Option { value: "everything", label: "The whole shop" }
-    :category(name) => Option { value: "category {name}", label: "All of {name}" }
-    :product(id) => Option {
-      value: "product {Int(id)}",
-      label: wording.target_name(document.shop, target),
-    }
-  }
+fn option_for(pick: Pick) -> Option {
+  Option { value: pick.key(), label: pick.label(document.shop) }
 }

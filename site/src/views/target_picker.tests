@@ -74,3 +74,70 @@ test "no picker and no pair passes to a stranger that has taken an id" {
   expect tab.is_visible("With 1 or more from Croissant")
   expect saved_shop(tab).partners(saved_shop(tab).offers[5].id, :stack).size == 5
 }
+
+test "a pick and a pair that are in doubt can be chosen again" {
+  tab = begin_offer()
+  for name in ["Kona roast", "Jam"] { pick(tab, "Applies to", name) }
+  var theirs = example_shop()
+  theirs.products[1].name = "Spade"
+  theirs.offers[0].name = "Spring"
+  swap_in(tab, theirs)
+  tab.press_in("Name", "enter")
+  expect tab.is_visible(
+    "Another tab has renamed or replaced Kona roast. Remove it, and pick again."
+  )
+  expect tab.is_visible("Kona roast (pick again)")
+
+  pick(tab, "Applies to", "Spade")
+  tab.press_in("Name", "enter")
+  expect tab.is_visible(
+    "Another tab has renamed or replaced Three for two. Choose that pair again."
+  )
+  expect tab.is_visible("Spring (choose again)")
+    and tab.count(css(".partner [aria-pressed=true]")) == 4
+
+  for target in ["Spring: Separate", "Save offer"] { tab.click(target) }
+  expect tab.texts(css(".offer .reward"))[5] == "10% off Jam and Spade"
+  expect tab.count(css("[aria-label='Separate from Spring']")) == 1
+}
+
+test "what an offer named before its form was opened doesn't pass to a stranger either" {
+  var mine = example_shop()
+  mine.offers[0].exceptions = [:product(mine.products[1].id)]
+  var theirs = copy mine
+  theirs.products[1].name = "Spade"
+  if each(true, false) { mine.remove_product(theirs.products[1].id) }
+
+  tab = open_tab("/")
+  swap_in(tab, mine)
+  tab.click("Edit Three for two")
+  tab.type("Name", "Coffee week")
+  swap_in(tab, theirs)
+  tab.press("enter")
+  expect saved_shop(tab) == theirs and tab.has_text(css(".advice"), "pick again")
+}
+
+test "a renamed offer holds up an edit only if their pair was changed" {
+  is_changed = each(true, false)
+  tab = open_tab("/")
+  tab.click("Edit Big basket")
+  if is_changed { tab.click("Three for two: Never") }
+  var theirs = example_shop()
+  theirs.offers[0].name = "Spring"
+  swap_in(tab, theirs)
+  tab.click("Save offer")
+  expect tab.is_visible("Save offer") == is_changed and saved_shop(tab) == theirs
+}
+
+test "a pick doesn't pass to the product that gets its id after an Undo" {
+  (first, second) = (begin_offer(), open_tab("/"))
+  second.click("Products")
+  add_product(second, "Rake")
+  wait(1s)
+  pick(first, "Applies to", "Rake")
+  second.click("Undo")
+  add_product(second, "Spade")
+  wait(1s)
+  first.press_in("Name", "enter")
+  expect first.count(css(".offer")) == 5 and first.is_visible("Rake (pick again)")
+}
