@@ -138,8 +138,10 @@ The brief leaves these open, so check them against your own till.
 ## Stet's parts
 
 The page uses the look, data_table, sortable, undo, icons, the uploads button, and the dialog, toast,
-tab, menu, tooltip, shortcut and combobox widgets. It leaves out three that might fit:
+tab, menu, tooltip, shortcut and combobox widgets. It leaves out four that might fit:
 
 - extra/panes, since panes fill a fixed frame, and these columns scroll as one page and stack on a phone.
 - data_table's grid, since a product is checked and saved as a whole, in a form.
 - data_table for the receipt and the two bar charts, which are drawings with nothing to sort.
+- dialog.confirm for the question that Escape asks, since declining it would clear a mistyped number.
+  That question is an AlertDialog.

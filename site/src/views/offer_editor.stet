@@ -1,11 +1,9 @@
-import widgets/dialog
 import ../rules/offer { OfferId }
 import ../rules/offer_draft { OfferDraft }
 import ../state/document
-import ./leave_guard { LeaveGuard }
+import ./form_dialog { FormDialog }
 import ./offer_fields { ConditionFields, LinkFields, RewardFields }
 
-// This is an AlertDialog so that a stray click outside doesn't throw away a half-filled form.
 pub view OfferEditor(start: OfferDraft, on.close) {
   var draft = start
   var advice = ""
@@ -28,7 +26,7 @@ pub view OfferEditor(start: OfferDraft, on.close) {
 
   title = if start.original is none { "New offer" } else { "Edit offer" }
 
-  <dialog.AlertDialog class="editor" aria-label={title} on.close={on.close()}>
+  <FormDialog title={title} is_changed={@draft != start} on.close={on.close()}>
     <form on.submit={save()} on.input={@advice = ""}>
       <h2>{title}</h2>
       <label>
@@ -59,6 +57,5 @@ pub view OfferEditor(start: OfferDraft, on.close) {
         <button class="primary">"Save offer"</button>
       </footer>
     </form>
-  </dialog.AlertDialog>
-  if @draft != start { <LeaveGuard/> }
+  </FormDialog>
 }

@@ -105,7 +105,13 @@ test "canceling forgets the edit" {
   tab = open_tab("/")
   tab.click("Edit Welcome coupon")
   tab.type("Percentage", "90")
-  if each(true, false) { tab.click("Cancel") } else { tab.press("escape") }
+  if each(true, false) {
+    tab.click("Cancel")
+  } else {
+    tab.press("escape")
+    tab.click("Discard")
+  }
+
   expect totals(tab)[2] == "$47.50"
   tab.click("Edit Welcome coupon")
   expect tab.value("Percentage") == "15"

@@ -1,10 +1,9 @@
 import text_search
 import widgets/combobox
-import widgets/dialog
 import ../rules/catalog { ProductId }
 import ../rules/product_draft { ProductDraft }
 import ../state/document
-import ./leave_guard { LeaveGuard }
+import ./form_dialog { FormDialog }
 
 pub view ProductEditor(start: ProductDraft, on.close) {
   var draft = start
@@ -30,7 +29,7 @@ pub view ProductEditor(start: ProductDraft, on.close) {
 
   title = if start.original is none { "New product" } else { "Edit product" }
 
-  <dialog.AlertDialog class="editor" aria-label={title} on.close={on.close()}>
+  <FormDialog title={title} is_changed={@draft != start} on.close={on.close()}>
     <form on.submit={save()} on.input={@advice = ""}>
       <h2>{title}</h2>
       <div class="fields">
@@ -69,6 +68,5 @@ pub view ProductEditor(start: ProductDraft, on.close) {
         <button class="primary">"Save product"</button>
       </footer>
     </form>
-  </dialog.AlertDialog>
-  if @draft != start { <LeaveGuard/> }
+  </FormDialog>
 }
