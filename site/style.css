@@ -38,6 +38,7 @@ tr:has(.loss) { --row-background: var(--destructive-soft); }
 dialog.editor { width: min(42rem, 100vw - 1rem); max-width: none; padding-bottom: 0; }
 .editor form { max-width: none; }
 .editor .advice { flex: 1 1 auto; }
+.editor .advice:not(:empty) { flex-basis: 14rem; }
 .editor .alert { flex-basis: 100%; }
 .fields { display: flex; flex-wrap: wrap; gap: 0.5rem 0.75rem; align-items: start; }
 .fields > label { flex: 1 1 8rem; min-width: 0; }
