@@ -1,4 +1,6 @@
 import test_tabs { css, open_tab }
+import ../rules/example { example_shop }
+import ../rules/offer { Offer }
 import ./reading { open_cart, totals }
 
 with test_tabs
@@ -53,4 +55,15 @@ test "printing leaves the receipt, and nothing else" {
     "Profit",
     "$14.50",
   ]
+}
+
+test "the receipt shows an add-on's best pairing" {
+  var shop = example_shop()
+  shop.offers = [Offer { ..shop.offers[1], reward: :add_on(1, [:everything], 100) }]
+  tab = open_tab("/")
+  tab.store(:unsent, "shop", shop.to_file())
+  for target in ["Add cart", "Add one Kona roast", "Add one Kona roast"] { tab.click(target) }
+  expect totals(tab) == ["$36.00", "−$18.00", "$18.00"]
+  tab.click("Add one Cookie")
+  expect totals(tab) == ["$38.75", "−$18.00", "$20.75"]
 }
