@@ -43,8 +43,9 @@ These hold for every cart and every list of offers, whenever a receipt is worked
   Never.
 - An offer that's on, has its conditions met and isn't shut out by a Never takes exactly what it
   should off the items that are open to it, in total, unless it's an add-on.
-- If it is an add-on, it makes only bundles that its rules allow, and takes exactly its percentage
-  of one extra for each. No other set of such bundles would save more, or as much in more bundles.
+- An add-on in the same position makes only bundles that its rules allow, and takes exactly its
+  percentage of one extra for each. No other set of such bundles would save more, or as much in more
+  bundles.
 - Each product has one line on the receipt. That line has its own items' quantity, price and savings
   from each offer, the number of them sold below cost, and how much was lost on those.
 - The ledger's `take_off` gives each item its share of a discount by price, to within a cent.

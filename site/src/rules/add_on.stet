@@ -38,14 +38,14 @@ pub fn best_bundles(
     on_extras: savings(sides.only_extra, ledger.items, percent),
   }
 
-  prove stock.describes(sides, ledger, offer)
-
   plan = stock.best_plan()
   var left = copy sides, bundles = List<Bundle>()
   for turn in 0..plan.two_sided + plan.one_sided {
     invariant bundles.size == turn and could_make(bundles, ledger, offer)
-    invariant left.is_apart_from(bundles)
     invariant plan.has_reached(turn, left, bundles.sum(it => it.cents), stock, sides)
+
+    // No item that's left is in a bundle already.
+    invariant left.is_apart_from(bundles)
 
     spec before = left
     members = left.take_bundle(count, turn < plan.two_sided)

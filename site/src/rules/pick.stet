@@ -10,9 +10,13 @@ pub type Pick { target: Target, name: Text }
 
 pub const whole_shop = Pick.of(:everything, Shop.empty())
 
-pub fn Pick.of(target: Target, shop: Shop) -> Pick { Pick { target, name: target_name(shop, target) } }
+pub fn Pick.of(target: Target, shop: Shop) -> Pick {
+  Pick { target, name: target_name(shop, target) }
+}
 
-pub fn picks_of(targets: [Target], shop: Shop) -> List<Pick> { targets.map(it => Pick.of(it, shop)) }
+pub fn picks_of(targets: [Target], shop: Shop) -> List<Pick> {
+  targets.map(it => Pick.of(it, shop))
+}
 
 // Its product may have been renamed, or replaced. One that's simply gone is in no doubt.
 pub fn Pick.is_in_doubt(self, shop: Shop) -> Bool {
@@ -41,7 +45,9 @@ pub fn Pick.label(self, shop: Shop) -> Text {
 
 pub fn confirmed(picks: [Pick], shop: Shop) -> List<Target> {
   if picks.first_where(it => it.is_in_doubt(shop)) is some(pick) {
-    fail Incomplete { advice: "Another tab has renamed or replaced {pick.name}. Remove it, and pick again." }
+    fail Incomplete {
+      advice: "Another tab has renamed or replaced {pick.name}. Remove it, and pick again.",
+    }
   }
 
   picks.map(it => it.target)

@@ -181,19 +181,12 @@ fn bundle_with_extras(
   prove terms.could_make(best, ledger, offer)
   for turn, bundle in best {
     invariant ledger.has_only_bundled(old ledger, offer.id, count + 1)
-    invariant spares_uncovered(ledger.items, old ledger.items, offer)
     invariant ledger.bundles == old ledger.bundles + best[..turn]
     invariant total(ledger.discounts)
       == total(old ledger.discounts) + best[..turn].sum(it => it.cents)
-    invariant every later in turn..best.size {
-      every at in best[later].members { ledger.items.get(at) == (old ledger.items).get(at) }
-    }
 
-    spec before = ledger
     proof terms.a_bundle_can_be_made(bundle, old ledger, ledger, offer)
     ledger.bundle(offer.id, bundle.members, bundle.cents)
-    proof bundling_chains(old ledger, before, ledger, offer.id, count + 1)
-    prove ledger.bundles == before.bundles + [bundle]
   }
 }
 

@@ -24,7 +24,10 @@ pub action start_empty() {
   skip if running
 
   // The ids carry on, so that a form in another tab can tell that what it picked is gone.
-  await replace_with(Shop { ..Shop.empty(), next_id: document.shop.next_id }, "Start an empty shop?")
+  await replace_with(
+    Shop { ..Shop.empty(), next_id: document.shop.next_id },
+    "Start an empty shop?",
+  )
 }
 
 pub action restore_example() {

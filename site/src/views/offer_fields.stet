@@ -1,8 +1,6 @@
 // The three parts of the offer form.
 import icons { Icon }
-import ../rules/offer_draft {
-  ConditionDraft, ConditionKind, OfferDraft, RewardDraft, RewardKind,
-}
+import ../rules/offer_draft { ConditionDraft, ConditionKind, OfferDraft, RewardDraft, RewardKind }
 import ../rules/pairings { Pairing }
 import ../rules/wording
 import ../state/document
@@ -137,7 +135,9 @@ pub view LinkFields(edit draft: OfferDraft) {
       name = wording.offer_name(document.shop, link.other)
       <div class="partner">
         <OfferBadge id={link.other}/>
-        <span>{name} if @in_doubt.has(link) { " (choose again)" }</span>
+        <span>
+          {name} if @in_doubt.has(link) { " (choose again)" }
+        </span>
         <div class="segmented" role="group" aria-label={name}>
           for pairing in Pairing.all {
             <button

@@ -110,10 +110,6 @@ proof fn the_next_is_apart(
   require before.splits_into(next.members, after, count, is_two_sided)
   require before.is_apart_from(bundles) and are_disjoint(bundles)
   claim after.is_apart_from(bundles + [next]) and are_disjoint(bundles + [next])
-
-  prove has_no_repeats(next.members)
-  prove every at in next.members { before.has(at) and not after.has(at) }
-  prove every at: Size { before.has(at) or not after.has(at) }
 }
 
 // This is what's left and what's saved once the plan's first `made` bundles are made.
@@ -155,11 +151,9 @@ proof fn the_next_is_as_planned(
   claim plan.has_reached(made + 1, after, saved + next.cents, stock, sides)
 
   if made < plan.two_sided {
-    scaling_keeps_order(made + 1, plan.two_sided, stock.count + 1)
     a_two_sided_bundle(before, after, next, made, stock, sides, ledger, offer)
   } else {
     done = made - plan.two_sided
-    scaling_keeps_order(made + 1, plan.two_sided + plan.one_sided, stock.count)
     a_one_sided_bundle(before, after, next, plan.two_sided, done, stock, sides, ledger, offer)
   }
 }
@@ -183,14 +177,6 @@ proof fn a_two_sided_bundle(
   claim after.remains_of(sides, stock.count, done + 1, 0)
   claim is_add_on_bundle(bundle, ledger, offer)
   claim stock.worth(done + 1, 0) == stock.worth(done, 0) + bundle.cents
-
-  last = stock.reach(done + 1) - 1
-  prove bundle.members.size == stock.count + 1
-  prove bundle.members[stock.count] == sides.both[last]
-  prove bundle.cents == stock.on_both[last]
-  prove every at in bundle.members[..stock.count] {
-    sides.only_bought.has(at) or sides.both[..last].has(at)
-  }
 }
 
 proof fn a_one_sided_bundle(
@@ -211,13 +197,6 @@ proof fn a_one_sided_bundle(
   claim after.remains_of(sides, stock.count, two_sided, done + 1)
   claim is_add_on_bundle(bundle, ledger, offer)
   claim stock.worth(two_sided, done + 1) == stock.worth(two_sided, done) + bundle.cents
-
-  prove bundle.members.size == stock.count + 1
-  prove bundle.members[stock.count] == sides.only_extra[done]
-  prove bundle.cents == stock.on_extras[done]
-  prove every at in bundle.members[..stock.count] {
-    sides.only_bought.has(at) or sides.both.has(at)
-  }
 }
 
 spec fn is_priced(bundle: Bundle, ledger: Ledger, offer: Offer) -> Bool {
@@ -276,6 +255,7 @@ proof fn some_plan_is_as_good(
   claim stock.allows(two_sided.size, one_sided.size)
   claim bundles.sum(it => it.cents) <= stock.worth(two_sided.size, one_sided.size)
 
+  // Each kind is a set that could be made by itself.
   some_are_disjoint(bundles, it => sides.both.has(extra_of(it)))
   some_are_disjoint(bundles, it => not sides.both.has(extra_of(it)))
   two_sided_save_no_more(two_sided, stock, sides, ledger, offer)
@@ -288,7 +268,6 @@ proof fn some_plan_is_as_good(
   } by {
     where_it_draws_from(bundle, stock, sides, ledger, offer)
     prove every at in bundle.members[..stock.count] { pool.has(at) }
-    count_join(bundle.members[..stock.count], [extra_of(bundle)], at => pool.has(at))
   }
 
   they_fit_in(bundles, pool, stock.count, it => sides.both.has(extra_of(it)))
@@ -326,19 +305,14 @@ proof fn two_sided_save_no_more(
   } by {
     where_it_draws_from(bundle, stock, sides, ledger, offer)
     prove extras.has(extra_of(bundle))
-    prove every at in bundle.members {
-      if not sides.only_bought.has(at) {
-        bundle.cents * 100 - ledger.items[at].paid * percent <= 50
-      }
-    } by {
-      scaling_keeps_order(ledger.items[extra_of(bundle)].paid, ledger.items[at].paid, percent)
-    }
 
     prove every at in bundle.members { pool.has(at) }
   }
 
   they_fit_in(bundles, extras, 1, _ => false)
   they_fit_in(bundles, pool, stock.count + 1, _ => false)
+
+  // The plan's last bundle matches the one that saves least, and the rest follow by induction.
   prove stock.on_both[stock.reach(bundles.size) - 1] >= bundles[least].cents
   two_sided_save_no_more(bundles.without(least), stock, sides, ledger, offer)
 }
@@ -363,12 +337,9 @@ proof fn one_sided_save_no_more(
   extras = sides.only_extra[..dear]
   prove every bundle in bundles { bundle.members.count(at => extras.has(at)) >= 1 } by {
     where_it_draws_from(bundle, stock, sides, ledger, offer)
-    prove sides.only_extra.has(extra_of(bundle))
-    prove extras.has(extra_of(bundle))
   }
 
   they_fit_in(bundles, extras, 1, _ => false)
-  prove stock.on_extras[bundles.size - 1] >= bundles[least].cents
   one_sided_save_no_more(bundles.without(least), stock, sides, ledger, offer)
 }
 
@@ -407,12 +378,6 @@ proof fn those_come_first(
   claim every at in positions {
     cents * 100 - items[at].paid * percent > 50 or positions[..dear].has(at)
   }
-
-  prove every turn in dear..positions.size {
-    cents * 100 - items[positions[turn]].paid * percent > 50
-  } by {
-    scaling_keeps_order(items[positions[turn]].paid, items[positions[dear]].paid, percent)
-  }
 }
 
 // Bundles that share no item can't take more from a pool than it has.
@@ -429,8 +394,6 @@ proof fn they_fit_in(bundles: [Bundle], pool: [Size], apiece: Int, takes_more: f
   rest = pool.filter(at => not last.members.has(at))
   prove every bundle in earlier {
     bundle.members.count(at => rest.has(at)) == bundle.members.count(at => pool.has(at))
-  } by {
-    count_same(bundle.members, at => rest.has(at), at => pool.has(at))
   }
 
   one_fits_in(last.members, pool)

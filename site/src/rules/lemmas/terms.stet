@@ -34,7 +34,6 @@ proof fn each_is_counted(items: [Item], is_counted: fn(Item) -> Bool, positions:
   claim items.count(is_counted) >= positions.size
 
   if positions.is_empty() { return }
-  prove positions[0] < items.size
   last = items.size - 1
   match positions.find(last) {
     some(turn) => each_is_counted(items[..last], is_counted, positions.without(turn))
