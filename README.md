@@ -77,7 +77,8 @@ prices, prices of a few cents and free products.
 - That the other edits keep a shop's ids different, that nothing new is taken for a product or an
   offer that's gone, and that a downloaded file passes the check for unknown fields.
 - The forms, the browser's storage and Undo, including what a form does to another tab's work, what
-  becomes of its picks when the shop is replaced, and that nothing else loses a save that couldn't be read.
+  becomes of its picks when the shop is replaced, and that nothing else loses a save that
+  couldn't be read.
 - All that's drawn. Page tests read back the receipts, bars, lists, tables and the printed text. A
   printout of several sheets, and a crash of the browser, have only been tried by hand.
 - That nothing else overflows or panics. The largest cart tested has 1,188 items at $99,999.99.

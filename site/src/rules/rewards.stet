@@ -80,6 +80,12 @@ fn available(ledger: Ledger, offer: Offer, targets: [Target]) -> List<Size> {
   for at, item in ledger.items {
     invariant has_no_repeats(found) and every earlier in found { earlier < at }
 
+    // Without this, the proof that these are the open items' prices takes a long search.
+    invariant found.map(it => ledger.items[it].paid)
+      == ledger.items[..at]
+        .filter(it => terms.is_open(it, offer, targets, ledger.pairings))
+        .map(it => it.paid)
+
     is_wanted = item.product.is_in(targets) and not item.product.is_in(offer.exceptions)
     is_open = item.obstacle(offer.id, offer.reward.makes_bundles(), ledger.pairings) is none
     if is_wanted and is_open { found.push(at) }
