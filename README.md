@@ -11,7 +11,9 @@ meets a coupon and a spending threshold. It opens with an example shop whose sal
 - **Stress test** tries thousands of small carts, and reports the lowest price that it found for each
   product. It's a search, so a larger or more mixed cart could go lower. It takes about 3 seconds
   for 50 products, and 40 for 200.
-- **Products** has your prices and costs.
+- **Past orders** prices the orders that your till exports at today's prices and offers, and shows
+  what each offer would have cost you.
+- **Products** has your prices and costs, which you can type or import.
 
 The shop is saved in the browser, with Undo, and can be downloaded as a file. There's no server.
 
@@ -136,6 +138,41 @@ The brief leaves these open, so check them against your own till.
 - The printed receipt is for you and not for a shopper, so it shows your costs, profit and losses.
 - Money is in dollars, with no tax or shipping. An amount is at most $99,999.99, and a cart holds at
   most 99 of each product.
+
+## How files are imported
+
+- A products file has the columns name, category, price and cost, under the product form's rules. A
+  name that you have updates that product's category, price and cost. The others are added in the
+  file's order, and none is removed. A repeated name is a mistake.
+- An orders file has order, product and quantity, and may have coupon and member. Rows with the same
+  order are one order, which has all their coupons and is a member's if any says yes. It replaces the
+  earlier orders. Over 5,000 orders are refused.
+- A file with any mistake, or no data, changes nothing. The page lists the first 20 mistakes by their
+  rows in a spreadsheet, and counts the rest. A good import is one Undo step, unless it changes nothing.
+- A file is UTF-8, with commas between its cells. The first row that isn't blank names the columns, in
+  any order. Other columns, spaces around a cell and capitals are ignored, and so is a row that's blank
+  in all the columns that are read.
+- A row may stop short, and the rest of it is blank. A row with more cells than there are columns is a
+  mistake, since that's what a comma outside quotes looks like. So is naming a column twice, if it's
+  one that's read. Nothing after a broken quote is read.
+- An amount may have a dollar sign, and commas between its thousands. A quantity may have the commas,
+  and be written 2.00. One that's too large to store, at about 19 digits, is a mistake.
+- A coupon cell holds one code.
+
+## How past orders are counted
+
+- Each order is priced like a cart. Its products and coupons are matched by name, whatever their
+  capitals, so a coupon starts to count once an offer asks for it.
+- An order is left out whole while it names a product that you don't have, or has over 99 of one.
+- Renaming a product renames it in the orders. Deleting it leaves them out until a product has the
+  name that it had last.
+- An offer applied to an order if it took something off. An order loses money if its profit is below
+  zero, and one that breaks even doesn't.
+- While the figures are being worked out, the old ones are hidden.
+- Opening an order copies it into a new cart, with a number after its name if a cart has that already.
+- Orders are saved, downloaded and replaced with the shop.
+- With over 24 products, the cart editor has a search by name or category, and can show only what's in
+  the cart. Neither changes the receipt.
 
 ## Stet's parts
 
