@@ -1,4 +1,5 @@
 // What the shop sells, and the ways that an offer can name some of it.
+import unicode
 import ./money { Price }
 import ./terms { is_named }
 
@@ -23,4 +24,16 @@ pub fn Product.is_in(self, targets: [Target]) -> Bool {
     :category(name) => name == @category
     :product(id) => id == @id
   })
+}
+
+// Where each product is, under its `unicode.name_key`. Two can share a name in a file that was
+// edited by hand, and then it's the first's.
+pub fn places_by_name(products: [Product]) -> Map<Text, Size> {
+  var places = Map<Text, Size>()
+  for at, product in products {
+    key = unicode.name_key(product.name)
+    if not places.has(key) { places[key] = at }
+  }
+
+  places
 }

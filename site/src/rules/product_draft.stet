@@ -5,10 +5,12 @@ import ./form { Incomplete, filled, is_same_name, known_spelling }
 import ./money { Price }
 import ./shop { Shop }
 
+pub const usual_emoji = "📦"
+
 // `original` is what the form opened with. A new product has none.
 pub data ProductDraft {
   original: Product? = none,
-  emoji: Text = "📦",
+  emoji: Text = usual_emoji,
   name: Text = "",
   category: Text = "",
   price: Price? = none,
