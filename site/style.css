@@ -33,6 +33,8 @@ tr:has(.loss) { --row-background: var(--destructive-soft); }
 .heading hgroup { flex: 1; margin: 0; }
 .heading h2 { font-size: 1.2rem; }
 .heading hgroup p { margin: 0; color: var(--muted-foreground); font-size: 0.82rem; }
+.heading.wraps { flex-wrap: wrap; }
+.heading.wraps hgroup { flex-basis: 20rem; }
 
 /* The dialogs that edit something. Their buttons stay in view while the form scrolls. */
 dialog.editor { width: min(42rem, 100vw - 1rem); max-width: none; padding-bottom: 0; }

@@ -7,6 +7,7 @@ import widgets/tooltips
 import ./state/document
 import ./state/navigation { Screen }
 import ./state/unread
+import ./views/importing { RefusalDialog }
 import ./views/leave_guard { LeaveGuard }
 import ./views/offer_list { OfferList }
 import ./views/order_list { OrderList }
@@ -68,6 +69,7 @@ view Page() {
       </main>
     </div>
     if document.is_unsaved { <LeaveGuard/> }
+    <RefusalDialog/>
     <dialog.ConfirmDialog/>
     <toasts.ToastList/>
     <tooltips.Tooltips/>

@@ -5,6 +5,8 @@ import ../rules/catalog { Product, ProductId }
 import ../rules/money { dollars }
 import ../rules/product_draft { ProductDraft }
 import ../state/document
+import ../state/imports
+import ./importing { ImportButton }
 import ./offer_badge { OfferBadges }
 import ./product_editor { ProductEditor }
 
@@ -40,11 +42,13 @@ pub view ProductTable() {
     data_table.table(document.shop.products.map(it => row_for(it)), row => "{row.id}", @columns)
 
   <section class="panel" aria-label="Products">
-    <header class="heading">
+    <header class="heading wraps">
       <hgroup>
         <h2>"Products"</h2>
         <p>"The margin is how much the offers can take before you sell below cost."</p>
+        <p>"To import, choose a CSV file with the columns name, category, price and cost."</p>
       </hgroup>
+      <ImportButton label="Import products" on.file={imports.import_products(value)}/>
       <button on.click={@editing = ProductDraft {}}><Icon name={icons.plus}/>"Add product"</button>
     </header>
     <data_table.Table

@@ -1,5 +1,5 @@
 // Helpers for the page tests, which read back what the page shows.
-import test_tabs { BrowserTab, css, role }
+import test_tabs { BrowserTab, css, role, wait }
 
 // The subtotal, the discount and what's left to pay.
 pub fn totals(tab: BrowserTab) -> List<Text> { tab.texts(css(".totals dd")) }
@@ -9,4 +9,13 @@ pub fn open_cart(tab: BrowserTab, name: Str) { tab.click(css(".cart-summary stro
 pub fn pick(tab: BrowserTab, field: Str, option: Str) {
   tab.type(role(:field, field), option)
   tab.click(role(:option, option))
+}
+
+// Goes to the screen that imports these, which are "products" or "orders", and chooses the file.
+pub fn import_file(tab: BrowserTab, things: Str, bytes: [u8]) {
+  tab.click(role(:tab, if things == "products" { "Products" } else { "Past orders" }))
+  tab.add_file("till.csv", "text/csv", bytes)
+  tab.click("Import {things}")
+  tab.type(css("main input[type=file]"), "till.csv")
+  wait(1s)
 }
