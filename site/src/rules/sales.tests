@@ -1,12 +1,14 @@
 // Makes up shops for the generated tests. Amounts come mostly from short lists, so that prices tie,
 // shares round to nothing, and carts land exactly on a threshold.
 import random { Rng }
+import unicode
 import ./cart { Cart, CartId }
 import ./catalog { Product, ProductId, Target }
 import ./checkout { Outcome }
 import ./money { Dollars, Percent, Price }
 import ./offer { Basis, Color, Condition, Offer, OfferId, Reward }
 import ./pairings { Pairing }
+import ./past_order { PastOrder, Units }
 import ./shop { Shop }
 
 const usual_prices: List<Price> = [0, 0.01, 0.02, 0.04, 0.05, 5.00, 5.00, 10.00, 10.00, 99_999.99]
@@ -37,6 +39,8 @@ pub fn draw_shop(edit rng: Rng, most_offers: Int = 6) -> Shop {
   shop.carts.push(cart)
   rng.shuffle(edit shop.products)
   rng.shuffle(edit shop.offers)
+  orders = List.filled_by(rng.between(0, 6), at => draw_order(edit rng, "A{at}", shop.products))
+  shop.past_orders = Frozen.of(orders)
   shop
 }
 
@@ -62,6 +66,19 @@ fn draw_cart(edit rng: Rng, id: CartId, products: [Product]) -> Cart {
   cart.coupons = rng.sample(codes, rng.between(0, codes.size))
   for product in products { cart.set_quantity(product.id, rng.between(0, 5)) }
   cart
+}
+
+// Now and then it names a product that's missing, or has about 99 of one.
+fn draw_order(edit rng: Rng, name: Str, products: [Product]) -> PastOrder {
+  var order = PastOrder { name, is_member: rng.chance(0.6) }
+  order.coupons = rng.sample(codes + ["Other"], rng.between(0, 2)).map(it => unicode.lower(it))
+  for _ in 0..rng.between(1, 4) {
+    product = if rng.chance(0.08) { pick(edit rng, names) } else { pick(edit rng, products).name }
+    units: Units = if rng.chance(0.08) { rng.between(97, 100) } else { rng.between(1, 3) }
+    order.purchases.push((if rng.chance(0.3) { unicode.upper(product) } else { product }, units))
+  }
+
+  order
 }
 
 fn draw_offer(edit rng: Rng, id: OfferId, products: [Product], cart: Cart) -> Offer {

@@ -3,18 +3,21 @@ import json { Json }
 import ./cart { Cart, CartId }
 import ./catalog { Product, ProductId }
 import ./checkout { Checkout }
+import ./form { is_same_name }
 import ./offer { Offer, OfferId }
 import ./pairings { Pairing, Pairings }
+import ./past_order { PastOrders, with_renamed }
 import ./tally { tally }
 
 // The offers are in the order that they're applied. Products, offers and carts all take their ids
-// from `next_id`.
+// from `next_id`. The past orders are frozen so that each step of Undo doesn't hold a copy of them.
 pub data Shop {
   products: List<Product>,
   offers: List<Offer>,
   pairings: Pairings,
   carts: List<Cart>,
   next_id: Int,
+  past_orders: Frozen<PastOrders> = Frozen.of([]),
 }
 
 pub Shop is Json { is_saved = true }
@@ -170,10 +173,18 @@ pub fn Shop.remove_offer(edit self, id: OfferId) {
 
 pub fn Shop.put_product(edit self, product: Product) {
   if @products.find_where(it => it.id == product.id) is some(at) {
+    @rename_in_orders(at, product.name)
     @products[at] = product
   } else {
     @products.push(product)
   }
+}
+
+// If a file has given two products one name, the orders are the first's.
+fn Shop.rename_in_orders(edit self, at: Size, name: Str) {
+  former = @products[at].name
+  if name == former or @products[..at].any(it => is_same_name(it.name, former)) { return }
+  @past_orders = Frozen.of(with_renamed(copy @past_orders.value, former, name))
 }
 
 // An offer that names the product goes on saying so, for the owner to see and mend.

@@ -37,7 +37,7 @@ pub action restore_example() {
 }
 
 fn replace_with(next: Shop, question: Str) {
-  detail = "It replaces your products, offers and carts. Undo can bring them back until you close or reload this page, or change the shop in another tab."
+  detail = "It replaces your products, offers, carts and past orders. Undo can bring them back until you close or reload this page, or change the shop in another tab."
   if not await dialog.confirm(question, detail: detail, accept: "Replace") { return }
 
   document.change(shop => shop = next)
