@@ -1,0 +1,114 @@
+// What the past orders would have come to at today's prices and offers.
+import unicode
+import ./cart { Cart }
+import ./catalog { places_by_name }
+import ./checkout { check_out }
+import ./offer { Offer, OfferId }
+import ./past_order { Snags }
+import ./receipt { Receipt }
+import ./shop { Shop }
+import ./tally { Tally }
+
+// An order that's counted, with the figures from its receipt. `position` is its place in the file.
+pub data Sale {
+  position: Size,
+  cart: Cart,
+  subtotal: Int,
+  discount: Int,
+  takings: Int,
+  cost: Int,
+  has_item_below_cost: Bool,
+}
+
+pub fn Sale.profit(self) -> Int { @takings - @cost }
+
+pub data LeftOut { position: Size, name: Text, snags: Snags }
+
+// What one offer did. `change_if_off` is how takings would change with it alone switched off.
+pub data Effect { offer: OfferId, orders: Int = 0, gave_away: Int = 0, change_if_off: Int = 0 }
+
+// The sales run from the least profit to the most. The effects are in the offers' order.
+pub data Report { sales: List<Sale>, left_out: List<LeftOut>, effects: List<Effect> }
+
+pub fn Report.of(shop: Shop) -> Report {
+  (places, codes) = (places_by_name(shop.products), shop.coupons())
+  var sales = List<Sale>(), left_out = List<LeftOut>()
+  var effects = shop.offers.map(offer => Effect { offer: offer.id })
+  for position, order in shop.past_orders {
+    cart = order.to_cart(shop.products, places, codes) catch snags {
+      left_out.push(LeftOut { position, name: order.name, snags })
+      continue
+    }
+
+    sales.push(ring_up(position, cart, shop, edit effects))
+  }
+
+  sales.sort_by(sale => (sale.profit(), sale.position))
+  Report { sales, left_out, effects }
+}
+
+fn ring_up(position: Size, cart: Cart, shop: Shop, edit effects: List<Effect>) -> Sale {
+  checkout = shop.check_out(cart)
+  receipt = Receipt.of(checkout.ledger)
+  for turn, step in checkout.steps {
+    // An offer that didn't apply left the cart as it was, so switching it off would change nothing.
+    if step.outcome != :applied { continue }
+
+    effects[turn].orders += 1
+    effects[turn].gave_away += step.saved
+    effects[turn].change_if_off += takings_without(turn, cart, shop) - receipt.to_pay
+  }
+
+  Sale {
+    position,
+    cart,
+    subtotal: receipt.subtotal,
+    discount: receipt.discount,
+    takings: receipt.to_pay,
+    cost: receipt.cost,
+    has_item_below_cost: receipt.below_cost() > 0,
+  }
+}
+
+fn takings_without(turn: Size, cart: Cart, shop: Shop) -> Int {
+  var offers: List<Offer> = copy shop.offers
+  offers[turn].is_on = false
+  check_out(cart, shop.products, offers, shop.pairings).ledger.to_pay()
+}
+
+// `below_cost` and `losing` count orders.
+pub data Totals {
+  subtotal: Int,
+  discount: Int,
+  takings: Int,
+  cost: Int,
+  profit: Int,
+  profit_with_no_offers: Int,
+  below_cost: Int,
+  losing: Int,
+}
+
+pub fn Report.totals(self) -> Totals {
+  Totals {
+    subtotal: @sales.sum(sale => sale.subtotal),
+    discount: @sales.sum(sale => sale.discount),
+    takings: @sales.sum(sale => sale.takings),
+    cost: @sales.sum(sale => sale.cost),
+    profit: @sales.sum(sale => sale.profit()),
+    profit_with_no_offers: @sales.sum(sale => sale.subtotal - sale.cost),
+    below_cost: @sales.count(sale => sale.has_item_below_cost),
+    losing: @sales.count(sale => sale.profit() < 0),
+  }
+}
+
+// Each product that's missing, as it's first spelled, and how many orders name it.
+pub fn Report.missing(self) -> List<Tally<Text>> {
+  var tallies = Map<Text, Tally<Text>>()
+  for order in @left_out {
+    for name in order.snags.missing {
+      tallies.get_or_insert(unicode.name_key(name), Tally { thing: name, count: 0 }).count += 1
+    }
+  }
+
+  tallies.values()
+}
