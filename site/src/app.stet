@@ -12,6 +12,7 @@ import ./views/leave_guard { LeaveGuard }
 import ./views/offer_list { OfferList }
 import ./views/order_list { OrderList }
 import ./views/pairing_grid { PairingGrid }
+import ./views/past_orders { PastOrders }
 import ./views/product_table { ProductTable }
 import ./views/stress_test { StressTest }
 import ./views/test_bench { TestBench }
@@ -63,6 +64,7 @@ view Page() {
             :carts => <TestBench/>
             :combinations => <div class="stack"><PairingGrid/><OrderList/></div>
             :stress_test => <StressTest/>
+            :past_orders => <PastOrders/>
             :products => <ProductTable/>
           }
         </tabs.Panel>

@@ -20,6 +20,17 @@ pub fn example_shop() -> Shop {
   Shop { products, offers, pairings: allowed, carts: carts(), next_id: 100 }
 }
 
+// A file of orders for this shop, to show the columns.
+pub const sample_orders = """
+  order,product,quantity,coupon,member
+  1001,Kona roast,3,WELCOME15,no
+  1001,Croissant,2,,no
+  1002,Skillet,1,,yes
+  1002,Bowl,2,,yes
+  1003,Honey,1,,
+
+  """
+
 const products: List<Product> = [
   product(1, "☕", "House blend", "Drinks", 14.00, 6.50),
   product(2, "🌋", "Kona roast", "Drinks", 18.00, 10.50),

@@ -4,6 +4,7 @@ pub table Screen | label: Str {
   carts          | "Carts"
   combinations   | "Combinations"
   stress_test    | "Stress test"
+  past_orders    | "Past orders"
   products       | "Products"
 }
 

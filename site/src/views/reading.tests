@@ -19,3 +19,11 @@ pub fn import_file(tab: BrowserTab, things: Str, bytes: [u8]) {
   tab.type(css("main input[type=file]"), "till.csv")
   wait(1s)
 }
+
+// One of the totals under Past orders, once they've been worked out.
+pub fn figure(tab: BrowserTab, label: Str) -> Text {
+  tab.click(role(:tab, "Past orders"))
+  wait(1s)
+  at = tab.texts(css(".stats dt")).find(label) else panic("the screen has no {label}")
+  tab.texts(css(".stats dd"))[at]
+}

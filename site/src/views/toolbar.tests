@@ -7,15 +7,15 @@ import ./reading { totals }
 
 with test_tabs
 
-fn from_menu(tab: BrowserTab, item: Str) {
+pub fn from_menu(tab: BrowserTab, item: Str) {
   tab.click("Shop")
   tab.click(item)
 }
 
-fn open_file(tab: BrowserTab, text: Str) {
+pub fn open_file(tab: BrowserTab, text: Str) {
   tab.add_file("shop.json", "application/json", text.bytes)
   tab.click("Open a shop file")
-  tab.type(css("input[type=file]"), "shop.json")
+  tab.type(css(".toolbar input[type=file]"), "shop.json")
 }
 
 test "starting afresh asks first, and can be undone" {
