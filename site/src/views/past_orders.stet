@@ -5,6 +5,7 @@ import ../state/document
 import ../state/figures
 import ../state/imports
 import ./importing { ImportButton }
+import ./report_tables { EffectTable, SaleTable }
 
 pub view PastOrders() {
   has_orders = not document.shop.past_orders.is_empty()
@@ -35,6 +36,12 @@ pub view PastOrders() {
         <Instructions/>
       }
     </section>
+    if has_orders and figures.latest is some(report) {
+      <div class="figures stack">
+        <EffectTable effects={report.effects}/>
+        <SaleTable sales={report.sales}/>
+      </div>
+    }
   </div>
 }
 

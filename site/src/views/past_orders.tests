@@ -1,6 +1,6 @@
 import test_tabs { BrowserTab, css, open_tab, role, wait }
 import ../rules/order_import { copies_of_a2, four_orders }
-import ./reading { figure, import_file }
+import ./reading { figure, import_file, rows }
 import ./toolbar { from_menu, open_file }
 
 with test_tabs
@@ -25,6 +25,19 @@ fn expect_the_four_orders(tab: BrowserTab) {
     "Profit with no offers $76.90",
     "Have an item below cost 1 order",
     "Lose money overall 1 order",
+  ]
+  expect rows(tab, :effects) == [
+    "Three for two | 2 | $28.00 | +$14.15",
+    "Half-price treat | 0 | $0.00 | $0.00",
+    "Welcome coupon | 1 | $4.80 | +$4.80",
+    "Big basket | 1 | $10.00 | +$7.50",
+    "Kitchen club | 1 | $13.50 | +$13.50",
+  ]
+  expect rows(tab, :sales) == [
+    "A3 | $40.50 | −$1.50 | Item below cost",
+    "A1 | $27.20 | $3.70",
+    "A4 | $5.50 | $3.90",
+    "A2 | $38.00 | $14.50",
   ]
 }
 
@@ -85,11 +98,13 @@ test "a file of orders with a mistake is refused, and isn't a step to undo" {
 
 test "old figures are hidden at once, and a change in the middle of the work starts it again" {
   tab = with_four_orders()
-  expect tab.is_visible("$111.20") and not tab.is_visible(working)
+  expect ["$111.20", "$28.00", "Open A3"].all(it => tab.is_visible(it))
+    and not tab.is_visible(working)
   tab.click("Kitchen club is on")
   for click in ["Three for two is on", "Kitchen club is on"] {
     wait(6ms)
     expect tab.is_visible(working) and not tab.is_visible(css(".stats"))
+    expect not tab.is_visible("$28.00") and not tab.is_visible("Open A3")
     tab.click(click)
   }
 

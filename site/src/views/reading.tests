@@ -27,3 +27,14 @@ pub fn figure(tab: BrowserTab, label: Str) -> Text {
   at = tab.texts(css(".stats dt")).find(label) else panic("the screen has no {label}")
   tab.texts(css(".stats dd"))[at]
 }
+
+pub type ReportTable = effects | sales
+
+// Each row as "A1 | $27.20 | $3.70", without its blank cells or an offer's dot.
+pub fn rows(tab: BrowserTab, table: ReportTable) -> List<Text> {
+  List.filled_by(tab.count(css(".{table.name} tbody tr")), at => {
+    row = ".{table.name} tbody tr:nth-of-type({at + 1})"
+    cells = tab.texts(css("{row} td:not(:has(.offer-badge)), {row} .offer-badge + span"))
+    cells.filter(it => not it.is_blank()).join(" | ")
+  })
+}

@@ -1,0 +1,62 @@
+import test_tabs { css, open_tab, role, wait }
+import ../rules/order_import { copies_of_a2 }
+import ./past_orders { with_four_orders }
+import ./reading { figure, import_file, rows, totals }
+
+with test_tabs
+
+test "an offer that's off shows zeros, and a new one finds the coupon that an order kept" {
+  tab = with_four_orders()
+  tab.click("Three for two is on")
+  expect figure(tab, "Takings") == "$125.35"
+  expect rows(tab, :effects)[0] == "Three for two | 0 | $0.00 | $0.00"
+  expect rows(tab, :effects)[3] == "Big basket | 2 | $20.00 | +$17.50"
+
+  for target in ["Three for two is on", "Add offer"] { tab.click(target) }
+  tab.type("Name", "Spring sale")
+  tab.click("Coupon code")
+  tab.type("Code", "Spring")
+  tab.click("Save offer")
+  expect figure(tab, "Takings") == "$110.65"
+  expect rows(tab, :effects)[5] == "Spring sale | 1 | $0.55 | +$0.55"
+  expect rows(tab, :sales).has("A4 | $4.95 | $3.35")
+}
+
+test "switching an offer off can lose money, and one Undo brings back the earlier orders" {
+  tab = with_four_orders()
+  import_file(tab, "orders", "order,product,quantity,coupon,member\nB1,Skillet,2,WELCOME15,yes")
+  expect tab.is_visible("Imported 1 order, in place of the 4 that you had.")
+  expect figure(tab, "Orders counted") == "1" and figure(tab, "Takings") == "$44.40"
+  expect rows(tab, :effects)[2] == "Welcome coupon | 1 | $9.60 | −$3.90"
+  tab.click("Undo")
+  expect figure(tab, "Orders counted") == "4" and figure(tab, "Takings") == "$111.20"
+}
+
+test "an order opens as a copy, and editing that leaves it alone" {
+  tab = with_four_orders()
+  tab.click("Open A3")
+  expect tab.value("Cart name") == "A3" and tab.value("Quantity of Skillet") == "2"
+  expect tab.attribute("Member", "aria-pressed") == "true" and totals(tab)[2] == "$40.50"
+  tab.click("Add one Bowl")
+  expect figure(tab, "Takings") == "$111.20"
+
+  tab.click("Open A1")
+  expect tab.attribute("WELCOME15", "aria-pressed") == "true" and totals(tab)[2] == "$27.20"
+}
+
+test "5,000 orders of 212 products are counted, and the last can be opened" {
+  set_time_limit(5m)
+  tab = open_tab("/")
+  items = List.filled_by(200, at => "Item {at + 1},Sundries,5,2\n")
+  import_file(tab, "products", "name,category,price,cost\n" + items.join(""))
+  expect tab.is_visible("Added 200 products and updated 0.")
+  import_file(tab, "orders", copies_of_a2(5000))
+  expect figure(tab, "Takings") == "$190,000.00" and figure(tab, "Profit") == "$72,500.00"
+  expect rows(tab, :effects)[0] == "Three for two | 5,000 | $70,000.00 | +$11,250.00"
+  expect tab.texts(css(".sales .link")) == List.filled_by(25, at => "{at + 1}")
+
+  tab.click("Page 200")
+  expect tab.texts(css(".sales .link")) == List.filled_by(25, at => "{at + 4976}")
+  tab.click("Open 5000")
+  expect tab.value("Cart name") == "5000" and totals(tab)[2] == "$38.00"
+}
