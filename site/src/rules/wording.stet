@@ -1,10 +1,11 @@
 // Puts offers, and what became of them, into plain sentences.
-import ./cart { Cart }
+import ./cart { Cart, max_quantity }
 import ./catalog { Target }
 import ./checkout { Outcome }
 import ./conditions { Shortfall }
 import ./money { dollars }
 import ./offer { Condition, Offer, OfferId }
+import ./past_order { Snags }
 import ./shop { Shop }
 import ./usage { Fate }
 
@@ -97,4 +98,18 @@ pub fn cart_text(shop: Shop, cart: Cart) -> Text {
   var parts = held.map(it => "{cart.quantity(it.id)} × {it.name}") + cart.coupons
   if cart.is_member { parts.push("member") }
   parts.join(", ")
+}
+
+pub fn snags_text(snags: Snags) -> Text {
+  var sentences = List<Text>()
+  if not snags.missing.is_empty() {
+    sentences.push("You have no {listed(snags.missing.map(name => "“{name}”"), "or")}.")
+  }
+
+  if not snags.too_many.is_empty() {
+    counts = listed(snags.too_many.map(((name, count)) => "{count} × {name}"), "and")
+    sentences.push("It has {counts}, and a cart holds at most {max_quantity} of each.")
+  }
+
+  sentences.join(" ")
 }

@@ -5,6 +5,7 @@ import ../state/document
 import ../state/figures
 import ../state/imports
 import ./importing { ImportButton }
+import ./left_out { LeftOutList, LeftOutWarning }
 import ./report_tables { EffectTable, SaleTable }
 
 pub view PastOrders() {
@@ -26,7 +27,7 @@ pub view PastOrders() {
       if has_orders {
         <div class="summary">
           if figures.latest is some(report) {
-            <div class="figures"><Summary report={report}/></div>
+            <div class="figures stack"><Summary report={report}/></div>
           }
           <p class="working muted" role="status">
             if not figures.is_current { <span class="spinner"></span>"Working out the figures…" }
@@ -39,6 +40,7 @@ pub view PastOrders() {
     if has_orders and figures.latest is some(report) {
       <div class="figures stack">
         <EffectTable effects={report.effects}/>
+        if not report.left_out.is_empty() { <LeftOutList report={report}/> }
         <SaleTable sales={report.sales}/>
       </div>
     }
@@ -48,6 +50,7 @@ pub view PastOrders() {
 view Summary(report: Report) {
   totals = report.totals()
 
+  if not report.left_out.is_empty() { <LeftOutWarning count={report.left_out.size}/> }
   <dl class="stats">
     <div><dt>"Orders counted"</dt><dd>{report.sales.size.with_commas()}</dd></div>
     <Amount label="Subtotal" cents={totals.subtotal}/>

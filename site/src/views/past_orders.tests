@@ -13,7 +13,7 @@ pub fn with_four_orders() -> BrowserTab {
   tab
 }
 
-fn expect_the_four_orders(tab: BrowserTab) {
+pub fn expect_the_four_orders(tab: BrowserTab) {
   expect figure(tab, "Takings") == "$111.20"
   expect tab.texts(css(".stats div")).map(it => it.words().list().join(" ")) == [
     "Orders counted 4",

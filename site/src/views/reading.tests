@@ -28,7 +28,7 @@ pub fn figure(tab: BrowserTab, label: Str) -> Text {
   tab.texts(css(".stats dd"))[at]
 }
 
-pub type ReportTable = effects | sales
+pub type ReportTable = effects | sales | left_out
 
 // Each row as "A1 | $27.20 | $3.70", without its blank cells or an offer's dot.
 pub fn rows(tab: BrowserTab, table: ReportTable) -> List<Text> {
