@@ -14,6 +14,9 @@ header { margin: -0.25rem 0 0.6rem; }
 .shopper button { border-style: dashed; border-radius: 1rem; color: var(--muted-foreground); }
 .shopper [aria-pressed="true"] { border: 1px solid var(--primary); background: var(--primary); color: var(--primary-foreground); }
 
+.finder { display: flex; flex-wrap: wrap; gap: 0.4rem 1rem; align-items: center; margin-bottom: 0.6rem; }
+.finder > input { flex: 1 1 12rem; min-width: 0; }
+
 .shelf {
   display: grid;
   grid-template-columns: repeat(auto-fill, minmax(max(5.4rem, 15%), 1fr));

@@ -1,4 +1,5 @@
 import icons { Icon }
+import text_search
 import unicode
 import widgets/menus
 import ../rules/cart { Cart, Quantity, max_quantity }
@@ -7,7 +8,18 @@ import ../rules/money { dollars }
 import ../state/bench
 import ../state/document
 
+const most_without_search = 24
+
 pub view CartEditor(cart: Cart) {
+  var search = ""
+  var is_only_cart = false
+
+  live has_search = document.shop.products.size > most_without_search
+  live shelf = document.shop.products.filter(
+    product => not @has_search
+      or (matches(product, @search) and not (@is_only_cart and cart.quantity(product.id) == 0))
+  )
+
   fn rename(typed: Str) {
     name = unicode.trim(typed)
     if not name.is_empty() { bench.change_cart(it => it.name = name) }
@@ -26,15 +38,37 @@ pub view CartEditor(cart: Cart) {
         <menus.MenuItem on.click={bench.remove_cart(cart.id)}>"Delete cart"</menus.MenuItem>
       </menus.Menu>
     </header>
+    if @has_search {
+      <div class="finder">
+        <input
+          type="search"
+          aria-label="Search products"
+          placeholder="Search by name or category"
+          value={edit @search}
+        />
+        <label>
+          <input type="checkbox" checked={edit @is_only_cart}/>"Only what's in the cart"
+        </label>
+      </div>
+    }
     if document.shop.products.is_empty() {
       <p class="empty">"The shelves are bare. Add something under Products."</p>
+    } else if @shelf.is_empty() {
+      <p class="empty" role="status">"No product matches."</p>
     }
     <ul class="shelf">
-      for product in document.shop.products {
+      for product in @shelf {
         <Tile product={product} quantity={cart.quantity(product.id)}/>
       }
     </ul>
   </section>
+}
+
+fn matches(product: Product, search: Str) -> Bool {
+  wanted = unicode.trim(search)
+  wanted.is_empty()
+    or text_search.contains(product.name, wanted)
+    or text_search.contains(product.category, wanted)
 }
 
 view Shopper(cart: Cart) {

@@ -1,5 +1,5 @@
 import test_tabs { BrowserTab, css, open_tab }
-import ./reading { open_cart, totals }
+import ./reading { import_file, open_cart, totals }
 
 with test_tabs
 
@@ -76,4 +76,41 @@ test "a long name can be read on the shelf without a pointer" {
   tab.type("Name", name)
   for target in ["Save product", "Carts"] { tab.click(target) }
   expect not tab.overflows_horizontally(css(".tile strong", text: name))
+}
+
+fn shelf(tab: BrowserTab) -> List<Text> { tab.texts(css(".tile strong")) }
+
+// The example has 12 products, and these are Item 13 and so on.
+fn stock_up_to(tab: BrowserTab, products: Int) {
+  items = List.filled_by(products - 12, at => "Item {at + 13},Sundries,5,2\n")
+  import_file(tab, "products", "name,category,price,cost\n" + items.join(""))
+  tab.click("Carts")
+}
+
+test "the search comes with the 25th product, and hides nothing once it has gone" {
+  tab = open_tab("/")
+  stock_up_to(tab, 24)
+  expect not tab.is_visible("Search products")
+  stock_up_to(tab, 25)
+  tab.click("Only what's in the cart")
+  tab.type("Search products", "kona")
+  expect tab.is_visible("Search products") and shelf(tab) == ["Kona roast"]
+  tab.click("Undo")
+  expect not tab.is_visible("Search products") and shelf(tab).size == 24
+}
+
+test "the shelf can be narrowed by name, by category and to the cart, and the receipt stays" {
+  tab = open_tab("/")
+  stock_up_to(tab, 25)
+  tab.type("Search products", " KITCH ")
+  expect shelf(tab) == ["Skillet", "Bowl", "Scoop"]
+  tab.click("Only what's in the cart")
+  expect shelf(tab) == ["Bowl"] and not tab.is_visible("No product matches.")
+  tab.type("Search products", "item")
+  expect shelf(tab).is_empty() and tab.is_visible("No product matches.")
+  expect totals(tab) == ["$81.50", "−$34.00", "$47.50"]
+
+  tab.type("Search products", "")
+  tab.click("Remove one Bowl")
+  expect shelf(tab) == ["House blend", "Kona roast", "Green tea", "Croissant", "Honey"]
 }

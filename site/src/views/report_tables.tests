@@ -59,4 +59,6 @@ test "5,000 orders of 212 products are counted, and the last can be opened" {
   expect tab.texts(css(".sales .link")) == List.filled_by(25, at => "{at + 4976}")
   tab.click("Open 5000")
   expect tab.value("Cart name") == "5000" and totals(tab)[2] == "$38.00"
+  tab.type("Search products", "kona")
+  expect tab.texts(css(".tile strong")) == ["Kona roast"] and totals(tab)[2] == "$38.00"
 }
