@@ -32,5 +32,6 @@ h1 { display: flex; gap: 0.5rem; align-items: center; min-height: 3.25rem; font-
   .top-bar, .workspace { padding-inline: 0.75rem; }
   h1 { font-size: 0.95rem; }
   h1 :global(svg) { display: none; }
-  .screens { order: 1; width: 100%; }
+  .screens { order: 1; flex-wrap: wrap; gap: 0 0.4rem; justify-content: space-between; width: 100%; }
+  .screens :global([role="tab"]) { margin: 0; padding-inline: 0; font-size: 0.78rem; }
 }

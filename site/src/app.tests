@@ -156,7 +156,7 @@ test "every screen fits a phone, where the offers start folded" {
   tab.resize(360, 740)
   expect not tab.is_visible("Edit Big basket")
   tab.click("Show all 5")
-  expect tab.is_visible("Edit Big basket")
+  expect tab.is_visible("Edit Big basket") and not tab.overflows_horizontally(css(".screens"))
   for screen in Screen.all {
     tab.click(role(:tab, screen.label))
     wait(1s)
