@@ -10,7 +10,7 @@ pub fn import_orders(edit shop: Shop, text: Str) { shop.past_orders = Frozen.of(
 
 // The orders are in the order of their first rows.
 fn read_orders(text: Str) -> PastOrders {
-  var orders = Map<Text, PastOrder>()
+  var orders = Map<Text, PastOrder>(), names = List<Text>(), places = Map<Text, Size>()
   sheet.read_rows(text, ["order", "product", "quantity"], ["coupon", "member"], (_, cells) => {
     (name, product, quantity, coupon, member) = (cells[0], cells[1], cells[2], cells[3], cells[4])
     (key, units, answer) = (unicode.name_key(name), read_units(quantity), read_answer(member))
@@ -29,8 +29,11 @@ fn read_orders(text: Str) -> PastOrders {
       problems.push("A file can have {most_orders.with_commas()} orders, and this is one more.")
     }
 
+    place = copy places.get_or_insert(unicode.name_key(product), names.size)
+    if place == names.size { names.push(product) }
+
     edit order = orders.get_or_insert(key, PastOrder { name })
-    if units is some(bought) { order.purchases.push((product, bought)) }
+    if units is some(bought) { order.purchases.push((place, bought)) }
     if answer == true { order.is_member = true }
     if not coupon.is_empty() and not order.coupons.any(it => is_same_name(it, coupon)) {
       order.coupons.push(coupon)
@@ -39,7 +42,7 @@ fn read_orders(text: Str) -> PastOrders {
     problems
   })
 
-  orders.values()
+  PastOrders { names, all: orders.values() }
 }
 
 fn read_units(cell: Str) -> Units? { Units.of(try sheet.read_whole_number(cell)) }

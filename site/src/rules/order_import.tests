@@ -39,14 +39,16 @@ fn mistakes_from(text: Str) -> List<Text> {
 
 test "an order's rows come together, with all their coupons and any yes" {
   rows = "b1,Tea,1,hi,YES\nA1,Mug,2.00,,\n B1 ,tea,\"1,000\",HI,no\nB1,Jam,3,Spring,"
-  expect read_orders(header + rows) == [
+  orders = read_orders(header + rows)
+  expect orders.names == ["Tea", "Mug", "Jam"]
+  expect orders.all == [
     PastOrder {
       name: "b1",
-      purchases: [("Tea", 1), ("tea", 1000), ("Jam", 3)],
+      purchases: [(0, 1), (0, 1000), (2, 3)],
       coupons: ["hi", "Spring"],
       is_member: true,
     },
-    PastOrder { name: "A1", purchases: [("Mug", 2)] },
+    PastOrder { name: "A1", purchases: [(1, 2)] },
   ]
 }
 
@@ -54,8 +56,8 @@ test "an import replaces the orders and nothing else, and needs no coupon or mem
   var shop = example_shop()
   import_orders(edit shop, four_orders)
   import_orders(edit shop, "quantity,product,order\n1,Jam,B1")
-  order = PastOrder { name: "B1", purchases: [("Jam", 1)] }
-  expect shop == Shop { ..example_shop(), past_orders: Frozen.of([order]) }
+  orders = PastOrders { names: ["Jam"], all: [PastOrder { name: "B1", purchases: [(0, 1)] }] }
+  expect shop == Shop { ..example_shop(), past_orders: Frozen.of(orders) }
 }
 
 test "each thing that's wrong with a row is a mistake" {
@@ -75,7 +77,7 @@ test "each thing that's wrong with a row is a mistake" {
 }
 
 test "the limit is on orders and not on rows, and is reported once" {
-  expect read_orders(copies_of_a2(5000) + "1,Honey,1").size == 5000
+  expect read_orders(copies_of_a2(5000) + "1,Honey,1").all.size == 5000
   expect mistakes_from(copies_of_a2(each(5001, 5003)))
     == ["15002: A file can have 5,000 orders, and this is one more."]
 }
@@ -83,7 +85,7 @@ test "the limit is on orders and not on rows, and is reported once" {
 test "every row ends up in its own order, once" (seed: u64) {
   var rng = random.new(seed)
   rows = List.filled_by(rng.between(1, 12), at => (pick(edit rng, ["a", "A", "b", "c"]), at + 1))
-  orders = read_orders(header + rows.map(((name, units)) => "{name},Tea,{units}\n").join(""))
+  orders = read_orders(header + rows.map(((name, units)) => "{name},Tea,{units}\n").join("")).all
   expect orders.sum(it => it.purchases.size) == rows.size
   for order in orders {
     own = rows.filter(row => row.0.equals_no_case_ascii(order.name))

@@ -1,16 +1,19 @@
-// An order from the till. It knows its products only by name, so it can wait for one that the shop
-// doesn't have.
+// The orders from the till. They know their products only by name, so one can wait for a product
+// that the shop doesn't have.
+//
+// Every change to the shop saves them all again, in a time that goes by the size of their text. So
+// each product's name is kept once, and an order is saved without its fields' names.
 import unicode
 import ./cart { Cart, CartId, Quantity }
-import ./catalog { Product }
+import ./catalog { Product, ProductId, places_by_name }
 import ./form { is_same_name }
 
 pub const most_orders = 5000
 
 pub type Units = Int where it >= 1
 
-// A product's name, and how many were bought. It's a pair, which takes half the room to save.
-pub type Purchase = (Text, Units)
+// The place of a product's name among the orders' `names`, and how many were bought.
+pub type Purchase = (Size, Units)
 
 pub data PastOrder {
   name: Text,
@@ -19,25 +22,49 @@ pub data PastOrder {
   is_member: Bool = false,
 }
 
-pub type PastOrders = List<PastOrder> where it.size <= most_orders
+type SavedOrder = (Text, List<Purchase>, List<Text>, Bool)
+
+pub PastOrder is StandIn {
+  fn stand_in(self) -> SavedOrder { (@name, @purchases, @coupons, @is_member) }
+
+  fn from_stand_in(take saved: SavedOrder) -> PastOrder? {
+    (name, purchases, coupons, is_member) = take saved
+    PastOrder { name, purchases, coupons, is_member }
+  }
+}
+
+pub data PastOrders { names: List<Text> = [], all: List<PastOrder> = [] }
+  where all.size <= most_orders
+    and all.all(order => order.purchases.all(purchase => purchase.0 < names.size))
+
+pub fn PastOrders.with_renamed(self, from: Str, to: Str) -> PastOrders {
+  PastOrders {
+    names: @names.map(name => if is_same_name(name, from) { copy to } else { name }),
+    all: copy @all,
+  }
+}
+
+// What one of the orders' names stands for today.
+pub type Match = found(Product) | missing(Text)
+
+pub fn PastOrders.matches(self, products: [Product]) -> List<Match> {
+  places = places_by_name(products)
+  @names.map(name => match places.get(unicode.name_key(name)) {
+    some(at) => Match.found(products[at])
+    none => Match.missing(name)
+  })
+}
 
 // Why an order can't be priced.
 pub data Snags { missing: List<Text>, too_many: List<(Text, i128)> }
 
-// `places` finds the products by name, and `codes` are the coupons that the offers ask for.
-pub fn PastOrder.to_cart(
-  self,
-  products: [Product],
-  places: Map<Text, Size>,
-  codes: [Text],
-) -> Cart {
-  var counts = Map<Size, i128>(), missing = Map<Text, Text>()
-  for (name, units) in @purchases {
-    key = unicode.name_key(name)
-    if places.get(key) is some(at) {
-      counts.get_or_insert(at, 0) += units
-    } else if not missing.has(key) {
-      missing[key] = name
+// `codes` are the coupons that the offers ask for.
+pub fn PastOrder.to_cart(self, matches: [Match], codes: [Text]) -> Cart {
+  var counts = Map<ProductId, (Text, i128)>(), missing = Map<Text, Text>()
+  for (at, units) in @purchases {
+    match matches[at] {
+      :found(product) => counts.get_or_insert(product.id, (product.name, 0)).1 += units
+      :missing(name) => _ = missing.get_or_insert(unicode.name_key(name), name)
     }
   }
 
@@ -49,11 +76,11 @@ pub fn PastOrder.to_cart(
   }
 
   var too_many = List<(Text, i128)>()
-  for at, count in counts {
-    if Quantity.of(count) is some(quantity) {
-      cart.quantities[products[at].id] = quantity
+  for id, count in counts {
+    if Quantity.of(count.1) is some(quantity) {
+      cart.quantities[id] = quantity
     } else {
-      too_many.push((products[at].name, count))
+      too_many.push(count)
     }
   }
 
@@ -67,15 +94,4 @@ fn PastOrder.coupons_for(self, codes: [Text]) -> List<Text> {
   asked = codes.filter(code => @coupons.any(it => is_same_name(it, code)))
   others = @coupons.filter(it => not asked.any(code => is_same_name(it, code)))
   asked + others.map(it => unicode.upper(it))
-}
-
-pub fn with_renamed(take orders: PastOrders, from: Str, to: Str) -> PastOrders {
-  key = unicode.name_key(from)
-  for edit order in orders {
-    for edit purchase in order.purchases {
-      if unicode.name_key(purchase.0) == key { purchase.0 = to }
-    }
-  }
-
-  orders
 }

@@ -1,5 +1,3 @@
-import json
-import ./catalog { ProductId, places_by_name }
 import ./example { example_shop }
 import ./product_draft { ProductDraft }
 import ./shop { Shop }
@@ -7,12 +5,15 @@ import ./shop { Shop }
 const jam = ProductId(8)
 const honey = ProductId(7)
 
-fn with_order(purchases: [Purchase], coupons: [Text] = []) -> Shop {
-  Shop { ..example_shop(), past_orders: Frozen.of([PastOrder { name: "A1", purchases, coupons }]) }
+fn with_order(bought: [(Text, Units)], coupons: [Text] = []) -> Shop {
+  purchases: List<Purchase> = List.filled_by(bought.size, at => (at, bought[at].1))
+  order = PastOrder { name: "A1", purchases, coupons }
+  orders = PastOrders { names: bought.map(it => it.0), all: [order] }
+  Shop { ..example_shop(), past_orders: Frozen.of(orders) }
 }
 
 fn cart_in(shop: Shop) -> Cart {
-  shop.past_orders[0].to_cart(shop.products, places_by_name(shop.products), shop.coupons())
+  shop.past_orders.all[0].to_cart(shop.past_orders.matches(shop.products), shop.coupons())
 }
 
 fn rename(edit shop: Shop, id: ProductId, name: Str) {
@@ -72,19 +73,27 @@ test "of two products that a file names alike, only the first has the orders" {
 }
 
 // This is written out, so that a change to the format can't go unnoticed by changing both its ends.
+const before_orders = `{"products":[],"offers":[],"pairings":{},"carts":[],"next_id":1`
+const saved_order = `["A1",[[1,2]],["x"],true]`
+
+fn from_file(orders: [Text]) -> Shop? {
+  Shop.from_file(
+    before_orders + `,"past_orders":{"names":["Tea","Jam"],"all":[` + orders.join(",") + "]}}"
+  )
+}
+
 test "a shop's file has its orders, and one from before there were any still opens" {
-  start = `{"products":[],"offers":[],"pairings":{},"carts":[],"next_id":1`
-  orders = `"past_orders":[{"name":"A1","purchases":[["Jam",2]],"coupons":["x"],"is_member":true}]`
-  order = PastOrder { name: "A1", purchases: [("Jam", 2)], coupons: ["x"], is_member: true }
-  expect Shop.from_file("{start}}") == Shop.empty()
-  expect Shop.from_file("{start},{orders}}")
-    == Shop { ..Shop.empty(), past_orders: Frozen.of([order]) }
-  expect Shop.from_file("{start},{orders.replace("2", "0")}}") is none
+  order = PastOrder { name: "A1", purchases: [(1, 2)], coupons: ["x"], is_member: true }
+  orders = PastOrders { names: ["Tea", "Jam"], all: [order] }
+  expect from_file([saved_order]) == Shop { ..Shop.empty(), past_orders: Frozen.of(orders) }
+  expect Shop.from_file(before_orders + "}") == Shop.empty()
+}
+
+test "a shop's file is refused if it has a purchase that makes no sense" {
+  expect from_file([saved_order.replace("[1,2]", each("[1,0]", "[2,2]", "[-1,2]"))]) is none
 }
 
 test "a shop's file can have 5,000 orders, and no more" {
-  orders = List.filled(most_orders, PastOrder { name: "A1" })
-  text = json.encode(Shop { ..Shop.empty(), past_orders: Frozen.of(orders) })
-  expect Shop.from_file(text) is not none
-  expect Shop.from_file(text.replace(`"past_orders":[`, `"past_orders":[{"name":"A0"},`)) is none
+  expect from_file(List.filled(5000, saved_order)) is not none
+  expect from_file(List.filled(5001, saved_order)) is none
 }

@@ -1,7 +1,6 @@
 // What the past orders would have come to at today's prices and offers.
 import unicode
 import ./cart { Cart }
-import ./catalog { places_by_name }
 import ./checkout { check_out }
 import ./offer { Offer, OfferId }
 import ./past_order { Snags }
@@ -31,11 +30,11 @@ pub data Effect { offer: OfferId, orders: Int = 0, gave_away: Int = 0, change_if
 pub data Report { sales: List<Sale>, left_out: List<LeftOut>, effects: List<Effect> }
 
 pub fn Report.of(shop: Shop) -> Report {
-  (places, codes) = (places_by_name(shop.products), shop.coupons())
+  (matches, codes) = (shop.past_orders.matches(shop.products), shop.coupons())
   var sales = List<Sale>(), left_out = List<LeftOut>()
   var effects = shop.offers.map(offer => Effect { offer: offer.id })
-  for position, order in shop.past_orders {
-    cart = order.to_cart(shop.products, places, codes) catch snags {
+  for position, order in shop.past_orders.all {
+    cart = order.to_cart(matches, codes) catch snags {
       left_out.push(LeftOut { position, name: order.name, snags })
       continue
     }

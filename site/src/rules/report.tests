@@ -38,14 +38,15 @@ test "a missing product is named once, with the number of its orders" {
 
 // The rest is a slow model, from the ticket's words. This is the cart that the owner would type in.
 fn typed_cart(order: PastOrder, shop: Shop) -> Cart? {
-  for (name, _) in order.purchases {
+  purchases = order.purchases.map(((at, units)) => (shop.past_orders.names[at], units))
+  for (name, _) in purchases {
     if not shop.products.any(it => is_same_name(it.name, name)) { return none }
   }
 
   var cart = Cart { id: CartId(0), name: order.name, is_member: order.is_member }
   cart.coupons = shop.coupons().filter(code => order.coupons.any(it => is_same_name(it, code)))
   for product in shop.products {
-    own = order.purchases.filter(it => is_same_name(it.0, product.name))
+    own = purchases.filter(it => is_same_name(it.0, product.name))
     cart.set_quantity(product.id, try Quantity.of(own.sum(it => Int(it.1))))
   }
 
@@ -53,7 +54,7 @@ fn typed_cart(order: PastOrder, shop: Shop) -> Cart? {
 }
 
 fn receipts(shop: Shop) -> List<(Text, Receipt)> {
-  carts = shop.past_orders.filter_map(order => typed_cart(order, shop))
+  carts = shop.past_orders.all.filter_map(order => typed_cart(order, shop))
   carts.map(cart => (cart.name, Receipt.of(shop.check_out(cart).ledger)))
 }
 
@@ -70,7 +71,7 @@ test "a report agrees with typing in each order, and then switching off each off
     expect report.sales.map(it => (it.cart.name, it.takings, it.has_item_below_cost))
       == named.sorted_by(it => it.1.profit()).map(it => (it.0, it.1.to_pay, it.1.below_cost() > 0))
     expect report.left_out.map(it => it.name)
-      == shop.past_orders.filter(it => typed_cart(it, shop) is none).map(it => it.name)
+      == shop.past_orders.all.filter(it => typed_cart(it, shop) is none).map(it => it.name)
     expect report.totals() == Totals {
       subtotal: all.sum(it => it.subtotal),
       discount: all.sum(it => it.discount),

@@ -8,7 +8,7 @@ import ./checkout { Outcome }
 import ./money { Dollars, Percent, Price }
 import ./offer { Basis, Color, Condition, Offer, OfferId, Reward }
 import ./pairings { Pairing }
-import ./past_order { PastOrder, Units }
+import ./past_order { PastOrder, PastOrders, Units }
 import ./shop { Shop }
 
 const usual_prices: List<Price> = [0, 0.01, 0.02, 0.04, 0.05, 5.00, 5.00, 10.00, 10.00, 99_999.99]
@@ -39,8 +39,7 @@ pub fn draw_shop(edit rng: Rng, most_offers: Int = 6) -> Shop {
   shop.carts.push(cart)
   rng.shuffle(edit shop.products)
   rng.shuffle(edit shop.offers)
-  orders = List.filled_by(rng.between(0, 6), at => draw_order(edit rng, "A{at}", shop.products))
-  shop.past_orders = Frozen.of(orders)
+  shop.past_orders = Frozen.of(draw_orders(edit rng, shop.products))
   shop
 }
 
@@ -68,14 +67,22 @@ fn draw_cart(edit rng: Rng, id: CartId, products: [Product]) -> Cart {
   cart
 }
 
-// Now and then it names a product that's missing, or has about 99 of one.
-fn draw_order(edit rng: Rng, name: Str, products: [Product]) -> PastOrder {
+// Each product has two spellings, and the first name is no product's.
+fn draw_orders(edit rng: Rng, products: [Product]) -> PastOrders {
+  known = products.map(it => it.name)
+  spellings = names[..1] + known + known.map(it => unicode.upper(it))
+  all = List.filled_by(rng.between(0, 6), at => draw_order(edit rng, "A{at}", spellings.size))
+  PastOrders { names: spellings, all }
+}
+
+// Now and then it names the product that's missing, or has about 99 of one.
+fn draw_order(edit rng: Rng, name: Str, spellings: Size) -> PastOrder {
   var order = PastOrder { name, is_member: rng.chance(0.6) }
   order.coupons = rng.sample(codes + ["Other"], rng.between(0, 2)).map(it => unicode.lower(it))
   for _ in 0..rng.between(1, 4) {
-    product = if rng.chance(0.08) { pick(edit rng, names) } else { pick(edit rng, products).name }
+    place: Size = if rng.chance(0.08) { 0 } else { rng.between(1, spellings - 1) }
     units: Units = if rng.chance(0.08) { rng.between(97, 100) } else { rng.between(1, 3) }
-    order.purchases.push((if rng.chance(0.3) { unicode.upper(product) } else { product }, units))
+    order.purchases.push((place, units))
   }
 
   order

@@ -6,7 +6,7 @@ import ./checkout { Checkout }
 import ./form { is_same_name }
 import ./offer { Offer, OfferId }
 import ./pairings { Pairing, Pairings }
-import ./past_order { PastOrders, with_renamed }
+import ./past_order { PastOrders }
 import ./tally { tally }
 
 // The offers are in the order that they're applied. Products, offers and carts all take their ids
@@ -17,7 +17,7 @@ pub data Shop {
   pairings: Pairings,
   carts: List<Cart>,
   next_id: Int,
-  past_orders: Frozen<PastOrders> = Frozen.of([]),
+  past_orders: Frozen<PastOrders> = Frozen.of(PastOrders {}),
 }
 
 pub Shop is Json { is_saved = true }
@@ -184,7 +184,7 @@ pub fn Shop.put_product(edit self, product: Product) {
 fn Shop.rename_in_orders(edit self, at: Size, name: Str) {
   former = @products[at].name
   if name == former or @products[..at].any(it => is_same_name(it.name, former)) { return }
-  @past_orders = Frozen.of(with_renamed(copy @past_orders.value, former, name))
+  @past_orders = Frozen.of(@past_orders.with_renamed(former, name))
 }
 
 // An offer that names the product goes on saying so, for the owner to see and mend.

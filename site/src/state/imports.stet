@@ -3,6 +3,7 @@ import browser
 import widgets/toasts
 import ../rules/example { sample_orders }
 import ../rules/order_import
+import ../rules/past_order { PastOrders }
 import ../rules/product_import { Changes }
 import ../rules/sheet { Refusal, refusal_of }
 import ./document
@@ -21,7 +22,9 @@ pub action import_products(file: File) {
     var changes = Changes {}
     document.change(shop => changes = product_import.import_products(edit shop, text))
     toasts.show(products_news(changes), kind: :success, duration: 10s)
-  } catch refusal { @refused = RefusedFile { name: Files.name(file), refusal } }
+  } catch refusal {
+    @refused = RefusedFile { name: Files.name(file), refusal }
+  }
 }
 
 pub action import_orders(file: File) {
@@ -29,13 +32,21 @@ pub action import_orders(file: File) {
 
   {
     text = await read(file)
-    earlier: Int = document.shop.past_orders.size
+    earlier: Int = document.shop.past_orders.all.size
     document.change(shop => order_import.import_orders(edit shop, text))
-    toasts.show(orders_news(document.shop.past_orders.size, earlier), kind: :success, duration: 10s)
-  } catch refusal { @refused = RefusedFile { name: Files.name(file), refusal } }
+    toasts.show(
+      orders_news(document.shop.past_orders.all.size, earlier),
+      kind: :success,
+      duration: 10s,
+    )
+  } catch refusal {
+    @refused = RefusedFile { name: Files.name(file), refusal }
+  }
 }
 
-pub fn clear_orders() { document.change(shop => shop.past_orders = Frozen.of([])) }
+pub fn clear_orders() {
+  document.change(shop => shop.past_orders = Frozen.of(PastOrders {}))
+}
 
 pub fn download_sample() { Files.download(File([sample_orders], "sample-orders.csv")) }
 
@@ -53,5 +64,9 @@ fn products_news(changes: Changes) -> Text {
 
 fn orders_news(imported: Int, earlier: Int) -> Text {
   news: Text = "Imported {imported.with_noun("order", "orders")}"
-  if earlier == 0 { "{news}." } else { "{news}, in place of the {earlier.with_commas()} that you had." }
+  if earlier == 0 {
+    "{news}."
+  } else {
+    "{news}, in place of the {earlier.with_commas()} that you had."
+  }
 }

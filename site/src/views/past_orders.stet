@@ -9,7 +9,7 @@ import ./left_out { LeftOutList, LeftOutWarning }
 import ./report_tables { EffectTable, SaleTable }
 
 pub view PastOrders() {
-  has_orders = not document.shop.past_orders.is_empty()
+  has_orders = not document.shop.past_orders.all.is_empty()
 
   // The last figures keep their place, unseen, so that the page doesn't jump at each change.
   <div class="stack" class.stale={not figures.is_current}>
