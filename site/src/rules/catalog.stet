@@ -29,6 +29,10 @@ pub fn Product.is_in(self, targets: [Target]) -> Bool {
 // Where each product is, under its `unicode.name_key`. Two can share a name in a file that was
 // edited by hand, and then it's the first's.
 pub fn places_by_name(products: [Product]) -> Map<Text, Size> {
+  claim every key: Text {
+    result.get(key) == products.find_where(it => unicode.name_key(it.name) == key)
+  }
+
   var places = Map<Text, Size>()
   for at, product in products {
     key = unicode.name_key(product.name)

@@ -6,7 +6,12 @@ import ./past_order { PastOrder, PastOrders, Units, most_orders }
 import ./sheet { quoted }
 import ./shop { Shop }
 
-pub fn import_orders(edit shop: Shop, text: Str) { shop.past_orders = Frozen.of(read_orders(text)) }
+pub fn import_orders(edit shop: Shop, text: Str) {
+  claim if fails { identical(shop, old shop) }
+  claim identical(shop, Shop { ..old shop, past_orders: shop.past_orders })
+
+  shop.past_orders = Frozen.of(read_orders(text))
+}
 
 // The orders are in the order of their first rows.
 fn read_orders(text: Str) -> PastOrders {

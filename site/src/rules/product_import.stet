@@ -13,10 +13,17 @@ pub data Changes { added: Int = 0, updated: Int = 0, unchanged: Int = 0 }
 data Listing { name: Text, category: Text, price: Price, cost: Price }
 
 pub fn import_products(edit shop: Shop, text: Str) -> Changes {
+  claim if fails { identical(shop, old shop) }
+  claim identical(shop, Shop { ..old shop, products: shop.products, next_id: shop.next_id })
+  claim if (old shop).has_sound_ids() { shop.has_sound_ids() }
+  claim keeps_products(shop.products, old shop.products)
+
   listings = read_listings(text)
   places = places_by_name(shop.products)
   var categories = shop.categories(), changes = Changes {}
   for listing in listings {
+    invariant every id: Int { shop.holders(id) <= max((old shop).holders(id), 1) }
+
     Listing { name, price, cost, .. } = listing
     category: Text = known_spelling(listing.category, categories) else listing.category
     if not categories.has(category) { categories.push(category) }
@@ -33,6 +40,13 @@ pub fn import_products(edit shop: Shop, text: Str) -> Changes {
   }
 
   changes
+}
+
+// Each is where it was, and at most its category, price and cost have changed.
+pub spec fn keeps_products(after: [Product], before: [Product]) -> Bool {
+  after.size >= before.size and every at, was in before {
+    after[at].id == was.id and after[at].name == was.name and after[at].emoji == was.emoji
+  }
 }
 
 fn read_listings(text: Str) -> List<Listing> {

@@ -3,7 +3,7 @@ import unicode
 import ./cart { Cart }
 import ./checkout { check_out }
 import ./offer { Offer, OfferId }
-import ./past_order { Snags }
+import ./past_order { Snags, can_be_counted, is_whole }
 import ./receipt { Receipt }
 import ./shop { Shop }
 import ./tally { Tally }
@@ -30,6 +30,35 @@ pub data Effect { offer: OfferId, orders: Int = 0, gave_away: Int = 0, change_if
 pub data Report { sales: List<Sale>, left_out: List<LeftOut>, effects: List<Effect> }
 
 pub fn Report.of(shop: Shop) -> Report {
+  // Each order is either counted once, whole, or left out because it can't be.
+  spec orders = shop.past_orders.all
+  spec matched = shop.past_orders.matches(shop.products)
+  claim every at: Int {
+    result.sales.count(it => it.position == at) + result.left_out.count(it => it.position == at)
+      == Int(0 <= at < orders.size)
+  }
+
+  claim every sale in result.sales {
+    sale.position < orders.size
+      and can_be_counted(orders[sale.position], matched)
+      and is_whole(sale.cart, orders[sale.position], matched)
+  }
+
+  claim every left in result.left_out {
+    left.position < orders.size
+      and left.name == orders[left.position].name
+      and not can_be_counted(orders[left.position], matched)
+  }
+
+  // Each has its own receipt's figures, and what the offers gave away adds up to the discount.
+  claim every sale in result.sales { has_own_receipt(sale, shop) }
+  claim every sale in result.sales { 0 <= sale.takings == sale.subtotal - sale.discount }
+  claim result.effects.sum(it => it.gave_away) == result.sales.sum(it => it.discount)
+  claim result.effects.size == shop.offers.size
+  claim every turn, effect in result.effects { fits(effect, shop.offers[turn]) }
+
+  claim every at in 1..result.sales.size { comes_before(result.sales[at - 1], result.sales[at]) }
+
   (matches, codes) = (shop.past_orders.matches(shop.products), shop.coupons())
   var sales = List<Sale>(), left_out = List<LeftOut>()
   var effects = shop.offers.map(offer => Effect { offer: offer.id })
@@ -46,7 +75,33 @@ pub fn Report.of(shop: Shop) -> Report {
   Report { sales, left_out, effects }
 }
 
+pub spec fn has_own_receipt(sale: Sale, shop: Shop) -> Bool {
+  opaque
+  receipt = Receipt.of(shop.check_out(sale.cart).ledger)
+  (sale.subtotal, sale.discount, sale.takings, sale.cost)
+      == (receipt.subtotal, receipt.discount, receipt.to_pay, receipt.cost)
+    and sale.has_item_below_cost == (receipt.lines.sum(line => line.below_cost) > 0)
+}
+
+// An offer that's off has zeros.
+pub spec fn fits(effect: Effect, offer: Offer) -> Bool {
+  effect.offer == offer.id and (offer.is_on or effect == Effect { offer: offer.id })
+}
+
+pub spec fn comes_before(first: Sale, second: Sale) -> Bool {
+  gain = (second.takings - second.cost) - (first.takings - first.cost)
+  gain > 0 or (gain == 0 and first.position <= second.position)
+}
+
 fn ring_up(position: Size, cart: Cart, shop: Shop, edit effects: List<Effect>) -> Sale {
+  proved require effects.size == shop.offers.size
+  proved require every turn, effect in effects { fits(effect, shop.offers[turn]) }
+  claim effects.size == shop.offers.size
+  claim every turn, effect in effects { fits(effect, shop.offers[turn]) }
+  claim result.position == position and identical(result.cart, cart)
+  claim has_own_receipt(result, shop) and 0 <= result.takings == result.subtotal - result.discount
+  claim effects.sum(it => it.gave_away) == (old effects).sum(it => it.gave_away) + result.discount
+
   checkout = shop.check_out(cart)
   receipt = Receipt.of(checkout.ledger)
   for turn, step in checkout.steps {
@@ -88,6 +143,15 @@ pub data Totals {
 }
 
 pub fn Report.totals(self) -> Totals {
+  claim result.subtotal == @sales.sum(it => it.subtotal)
+    and result.discount == @sales.sum(it => it.discount)
+    and result.takings == @sales.sum(it => it.takings)
+    and result.cost == @sales.sum(it => it.cost)
+  claim result.profit == result.takings - result.cost
+  claim result.profit_with_no_offers == result.subtotal - result.cost
+  claim result.below_cost == @sales.count(it => it.has_item_below_cost)
+  claim result.losing == @sales.count(it => it.takings < it.cost)
+
   Totals {
     subtotal: @sales.sum(sale => sale.subtotal),
     discount: @sales.sum(sale => sale.discount),
