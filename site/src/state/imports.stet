@@ -59,7 +59,7 @@ fn products_news(changes: Changes) -> Text {
   added = changes.added.with_noun("product", "products")
   news: Text = "Added {added} and updated {changes.updated.with_commas()}."
   if changes.unchanged == 0 { return news }
-  "{news} {changes.unchanged.with_commas()} needed no change."
+  "{news} Another {changes.unchanged.with_commas()} needed no change."
 }
 
 fn orders_news(imported: Int, earlier: Int) -> Text {

@@ -11,7 +11,7 @@ fn product_names(tab: BrowserTab) -> List<Text> { tab.texts(css("tbody td:first-
 test "a good file of products says what it did, and is one step to undo" {
   tab = open_tab("/")
   import_file(tab, "products", header + "Rake,Garden,20,9\njam,Pantry,7,3\nHoney,Pantry,11,6")
-  expect tab.is_visible("Added 1 product and updated 1. 1 needed no change.")
+  expect tab.is_visible("Added 1 product and updated 1. Another 1 needed no change.")
   expect product_names(tab)[12..] == ["📦 Rake"] and tab.is_visible("$4.00")
   tab.click("Undo")
   expect product_names(tab).size == 12 and tab.is_disabled("Undo")

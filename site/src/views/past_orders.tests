@@ -124,3 +124,28 @@ test "the figures follow a change on another screen or in another tab, and a car
   wait(1s)
   expect first.is_visible("$129.50")
 }
+
+test "orders that there's no room to save are still priced, and the saved ones aren't lost" {
+  tab = with_four_orders()
+  tab.set_storage_full(true)
+  import_file(tab, "orders", copies_of_a2(2))
+  expect tab.has_text(role(:alert), "couldn't be saved") and figure(tab, "Takings") == "$76.00"
+  tab.reload()
+  expect tab.browser_messages() == ["Leave site?"] and figure(tab, "Takings") == "$111.20"
+}
+
+test "a product that's renamed in a form keeps the orders that another tab imported meanwhile" {
+  first = open_tab("/")
+  for target in ["Products", "Edit Jam"] { first.click(target) }
+  first.type("Name", "Jelly")
+  second = with_four_orders()
+  first.click("Save product")
+  for tab in [first, second] { expect_the_four_orders(tab) }
+}
+
+test "with orders, nothing that someone clicks or types makes the page panic" {
+  set_time_limit(5m)
+  tab = open_tab("/")
+  import_file(tab, "orders", four_orders + "A5,,Hoe,1\nA6,,Jam,100")
+  tab.run_random_steps(80)
+}
