@@ -12,7 +12,8 @@ meets a coupon and a spending threshold. It opens with an example shop whose sal
   product. It's a search, so a larger or more mixed cart could go lower. It takes about 3 seconds
   for 50 products, and 40 for 200.
 - **Past orders** prices the orders that your till exports at today's prices and offers, and shows
-  what each offer would have cost you.
+  what each offer would have cost you. With 200 products and 10 offers, 5,000 orders take about 3
+  seconds if they average 5 rows, and 12 if they average 20. The page answers meanwhile.
 - **Products** has your prices and costs, which you can type or import.
 
 The shop is saved in the browser, with Undo, and can be downloaded as a file. There's no server.
@@ -25,7 +26,8 @@ It's written in Stet, whose pages are experimental. It has been tried only in Ch
 
 In site/src, rules/ has the pricing and its claims, state/ has what's open and saved, and views/
 draws it. Start reading at rules/ledger.stet, which every discount goes through. rules/terms.stet
-says what an offer promises, for the claims, and rules/lemmas/ has the longer proofs.
+says what an offer promises, for the claims, and rules/lemmas/ has the longer proofs. The past
+orders are read by rules/order_import.stet and priced by rules/report.stet.
 
 ## What's proved
 
@@ -54,9 +56,22 @@ These hold for every cart and every list of offers, whenever a receipt is worked
   Working out the shares never overflows.
 - An offer that the comparison of orders leaves out would do nothing in any order.
 - A shop whose ids are all different reads back as it was saved, and they stay different when a form
-  is saved or a cart is added.
+  is saved, a cart is added or products are imported.
 - A pair of offers reads the same from either side, whichever way round a file lists it, and changing
   one pair leaves the others alone.
+
+These hold for every shop, whenever its past orders are priced or a file is imported.
+
+- **Each order that the shop holds is either counted once, whole, or left out.** It's left out just
+  when it names a product that you don't have, or has over 99 of one. Otherwise its cart has exactly
+  its quantities and its membership. Reading the file into orders, and matching their coupons, are
+  only tested.
+- **Every total is the sum of the counted orders' own receipts, and what the offers gave away adds up
+  to the discount, to the cent.** An offer that's off has zeros.
+- The counted orders run from the least profit to the most, with ties in the order that they're held.
+- **A refused file changes nothing.** Which files are refused is only tested.
+- Importing orders changes nothing else. Importing products leaves the offers, carts and orders alone,
+  and every product that you had keeps its place, its name and its emoji.
 
 It's also proved that the page only runs its code for discarding an unreadable save after a yes.
 
@@ -78,6 +93,12 @@ prices, prices of a few cents and free products.
 - That the stress test's bargains are real, and the lowest among the carts that it says it tries.
 - That the other edits keep a shop's ids different, that nothing new is taken for a product or an
   offer that's gone, and that a downloaded file passes the check for unknown fields.
+- Each offer's own count of orders, what it gave away, and the change in takings without it. Reports
+  are compared with typing in each order and switching off each offer in turn, on generated shops.
+- Reading CSV, the mistakes and their rows, and the values that an import writes. A products import is
+  compared with typing each row into the form.
+- That orders follow a renamed product, the reasons given for leaving one out, and that old figures
+  are hidden. The timings, and carrying on when the worker can't be loaded, were tried by hand.
 - The forms, the browser's storage and Undo, including what a form does to another tab's work, what
   becomes of its picks when the shop is replaced, and that nothing else loses a save that
   couldn't be read.
@@ -90,6 +111,7 @@ prices, prices of a few cents and free products.
 - Amounts, counts and percentages are checked as they're typed, or read from a file.
 - A shop is refused unless its ids are all different. A file is also refused if it has an unknown
   field, such as a misspelled "conditions".
+- A shop has at most 5,000 past orders, and each of their rows points at a name that's listed.
 
 ## How your work is kept
 
@@ -157,7 +179,8 @@ The brief leaves these open, so check them against your own till.
   one that's read. Nothing after a broken quote is read.
 - An amount may have a dollar sign, and commas between its thousands. A quantity may have the commas,
   and be written 2.00. One that's too large to store, at about 19 digits, is a mistake.
-- A coupon cell holds one code.
+- A coupon cell holds one code. In a cart that's opened from an order, a code that no offer asks for
+  is in capitals.
 
 ## How past orders are counted
 
@@ -165,12 +188,14 @@ The brief leaves these open, so check them against your own till.
   capitals, so a coupon starts to count once an offer asks for it.
 - An order is left out whole while it names a product that you don't have, or has over 99 of one.
 - Renaming a product renames it in the orders. Deleting it leaves them out until a product has the
-  name that it had last.
+  name that it had last. A product that takes a missing name gets that name's orders, and keeps them
+  if it's renamed again. If a shop file gives two products one name, the name means the first.
 - An offer applied to an order if it took something off. An order loses money if its profit is below
   zero, and one that breaks even doesn't.
 - While the figures are being worked out, the old ones are hidden.
 - Opening an order copies it into a new cart, with a number after its name if a cart has that already.
-- Orders are saved, downloaded and replaced with the shop.
+- Orders are saved, downloaded and replaced with the shop. 100,000 rows take about a fifth of the room
+  that a browser gives the page. A version of the page from before this screen doesn't keep them.
 - With over 24 products, the cart editor has a search by name or category, and can show only what's in
   the cart. Neither changes the receipt.
 
