@@ -3,8 +3,8 @@
 A page for a shop owner who wants to know, before a sale goes live, what happens when three-for-two
 meets a coupon and a spending threshold. It opens with an example shop whose sale has a flaw to find.
 
-- **Offers** are built from a reward, conditions, and the other offers that they may combine with.
-  Drag them into order, and switch them on and off.
+- **Offers** are built from a reward, an optional limit, conditions, and the other offers that they
+  may combine with. Drag them into order, and switch them on and off.
 - **Carts** shows what the offers do to a cart: a bar for each item, the bundles that each offer
   made, why an offer didn't apply, and a receipt to print. Anything sold below cost is flagged in red.
 - **Combinations** has every pair of offers in a grid, and what a cart would come to in other orders.
@@ -160,6 +160,22 @@ The brief leaves these open, so check them against your own till.
 - The printed receipt is for you and not for a shopper, so it shows your costs, profit and losses.
 - Money is in dollars, with no tax or shipping. An amount is at most $99,999.99, and a cart holds at
   most 99 of each product.
+
+## How a limit works
+
+- Any offer can have a limit, from $0.01 to $99,999.99. It's for that offer on one cart or past order,
+  with all its bundles together. A blank means none, and so does a save or a file from before limits.
+- An offer is first worked out as if it had no limit. If that's over the limit, it keeps the same items
+  and bundles, and each item's saving shrinks in the same proportion, so that it gives exactly the
+  limit. Later offers, thresholds and the below-cost flags go by the prices that this leaves.
+- The fraction of a cent that one item can't take is carried to the next, in the receipt's order. So
+  each item is less than a cent from its exact share, though not always on the nearer side.
+- A bundle saves what its items do, so bundles that were alike can end up a few cents apart. One whose
+  saving shrinks to nothing is still made, and still uses its items up.
+- "Offer by offer" mentions a limit only when it held the offer back, and says what the offer would
+  have given. Giving exactly the limit isn't being held back.
+- A limit is typed like an amount in a file, so it may have a dollar sign and commas between its
+  thousands. A mistyped one stays in its field, and stops the form, until it's mended or cleared.
 
 ## How files are imported
 
