@@ -23,7 +23,15 @@ pub type Outcome =
 // An item that an offer covers and didn't use. With no obstacle, it was simply left over.
 pub data Skipped { position: Size, obstacle: Obstacle? }
 
-pub data Step { offer: Offer, outcome: Outcome, saved: Int, to_pay: Int, skipped: List<Skipped> }
+// `held_back_from` is what the offer would have saved, if that was over its limit.
+pub data Step {
+  offer: Offer,
+  outcome: Outcome,
+  saved: Int,
+  held_back_from: Int?,
+  to_pay: Int,
+  skipped: List<Skipped>,
+}
 
 // `history` has the ledger before each offer's turn, and after the last. Only the claims see it.
 pub data Checkout { ledger: Ledger, steps: List<Step>, history: ProofOnly<List<Ledger>> }
@@ -72,12 +80,13 @@ fn take_turn(edit ledger: Ledger, edit steps: List<Step>, offer: Offer, cart: Ca
     and reports(step, ledger, old ledger, cart)
 
   before = ledger.discount()
-  outcome = try_offer(edit ledger, offer, cart)
+  (outcome, held_back_from) = try_within_limit(edit ledger, offer, cart)
   skipped = if outcome is :applied | :too_few_items { skipped_by(offer, ledger) } else { [] }
   steps.push(Step {
     offer,
     outcome,
     saved: ledger.discount() - before,
+    held_back_from,
     to_pay: ledger.to_pay(),
     skipped,
   })
@@ -120,6 +129,20 @@ pub spec fn explains(step: Step, offer: OfferId, item: Item) -> Bool {
     and (bundle_size(step.offer.reward) is none or item.bundled_by == offer)
 }
 
+// Also returns what the offer would have saved, if its limit held it back.
+fn try_within_limit(edit ledger: Ledger, offer: Offer, cart: Cart) -> (Outcome, Int?) {
+  limit = offer.limit else return (try_offer(edit ledger, offer, cart), none)
+
+  before = copy ledger
+  outcome = try_offer(edit ledger, offer, cart)
+  in_full = ledger.discount() - before.discount()
+  if in_full <= limit.units { return (outcome, none) }
+
+  ledger.scale_down(before, offer.id, limit.units)
+  (outcome, in_full)
+}
+
+// Gives the whole reward, whatever the offer's limit.
 fn try_offer(edit ledger: Ledger, offer: Offer, cart: Cart) -> Outcome {
   claim identical(ledger.pairings, old ledger.pairings)
   claim ledger.items.map(item => item.product) == (old ledger.items).map(item => item.product)

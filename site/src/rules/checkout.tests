@@ -1,6 +1,9 @@
-import ./fixtures { all_paired, cart_of, mug, offer_of, products, tea }
+import random
+import ./fixtures { all_paired, cart_of, mug, offer_of, product, products, tea }
 import ./offer { Condition }
 import ./pairings { Pairing }
+import ./sales { draw_shop }
+import ./shop { Shop }
 
 const three_for_two = Offer { ..offer_of(1, :multibuy(2, 1)), targets: [:category("Drinks")] }
 const tenth_off = offer_of(2, :percent_off(10))
@@ -73,4 +76,66 @@ test "an offer says why it did nothing" {
   expect outcomes(run(cart_of(mugs: 1), [free_mug])) == [:too_few_items]
   expect outcomes(run(cart_of(teas: 2), [free_mug])) == [:too_few_items]
   expect outcomes(run(cart_of(mugs: 2), [free_mug])) == [:applied]
+}
+
+fn paid(sale: Checkout) -> List<Int> { sale.ledger.items.map(item => item.paid) }
+
+test "a limit shrinks each item's saving in proportion to that saving, and not to its price" {
+  seven_off_each = Offer { ..offer_of(4, :amount_off_each(7.00)), limit: 9.50 }
+  sale = run(cart_of(teas: 1, cocoas: 1, mugs: 1), [seven_off_each])
+  expect paid(sale) == [650, 250, 1650]
+  expect (sale.steps[0].saved, sale.steps[0].held_back_from) == (950, some(1900))
+}
+
+test "a limit holds an offer back only from the cent above it" {
+  cart = cart_of(teas: 1, mugs: 1)
+  at_limit = run(cart, [Offer { ..tenth_off, limit: 3.00 }])
+  expect at_limit.ledger == run(cart, [tenth_off]).ledger
+  expect at_limit.steps[0].held_back_from is none
+
+  over = run(cart, [Offer { ..tenth_off, limit: 2.99 }])
+  expect paid(over) == [901, 1800] and over.steps[0].held_back_from == 300
+}
+
+test "a bundle that a limit leaves with no saving still uses its items up" {
+  pairs = offer_of(4, :bundle_price(2, 1.00))
+  sale = run(cart_of(teas: 7), [Offer { ..three_for_two, limit: 0.01 }, pairs])
+  expect sale.ledger.bundles.map(it => (copy it.members, it.cents))
+    == [([0, 1, 2], 0), ([3, 4, 5], 1)]
+  expect outcomes(sale) == [:applied, :too_few_items]
+}
+
+test "a limit leaves the earlier offers' savings alone, and the later ones work on what it leaves" {
+  all_free = Offer { ..offer_of(4, :percent_off(100)), limit: 5.00 }
+  sale = run(cart_of(teas: 3, mugs: 1), [three_for_two, all_free, five_off_thirty])
+  expect sale.steps.map(step => (step.saved, step.to_pay))
+    == [(1000, 4000), (500, 3500), (500, 3000)]
+  expect sale.ledger.bundles.map(bundle => bundle.cents) == [1000]
+}
+
+test "the largest limit is exact on a huge cart of the dearest goods" {
+  dearest = List.filled_by(50, id => product(id, "Gem", "Gems", 99_999.99, 0))
+  var cart = cart_of()
+  for gem in dearest { cart.set_quantity(gem.id, 99) }
+  all_free = Offer { ..offer_of(4, :percent_off(100)), limit: 99_999.99 }
+  sale = check_out(cart, dearest, [all_free], Pairings())
+  expect sale.ledger.to_pay() == 4949 * 9_999_999
+  expect sale.ledger.items.all(item => item.savings[0].cents is 2020 | 2021)
+}
+
+test "an offer uses the same items and bundles as it would without its limit" (seed: u64) {
+  var rng = random.new(seed)
+  for _ in 0..30 {
+    var shop = draw_shop(edit rng)
+    last = shop.offers.pop() else continue
+    with_last = [last, Offer { ..last, limit: none }].map(
+      offer => Shop { ..shop, offers: shop.offers + [offer] }.check_out(shop.carts[0])
+    )
+    (limited, free) = (with_last[0], with_last[1])
+    (step, in_full) = (limited.steps[shop.offers.size], free.steps[shop.offers.size])
+    expect step.outcome == in_full.outcome and step.skipped == in_full.skipped
+    expect step.saved == min(in_full.saved, last.limit?.units else in_full.saved)
+    expect limited.ledger.bundles.map(it => it.members) == free.ledger.bundles.map(it => it.members)
+    if step.saved == in_full.saved { expect limited.ledger == free.ledger }
+  }
 }

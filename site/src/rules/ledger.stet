@@ -237,6 +237,24 @@ pub fn Ledger.bundle(edit self, offer: OfferId, members: [Size], wanted: Int) {
   @bundles.push(Bundle { offer, members, cents })
 }
 
+// Shrinks what the offer has taken off since `before` to `limit` cents, by the same proportion on
+// each item. It keeps its items and its bundles, even those that are left saving nothing.
+pub fn Ledger.scale_down(edit self, before: Ledger, offer: OfferId, limit: Int) {
+  in_full = List.filled_by(@items.size, at => before.items[at].paid - @items[at].paid)
+  shares = money.spread(limit, in_full)
+  for at, earlier in before.items {
+    if @items[at].savings.size == earlier.savings.size { continue }
+    @items[at].paid = earlier.paid - shares[at]
+    @items[at].savings = earlier.savings + [Saving { offer, cents: shares[at] }]
+  }
+
+  for made in before.bundles.size..@bundles.size {
+    @bundles[made].cents = @bundles[made].members.sum(at => shares[at])
+  }
+
+  @discounts = before.discounts + [Saving { offer, cents: limit }]
+}
+
 // A share of nothing is recorded too, so that rounding never decides which offers may follow.
 fn record_shares(edit items: List<Item>, offer: OfferId, positions: [Size], shares: [Int]) {
   proved require has_no_repeats(positions) and shares.size == positions.size

@@ -142,6 +142,35 @@ fn Till.run(edit self, offer: Offer) {
   }
 }
 
+// Brings the offer down to its limit, once it has run. Returns what it had given, if that was more.
+fn Till.hold_back(edit self, offer: Offer) -> Int? {
+  limit = (try offer.limit).units
+  given = @items.sum(item => taken_by(offer, item))
+  if given <= limit { return none }
+
+  var running = 0
+  for edit item in @items {
+    for edit saving in item.savings {
+      if saving.offer != offer.id { continue }
+      share = limit * (running + saving.cents) / given - limit * running / given
+      running += saving.cents
+      item.paid += saving.cents - share
+      saving.cents = share
+    }
+  }
+
+  for edit bundle in @bundles {
+    if bundle.offer != offer.id { continue }
+    bundle.cents = bundle.members.sum(at => taken_by(offer, @items[at]))
+  }
+
+  given
+}
+
+fn taken_by(offer: Offer, item: Item) -> Int {
+  item.savings.filter(it => it.offer == offer.id).sum(it => it.cents)
+}
+
 test "the checkout agrees with a plain till" (seed: u64) {
   var rng = random.new(seed)
   for _ in 0..30 {
@@ -152,6 +181,7 @@ test "the checkout agrees with a plain till" (seed: u64) {
     for turn, offer in shop.offers {
       (step, before) = (sale.steps[turn], till.to_pay())
       till.run(offer)
+      expect step.held_back_from == till.hold_back(offer)
       expect step.to_pay == till.to_pay()
       expect step.saved == before - step.to_pay
       expect (step.outcome == :applied) == (step.saved > 0)

@@ -1,11 +1,14 @@
 // An offer is a reward, the products that it's for, and the conditions that a cart has to meet.
 import ./cart { max_quantity }
 import ./catalog { Product, Target }
-import ./money { Percent, Price }
+import ./money { Dollars, Percent, Price }
 import ./terms { is_covered }
 
 pub type OfferId = distinct Int
 pub type Count = Int where 1 <= it <= max_quantity, "Enter a whole number from 1 to 99."
+
+// The most that one offer may take off one cart.
+pub type Limit = Dollars where 0.01 <= it <= 99_999.99
 
 // Each offer keeps its color when it's moved, so that the eye can follow it.
 pub type Color = teal | amber | violet | blue | pink | green | brown | slate
@@ -32,6 +35,7 @@ pub data Offer {
   key id: OfferId,
   name: Text,
   reward: Reward,
+  limit: Limit? = none,
   targets: List<Target> = [:everything],
   exceptions: List<Target> = [],
   conditions: List<Condition> = [],

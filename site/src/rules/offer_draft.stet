@@ -3,9 +3,10 @@
 import unicode
 import ./form { Incomplete, filled, known_spelling }
 import ./money { Percent, Price }
-import ./offer { Basis, Color, Condition, Count, Offer, OfferId, Reward }
+import ./offer { Basis, Color, Condition, Count, Limit, Offer, OfferId, Reward }
 import ./pairings { Pairing }
 import ./pick { Pick, confirmed, picks_of, whole_shop }
+import ./sheet
 import ./shop { Shop }
 
 pub table RewardKind | label: Str      | example: Str {
@@ -55,10 +56,13 @@ pub fn Link.choose(edit self, pairing: Pairing, shop: Shop) {
   }
 }
 
+// `limit` is kept as it's typed. A click elsewhere clears a number field that's mistyped, and a
+// blank would then be saved as no limit.
 pub data OfferDraft {
   original: Offer? = none,
   name: Text = "",
   reward: RewardDraft = RewardDraft {},
+  limit: Text = "",
   targets: List<Pick> = [whole_shop],
   exceptions: List<Pick> = [],
   conditions: List<ConditionDraft> = [],
@@ -78,6 +82,7 @@ pub fn OfferDraft.of(offer: Offer, shop: Shop) -> OfferDraft {
     original: offer,
     name: offer.name,
     reward: reward_draft(offer.reward, shop),
+    limit: offer.limit.map(limit => limit.text()) else "",
     targets: picks_of(offer.targets, shop),
     exceptions: picks_of(offer.exceptions, shop),
     conditions: List.filled_by(
@@ -126,6 +131,7 @@ pub fn OfferDraft.save(self, edit shop: Shop) {
   name = unicode.trim(@name)
   if name.is_empty() { fail Incomplete { advice: "Give the offer a name." } }
   reward = @reward.finish(shop)
+  limit = read_limit(@limit)
   if @targets.is_empty() {
     fail Incomplete { advice: "Choose what the offer applies to." }
   }
@@ -144,9 +150,18 @@ pub fn OfferDraft.save(self, edit shop: Shop) {
   id = replaced?.id else OfferId(shop.new_id())
   color = replaced?.color else least_used_color(shop)
   is_on = replaced?.is_on else true
-  shop.put_offer(Offer { id, name, reward, targets, exceptions, conditions, color, is_on })
+  shop.put_offer(Offer { id, name, reward, limit, targets, exceptions, conditions, color, is_on })
 
   for link in links { shop.pairings.set(id, link.other, link.pairing) }
+}
+
+fn read_limit(field: Str) -> Limit? {
+  typed = unicode.trim(field)
+  if typed.is_empty() { return none }
+  if sheet.read_amount(typed) is some(amount) and Limit.of(amount) is some(limit) { return limit }
+  fail Incomplete {
+    advice: "Enter a limit from $0.01 to $99,999.99, in whole cents, or leave it blank.",
+  }
 }
 
 fn least_used_color(shop: Shop) -> Color {

@@ -2,6 +2,7 @@ import ./example { example_shop }
 
 test "an offer comes back from its draft as it was" (
   reward: Reward,
+  limit: Limit?,
   least: Price,
   basis: Basis,
   count: Count,
@@ -11,6 +12,7 @@ test "an offer comes back from its draft as it was" (
   shop.offers[2] = Offer {
     ..shop.offers[2],
     reward,
+    limit,
     is_on,
     exceptions: [:category("Bakery")],
     conditions: [:spend(least, basis), :member, :contains(count, [:everything]), :coupon("HI")],
@@ -52,4 +54,17 @@ test "only the fields of the chosen reward have to be filled in" {
   expect RewardDraft { kind: :multibuy, free: none }.finish(Shop.empty()) fails Incomplete {
     advice: "Fill in how many are free.",
   }
+}
+
+test read_limit {
+  ""           => none
+  "  "         => none
+  "0.01"       => 0.01
+  " 5.5 "      => 5.50
+  "$99,999.99" => 99_999.99
+}
+
+test "a limit that isn't an amount in range is refused, and never taken for a blank" {
+  typed = each("0", "0.00", "0.004", "-1", "1.005", "100000", "5,50", "$", "ten", "9".repeat(30))
+  expect read_limit(typed) fails Incomplete { .. }
 }

@@ -4,9 +4,9 @@ import random { Rng }
 import unicode
 import ./cart { Cart, CartId }
 import ./catalog { Product, ProductId, Target }
-import ./checkout { Outcome }
+import ./checkout { Outcome, Step }
 import ./money { Dollars, Percent, Price }
-import ./offer { Basis, Color, Condition, Offer, OfferId, Reward }
+import ./offer { Basis, Color, Condition, Limit, Offer, OfferId, Reward }
 import ./pairings { Pairing }
 import ./past_order { PastOrder, PastOrders, Units }
 import ./shop { Shop }
@@ -96,6 +96,7 @@ fn draw_offer(edit rng: Rng, id: OfferId, products: [Product], cart: Cart) -> Of
     id,
     name: pick(edit rng, names),
     reward: draw_reward(edit rng, products),
+    limit: if rng.chance(0.4) { Limit.of(draw_price(edit rng)) } else { none },
     targets: draw_targets(edit rng, products),
     exceptions: if rng.chance(0.25) { draw_targets(edit rng, products) } else { [] },
     conditions,
@@ -140,6 +141,23 @@ fn draw_condition(edit rng: Rng, products: [Product], cart: Cart) -> Condition {
       :spend(Dollars.units(cents.clamp(0, 9_999_999)), pick(edit rng, Basis.all))
     }
   }
+}
+
+test "in the drawn shops, every reward is held back by a limit, and some only just aren't" {
+  var rng = random.new(1), steps = List<Step>()
+  for _ in 0..1000 {
+    shop = draw_shop(edit rng)
+    steps.append(shop.check_out(shop.carts[0]).steps)
+  }
+
+  held = steps.filter(it => it.held_back_from is not none).map(it => it.offer.reward)
+  expect held.any(it => it is :percent_off(_))
+  expect held.any(it => it is :amount_off_each(_))
+  expect held.any(it => it is :amount_off(_))
+  expect held.any(it => it is :multibuy(_, _))
+  expect held.any(it => it is :bundle_price(_, _))
+  expect held.any(it => it is :add_on(_, _, _))
+  expect steps.any(it => it.held_back_from is none and it.offer.limit?.units == it.saved)
 }
 
 test "the drawn shops reach every outcome and every shortfall" {

@@ -17,6 +17,16 @@ test "a shop with a negative price is refused" {
   expect Shop.from_json(json.encode(example_shop()).replace("14.00", "-14.00")) is none
 }
 
+test "a file's limit is read, and the file is refused if it's out of range or misspelled" {
+  var shop = example_shop()
+  shop.offers[2].limit = 5.55
+  text = json.encode(shop)
+  expect Shop.from_file(text) == shop
+
+  bad = each(`"limit":0`, `"limit":-1`, `"limit":1.005`, `"limit":100000`, `"limt":5.55`)
+  expect Shop.from_file(text.replace(`"limit":5.55`, bad)) is none
+}
+
 fn example_with_pair(listing: Str) -> Shop {
   text = json.encode(example_shop())
   expect text.contains(`[[21,23],"stack"]`)
