@@ -1,5 +1,5 @@
 import test_tabs { css, open_tab, role }
-import ./reading { open_cart, pick, totals }
+import ./reading { add_cart, open_cart, pick, savings, set_limit, totals }
 
 with test_tabs
 
@@ -136,4 +136,39 @@ test "a deleted offer leaves the receipt" {
   tab.click("Edit Big basket")
   tab.click("Delete offer")
   expect tab.count(css(".offer")) == 4 and totals(tab)[2] == "$57.50"
+}
+
+test "a new offer can have a limit, which stays through a change of reward and shows on its card" {
+  tab = open_tab("/")
+  expect tab.count(css(".offer .limit")) == 0
+  tab.click("Add offer")
+  tab.type("Name", "Pantry week")
+  tab.type("Limit ($)", "6")
+  for kind in ["Off the total", "Multibuy", "Bundle price", "Add-on", "Off each item"] {
+    tab.click(kind)
+    expect tab.value("Limit ($)") == "6"
+  }
+
+  tab.type("Amount ($)", "2")
+  pick(tab, "Applies to", "All of Pantry")
+  tab.click("Save offer")
+  expect tab.texts(css(".offer .limit")) == ["Up to $6.00 off"]
+
+  add_cart(tab, ["Honey", "Honey", "Jam", "Jam"])
+  expect tab.texts(css(".item-row b")) == ["2 × Honey", "$9.50", "2 × Jam", "$5.00"]
+  expect savings(tab) == ["−$3.00", "−$3.00"] and totals(tab)[2] == "$29.00"
+}
+
+test "a limit that's out of range or not in whole cents is refused, and changes nothing" {
+  typed = each("0", "-1", "1.005", "100000")
+  advice = "Enter a limit from $0.01 to $99,999.99, in whole cents, or leave it blank."
+  tab = open_tab("/")
+  set_limit(tab, "Welcome coupon", typed)
+  expect tab.is_visible(advice)
+
+  // A click elsewhere doesn't turn it into a blank, which would be saved.
+  for target in ["Big basket: Never", "Save offer"] { tab.click(target) }
+  expect tab.is_visible(advice) and tab.value("Limit ($)") == typed
+  tab.click("Cancel")
+  expect tab.is_disabled("Undo") and tab.count(css(".offer .limit")) == 0
 }

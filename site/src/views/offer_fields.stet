@@ -23,7 +23,18 @@ pub view RewardFields(edit draft: OfferDraft) {
         </button>
       }
     </div>
-    <div class="fields"><RewardSettings reward={edit @draft.reward} key={@draft.reward.kind}/></div>
+    <div class="fields">
+      <RewardSettings reward={edit @draft.reward} key={@draft.reward.kind}/>
+      <label>
+        "Limit ($)"
+        <input
+          inputmode="decimal"
+          autocomplete="off"
+          placeholder="No limit per cart"
+          value={edit @draft.limit}
+        />
+      </label>
+    </div>
     <div class="fields">
       <TargetPicker
         label={if @draft.reward.kind == :add_on { "Buy from" } else { "Applies to" }}

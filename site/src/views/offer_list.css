@@ -15,6 +15,8 @@ h3 { flex: 1; font-size: 0.95rem; }
 .off { color: var(--muted-foreground); filter: grayscale(1); }
 .off h3 { text-decoration: line-through; }
 
+.limit { font-weight: 600; }
+
 .condition {
   justify-self: start;
   padding: 0.05rem 0.45rem;

@@ -1,6 +1,7 @@
 import icons { Icon }
 import extra/sortable { Sortable }
 import ../rules/example { example_shop }
+import ../rules/money { dollars }
 import ../rules/offer { Offer }
 import ../rules/offer_draft { OfferDraft }
 import ../rules/wording
@@ -74,6 +75,7 @@ view OfferCard(offer: Offer, on.open) {
       />
     </header>
     <p class="reward">{wording.reward_text(document.shop, offer)}</p>
+    if offer.limit is some(limit) { <p class="limit">"Up to {dollars(limit.units)} off"</p> }
     for at, condition in offer.conditions key at {
       <p class="condition">{wording.condition_text(document.shop, condition)}</p>
     }

@@ -11,6 +11,21 @@ pub fn pick(tab: BrowserTab, field: Str, option: Str) {
   tab.click(role(:option, option))
 }
 
+pub fn set_limit(tab: BrowserTab, offer: Str, typed: Str) {
+  tab.click("Edit {offer}")
+  tab.type("Limit ($)", typed)
+  tab.click("Save offer")
+}
+
+// Adds a cart, with one of a product for each time that it's named.
+pub fn add_cart(tab: BrowserTab, products: [Str]) {
+  tab.click("Add cart")
+  for name in products { tab.click("Add one {name}") }
+}
+
+// Each saving on the receipt, from the top.
+pub fn savings(tab: BrowserTab) -> List<Text> { tab.texts(css(".saving .amount")) }
+
 // Goes to the screen that imports these, which are "products" or "orders", and chooses the file.
 pub fn import_file(tab: BrowserTab, things: Str, bytes: [u8]) {
   tab.click(role(:tab, if things == "products" { "Products" } else { "Past orders" }))

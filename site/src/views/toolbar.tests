@@ -3,7 +3,7 @@ import test_tabs { BrowserTab, css, open_tab }
 import ../rules/example { example_shop }
 import ../rules/sales { draw_shop }
 import ../rules/shop { Shop }
-import ./reading { totals }
+import ./reading { add_cart, open_cart, set_limit, totals }
 
 with test_tabs
 
@@ -46,6 +46,48 @@ test "a downloaded shop opens as it was" {
   open_file(tab, tab.downloads()[0].text())
   tab.click("Replace")
   expect totals(tab)[2] == "$57.50"
+}
+
+test "a limit outlasts a reload and a download, until its field is cleared" {
+  tab = open_tab("/")
+  set_limit(tab, "Welcome coupon", "5.50")
+  add_cart(tab, ["Skillet", "Bowl"])
+  tab.click("WELCOME15")
+  tab.reload()
+  expect tab.texts(css(".offer .limit")) == ["Up to $5.50 off"]
+
+  from_menu(tab, "Download as a file")
+  from_menu(tab, "Go back to the example")
+  tab.click("Replace")
+  expect tab.count(css(".offer .limit")) == 0
+  open_file(tab, tab.downloads()[0].text())
+  tab.click("Replace")
+  open_cart(tab, "New cart")
+  expect tab.texts(css(".offer .limit")) == ["Up to $5.50 off"] and totals(tab)[2] == "$38.50"
+
+  tab.click("Edit Welcome coupon")
+  expect tab.value("Limit ($)") == "5.50"
+  tab.type("Limit ($)", "")
+  tab.click("Save offer")
+  expect tab.count(css(".offer .limit")) == 0 and totals(tab)[2] == "$37.40"
+}
+
+// The example shop, as the page downloaded it before offers had limits.
+const before_limits: Str = embed "shop_before_limits.json"
+
+test "a file or a save from before limits opens with none" {
+  tab = open_tab("/")
+  set_limit(tab, "Welcome coupon", "1")
+  if each(true, false) {
+    open_file(tab, before_limits)
+    tab.click("Replace")
+  } else {
+    tab.store(:unsent, "shop", before_limits)
+    tab.reload()
+  }
+
+  expect tab.count(css(".offer .limit")) == 0 and tab.count(css(".alert")) == 0
+  expect tab.texts(css(".cart-summary small")) == ["$47.50 1 below cost", "$38.00", "$45.25"]
 }
 
 test "some other file is refused, and changes nothing" {
