@@ -41,6 +41,9 @@ view StepRow(step: Step, groups: [Group]) {
       if step.outcome != :applied {
         <p class="reason">{wording.outcome_text(document.shop, step.outcome)}</p>
       }
+      if step.held_back_from is some(in_full) {
+        <p class="reason">"Its limit held it back. It would have given {dollars(in_full)}."</p>
+      }
       for at, group in groups key at { <ItemGroup group={group}/> }
     </div>
   </li>

@@ -1,5 +1,5 @@
 import test_tabs { BrowserTab, css, open_tab }
-import ./reading { open_cart }
+import ./reading { add_cart, open_cart, savings, set_limit, totals }
 
 with test_tabs
 
@@ -58,4 +58,66 @@ test "an offer that didn't apply says why" {
 
   open_cart(tab, "Club member")
   expect tab.is_visible("It never combines with Welcome coupon, which came first.")
+}
+
+fn reasons_of(tab: BrowserTab, step: Int) -> List<Text> {
+  tab.texts(css(".step:nth-child({step}) .reason"))
+}
+
+fn mentions_a_limit(tab: BrowserTab) -> Bool {
+  tab.has_text(css("[aria-label='Offer by offer']"), "limit")
+}
+
+test "a limit is mentioned only when it held its offer back" {
+  tab = open_tab("/")
+  set_limit(tab, "Welcome coupon", "5.50")
+  expect tab.texts(css(".offer.color-violet .limit")) == ["Up to $5.50 off"]
+  add_cart(tab, ["Skillet", "Bowl"])
+  expect not mentions_a_limit(tab)
+
+  tab.click("WELCOME15")
+  expect savings(tab) == ["−$4.00", "−$1.50"] and totals(tab)[2] == "$38.50"
+  expect tab.texts(css(".step .result"))[2] == "−$5.50 leaves $38.50" and mentions_a_limit(tab)
+  expect reasons_of(tab, 3) == ["Its limit held it back. It would have given $6.60."]
+
+  tab.click("Remove one Bowl")
+  expect savings(tab) == ["−$4.80"] and not mentions_a_limit(tab)
+
+  tab.click("Add one Bowl")
+  set_limit(tab, "Welcome coupon", "6.60")
+  expect totals(tab)[2] == "$37.40" and not mentions_a_limit(tab)
+}
+
+test "a limit can leave a cart over a later offer's threshold" {
+  tab = open_tab("/")
+  add_cart(tab, ["Skillet", "Bowl", "Bowl"])
+  tab.click("WELCOME15")
+  expect totals(tab)[2] == "$47.60" and tab.texts(css(".step .result"))[3] == "Didn't apply"
+
+  set_limit(tab, "Welcome coupon", "5.60")
+  expect tab.texts(css(".step .result"))[2..4] == ["−$5.60 leaves $50.40", "−$10.00 leaves $40.40"]
+  expect savings(tab) == ["−$3.20", "−$5.71", "−$2.40", "−$4.29"] and totals(tab)[2] == "$40.40"
+}
+
+test "a multibuy's bundles share its limit, and still use their items up" {
+  tab = open_tab("/")
+  set_limit(tab, "Three for two", "12.00")
+  add_cart(tab, ["Croissant"])
+  for _ in 0..6 { tab.click("Add one Green tea") }
+  expect groups_of(tab, 1) == ["2 bundles, each saving $6.00", "3 × Green tea"]
+  expect reasons_of(tab, 1) == ["Its limit held it back. It would have given $18.00."]
+  expect tab.texts(css(".item-row b")) == ["6 × Green tea", "$7.00", "Croissant", "$3.50"]
+  expect tab.attribute(css(".bite"), "aria-label") == "Three for two takes $2.00"
+
+  expect reasons_of(tab, 2) == ["Too few items are open to it."]
+  expect groups_of(tab, 2).has("Used up by Three for two") and totals(tab)[2] == "$45.50"
+}
+
+test "an add-on's bundles share its limit" {
+  tab = open_tab("/")
+  set_limit(tab, "Half-price treat", "2.00")
+  add_cart(tab, ["Green tea", "Green tea", "Croissant", "Croissant"])
+  expect groups_of(tab, 2) == ["2 bundles, each saving $1.00", "Green tea", "Croissant"]
+  expect reasons_of(tab, 2) == ["Its limit held it back. It would have given $3.50."]
+  expect savings(tab) == ["−$1.44", "−$0.56"] and totals(tab)[2] == "$23.00"
 }
