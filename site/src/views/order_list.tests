@@ -1,5 +1,5 @@
 import test_tabs { css, open_tab, role, wait }
-import ./reading { open_cart, totals }
+import ./reading { open_cart, set_limit, totals }
 
 with test_tabs
 
@@ -22,6 +22,16 @@ test "every total that an order can lead to is listed, and can be chosen" {
   expect tab.texts(css(".current b")) == ["$30.69"]
   tab.click(role(:tab, "Carts"))
   expect totals(tab)[2] == "$30.69"
+}
+
+// The multibuy now takes $1.00, before or after the $10.00. The treat's two totals are as above.
+test "the other orders are tried with the offers' limits" {
+  tab = open_tab("/")
+  set_limit(tab, "Three for two", "1.00")
+  tab.click(role(:tab, "Combinations"))
+  open_cart(tab, "Just over $50")
+  expect tab.texts(css(".ending b")) == ["$41.00", "$40.59", "$40.25"]
+  expect tab.texts(css(".current b")) == ["$41.00"]
 }
 
 test "it says so when it couldn't try every order, or had none to try" {

@@ -1,7 +1,7 @@
 import test_tabs { css, open_tab, role, wait }
 import ../rules/order_import { copies_of_a2 }
 import ./past_orders { with_four_orders }
-import ./reading { figure, import_file, rows, totals }
+import ./reading { figure, import_file, rows, set_limit, totals }
 
 with test_tabs
 
@@ -30,6 +30,25 @@ test "switching an offer off can lose money, and one Undo brings back the earlie
   expect rows(tab, :effects)[2] == "Welcome coupon | 1 | $9.60 | −$3.90"
   tab.click("Undo")
   expect figure(tab, "Orders counted") == "4" and figure(tab, "Takings") == "$111.20"
+}
+
+test "each past order has an offer's limit afresh, and one Undo takes the limit away" {
+  tab = open_tab("/")
+  import_file(
+    tab,
+    "orders",
+    "order,product,quantity,member\nB1,Skillet,2,yes\nB2,Skillet,2,yes\nB3,Bowl,1,yes",
+  )
+  expect figure(tab, "Takings") == "$90.00" and figure(tab, "Have an item below cost") == "2 orders"
+
+  set_limit(tab, "Kitchen club", "10.00")
+  expect figure(tab, "Takings") == "$97.00" and figure(tab, "Profit") == "$7.50"
+  expect figure(tab, "Have an item below cost") == "0 orders"
+  expect rows(tab, :effects)[3..]
+    == ["Big basket | 2 | $20.00 | +$20.00", "Kitchen club | 3 | $23.00 | +$23.00"]
+
+  tab.click("Undo")
+  expect figure(tab, "Takings") == "$90.00" and tab.count(css(".offer .limit")) == 0
 }
 
 test "an order opens as a copy, and editing that leaves it alone" {

@@ -1,5 +1,5 @@
 import test_tabs { BrowserTab, css, open_tab, role, wait }
-import ./reading { totals }
+import ./reading { set_limit, totals }
 
 with test_tabs
 
@@ -24,6 +24,15 @@ test "the worst bargain comes first, and its cart rings up the same" {
   tab.click("3 × Kona roast, WELCOME15")
   expect tab.value("Cart name") == "Cheapest Kona roast" and totals(tab)[2] == "$30.60"
   expect tab.texts(css(".flag span")) == ["3 below cost", "$0.90 lost"]
+}
+
+// A Kona now does best with two teas, where it gets half of the $9.00, and then 15% off $13.50.
+test "a limit can lift the worst bargain above its cost" {
+  tab = stressed()
+  set_limit(tab, "Three for two", "9.00")
+  wait(1s)
+  expect tab.texts(css(".alert")) == ["Nothing sold below cost in the carts that were tried."]
+  expect tab.texts(css("tbody td"))[..4] == ["🌋 Kona roast", "$11.48", "$10.50", "$0.98"]
 }
 
 test "a change in the middle of a search starts it again" {
