@@ -30,7 +30,7 @@ pub view RewardFields(edit draft: OfferDraft) {
         <input
           inputmode="decimal"
           autocomplete="off"
-          placeholder="No limit per cart"
+          placeholder="No limit"
           value={edit @draft.limit}
         />
       </label>
