@@ -7,8 +7,8 @@ import ./offer { Offer, OfferId }
 import ./pairings { Pairings }
 import ./rewards
 import ./terms {
-  bundle_size, has_enough, is_covered, is_due, is_fair_turn, keeps_bundle_terms, qualifies,
-  spares_uncovered,
+  bundle_size, has_enough, is_covered, is_due, is_fair_turn, is_limited_turn, keeps_bundle_terms,
+  keeps_limit, qualifies, spares_uncovered, stays_in_bounds,
 }
 
 pub type Outcome =
@@ -46,6 +46,7 @@ pub fn check_out(cart: Cart, products: [Product], offers: [Offer], allowed: Pair
   claim follow_on(result.steps, contents.sum(product => product.price.units), result.ledger.owed())
   claim every step in result.steps { is_deserved(step, cart, contents) }
   claim every item in result.ledger.items { is_explained(item, result.steps) }
+  claim every step in result.steps { is_within_limit(step.saved, step.offer) }
 
   // The cart goes from shelf prices to its receipt by one fair turn for each offer.
   claim result.history.size == offers.size + 1 and result.history[0].is_untouched()
@@ -77,6 +78,7 @@ fn take_turn(edit ledger: Ledger, edit steps: List<Step>, offer: Offer, cart: Ca
     and step.saved == total(ledger.discounts) - total(old ledger.discounts)
     and step.to_pay == ledger.owed()
     and is_deserved(step, cart, ledger.contents())
+    and is_within_limit(step.saved, offer)
     and reports(step, ledger, old ledger, cart)
 
   before = ledger.discount()
@@ -92,10 +94,10 @@ fn take_turn(edit ledger: Ledger, edit steps: List<Step>, offer: Offer, cart: Ca
   })
 }
 
-// The offer had a fair turn, and its step says what came of that.
+// The offer had a fair turn within its limit, and its step says what came of that.
 pub spec fn reports(step: Step, after: Ledger, before: Ledger, cart: Cart) -> Bool {
   opaque
-  is_fair_turn(after, before, step.offer, cart)
+  is_limited_turn(after, before, step.offer, cart, step.held_back_from)
     and step.saved == total(after.discounts) - total(before.discounts)
     and (step.outcome is :applied | :saves_nothing)
       == (is_due(step.offer, cart, before) and has_enough(before, step.offer))
@@ -112,6 +114,10 @@ pub spec fn follow_on(steps: [Step], subtotal: Int, to_pay: Int) -> Bool {
 pub spec fn is_deserved(step: Step, cart: Cart, contents: [Product]) -> Bool {
   if step.outcome != :applied { return step.saved == 0 }
   step.saved > 0 and qualifies(step.offer, cart, contents, step.to_pay + step.saved)
+}
+
+pub spec fn is_within_limit(cents: Int, offer: Offer) -> Bool {
+  if offer.limit is some(limit) { cents <= limit.units } else { true }
 }
 
 // Each saving comes from an offer that applied and that covers the item. If that's a multibuy, a
@@ -131,6 +137,19 @@ pub spec fn explains(step: Step, offer: OfferId, item: Item) -> Bool {
 
 // Also returns what the offer would have saved, if its limit held it back.
 fn try_within_limit(edit ledger: Ledger, offer: Offer, cart: Cart) -> (Outcome, Int?) {
+  claim identical(ledger.pairings, old ledger.pairings)
+  claim ledger.contents() == old ledger.contents()
+  claim is_limited_turn(ledger, old ledger, offer, cart, result.1)
+  claim is_within_limit(total(ledger.discounts) - total(old ledger.discounts), offer)
+  claim (result.0 is :applied | :saves_nothing)
+    == (is_due(offer, cart, old ledger) and has_enough(old ledger, offer))
+  claim if result.0 != :applied { identical(ledger, old ledger) }
+  claim if result.0 == :applied {
+    qualifies(offer, cart, old ledger.contents(), old ledger.owed())
+      and total(ledger.discounts) > total(old ledger.discounts)
+      and stays_in_bounds(ledger, old ledger, offer)
+  }
+
   limit = offer.limit else return (try_offer(edit ledger, offer, cart), none)
 
   before = copy ledger

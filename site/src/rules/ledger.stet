@@ -164,7 +164,10 @@ pub spec fn Item.follows(self, before: Item, offer: OfferId) -> Bool {
   @product == before.product
     and @paid <= before.paid
     and (before.bundled_by is none or @bundled_by == before.bundled_by)
-    and every saving in @savings { saving.offer == offer or before.savings.has(saving) }
+    and @savings.size >= before.savings.size
+    and every at, saving in @savings {
+      if at < before.savings.size { saving == before.savings[at] } else { saving.offer == offer }
+    }
 }
 
 // All that the offer has done since `before` is to make bundles of `size` items that were in none.
@@ -174,6 +177,31 @@ pub spec fn Ledger.has_only_bundled(self, before: Ledger, offer: OfferId, size: 
     and adds_bundles(@bundles, before.bundles, offer, size)
     and every at, item in @items {
       item == before.items[at] or (before.items[at].bundled_by is none and item.bundled_by == offer)
+    }
+}
+
+// The offer has the items and bundles that it has in `full`, and each item's saving since `before`
+// is less than a cent from the same part of the whole as it is there.
+pub spec fn Ledger.is_scaled_from(self, full: Ledger, before: Ledger, offer: OfferId) -> Bool {
+  given = total(@discounts) - total(before.discounts)
+  due = total(full.discounts) - total(before.discounts)
+  @items.size == full.items.size == before.items.size
+    and @bundles.size == full.bundles.size
+    and every at, item in @items {
+      (was, unlimited) = (before.items[at], full.items[at])
+      item.is_discounted_by(offer) == unlimited.is_discounted_by(offer)
+        and item.bundled_by == unlimited.bundled_by
+        and (unlimited != was or item == was)
+        and -due < (was.paid - item.paid) * due - given * (was.paid - unlimited.paid) < due
+    }
+    and every turn, bundle in @bundles {
+      if turn < before.bundles.size {
+        bundle == full.bundles[turn]
+      } else {
+        bundle.offer == full.bundles[turn].offer
+          and bundle.members == full.bundles[turn].members
+          and bundle.cents == bundle.members.sum(at => before.items[at].paid - @items[at].paid)
+      }
     }
 }
 
@@ -240,19 +268,47 @@ pub fn Ledger.bundle(edit self, offer: OfferId, members: [Size], wanted: Int) {
 // Shrinks what the offer has taken off since `before` to `limit` cents, by the same proportion on
 // each item. It keeps its items and its bundles, even those that are left saving nothing.
 pub fn Ledger.scale_down(edit self, before: Ledger, offer: OfferId, limit: Int) {
+  proved require @follows(before, offer) and before.rival(offer) is none
+  proved require @bundles.size >= before.bundles.size
+  proved require 0 < limit < total(@discounts) - total(before.discounts) <= Int.max_value()
+  claim @follows(before, offer)
+  claim total(@discounts) == total(before.discounts) + limit
+  claim @is_scaled_from(old self, before, offer)
+
   in_full = List.filled_by(@items.size, at => before.items[at].paid - @items[at].paid)
+  proof falls_add_up(in_full, @items, before.items)
   shares = money.spread(limit, in_full)
-  for at, earlier in before.items {
-    if @items[at].savings.size == earlier.savings.size { continue }
-    @items[at].paid = earlier.paid - shares[at]
-    @items[at].savings = earlier.savings + [Saving { offer, cents: shares[at] }]
-  }
+  replace_shares(edit @items, before.items, offer, shares)
+  prove every at, share in shares { share == before.items[at].paid - @items[at].paid }
+  proof falls_add_up(shares, @items, before.items)
 
   for made in before.bundles.size..@bundles.size {
     @bundles[made].cents = @bundles[made].members.sum(at => shares[at])
   }
 
   @discounts = before.discounts + [Saving { offer, cents: limit }]
+}
+
+// Each item that has gained a saving since `before` gets its share in place of that.
+fn replace_shares(edit items: List<Item>, before: [Item], offer: OfferId, shares: [Int]) {
+  proved require items.size == before.size == shares.size
+  claim items.size == before.size
+  claim every at, was in before {
+    if (old items)[at].savings.size == was.savings.size {
+      items[at] == (old items)[at]
+    } else {
+      items[at].paid == was.paid - shares[at]
+        and items[at].savings == was.savings + [Saving { offer, cents: shares[at] }]
+        and items[at].product == (old items)[at].product
+        and items[at].bundled_by == (old items)[at].bundled_by
+    }
+  }
+
+  for at, was in before {
+    if items[at].savings.size == was.savings.size { continue }
+    items[at].paid = was.paid - shares[at]
+    items[at].savings = was.savings + [Saving { offer, cents: shares[at] }]
+  }
 }
 
 // A share of nothing is recorded too, so that rounding never decides which offers may follow.

@@ -108,14 +108,53 @@ pub spec fn is_due(offer: Offer, cart: Cart, ledger: Ledger) -> Bool {
   qualifies(offer, cart, ledger.contents(), ledger.owed()) and not is_shut_out(offer, ledger)
 }
 
-// All that an offer's turn may do, and all that it has to.
+// All that an offer's turn may do, and all that it has to, before its limit is looked at.
 pub spec fn is_fair_turn(after: Ledger, before: Ledger, offer: Offer, cart: Cart) -> Bool {
   opaque
   if not is_due(offer, cart, before) { return identical(after, before) }
+  stays_in_bounds(after, before, offer) and gives_reward(after, before, offer)
+}
+
+pub spec fn stays_in_bounds(after: Ledger, before: Ledger, offer: Offer) -> Bool {
   after.follows(before, offer.id)
     and spares_uncovered(after.items, before.items, offer)
     and keeps_bundle_terms(after, before, offer)
-    and gives_reward(after, before, offer)
+}
+
+// `full` is what the offer's turn leaves with no limit. That stands unless it's over the limit, and
+// then the offer gives exactly the limit, and says what it was held back from.
+pub spec fn keeps_limit(
+  after: Ledger,
+  full: Ledger,
+  before: Ledger,
+  offer: Offer,
+  held_back_from: Int?,
+) -> Bool {
+  opaque
+  due = total(full.discounts) - total(before.discounts)
+  if offer.limit is some(limit) and due > limit.units {
+    held_back_from is some(cents)
+      and cents == due
+      and total(after.discounts) - total(before.discounts) == limit.units
+      and after.is_scaled_from(full, before, offer.id)
+      and stays_in_bounds(after, before, offer)
+  } else {
+    held_back_from is none and identical(after, full)
+  }
+}
+
+pub spec fn is_limited_turn(
+  after: Ledger,
+  before: Ledger,
+  offer: Offer,
+  cart: Cart,
+  held_back_from: Int?,
+) -> Bool {
+  opaque
+  any full: Ledger {
+    is_fair_turn(full, before, offer, cart)
+      and keeps_limit(after, full, before, offer, held_back_from)
+  }
 }
 
 // What the shopper is owed by an offer that's due.

@@ -11,3 +11,14 @@ pub proof fn bundling_chains(
     and third.has_only_bundled(second, offer, size)
   claim third.has_only_bundled(first, offer, size)
 }
+
+proof fn falls_add_up(falls: [Int], after: [Item], before: [Item]) {
+  require falls.size == after.size == before.size
+  require every at, fall in falls { fall == total(after[at].savings) - total(before[at].savings) }
+  claim falls.sum()
+    == after.sum(item => total(item.savings)) - before.sum(item => total(item.savings))
+
+  if falls.is_empty() { return }
+  last = falls.size - 1
+  falls_add_up(falls[..last], after[..last], before[..last])
+}
