@@ -2,14 +2,17 @@
 import ./cart { Cart }
 import ./catalog { Product }
 import ./conditions { Shortfall, shortfall }
-import ./ledger { Item, Ledger, Obstacle, total }
+import ./ledger { Item, Ledger, Obstacle, Saving, total }
 import ./offer { Offer, OfferId }
 import ./pairings { Pairings }
+import ./receipt { saved_by }
 import ./rewards
 import ./terms {
   bundle_size, has_enough, is_covered, is_due, is_fair_turn, is_limited_turn, keeps_bundle_terms,
   keeps_limit, qualifies, spares_uncovered, stays_in_bounds,
 }
+
+part lemmas/checkout
 
 pub type Outcome =
   | applied
@@ -65,6 +68,25 @@ pub fn check_out(cart: Cart, products: [Product], offers: [Offer], allowed: Pair
   }
 
   Checkout { ledger, steps, history }
+}
+
+// Once every offer has had its turn, the items' savings from one of them are within its limit.
+pub proof fn no_offer_takes_more_than_its_limit(
+  cart: Cart,
+  products: [Product],
+  offers: [Offer],
+  allowed: Pairings,
+  turn: Size,
+) {
+  require turn < offers.size and offers.all_distinct(offer => offer.id)
+  claim if offers[turn].limit is some(limit)
+      and check_out(cart, products, offers, allowed) returns sale {
+    sale.ledger.items.sum(item => saved_by(offers[turn].id, item.savings)) <= limit.units
+  }
+
+  if check_out(cart, products, offers, allowed) returns sale {
+    takes_only_in_its_turn(sale, cart, turn, offers.size)
+  }
 }
 
 fn take_turn(edit ledger: Ledger, edit steps: List<Step>, offer: Offer, cart: Cart) {
