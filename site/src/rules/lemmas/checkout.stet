@@ -52,9 +52,5 @@ proof fn savings_gain(after: [Saving], before: [Saving], offer: OfferId, id: Off
   claim saved_by(id, after) - saved_by(id, before)
     == if id == offer { total(after) - total(before) } else { 0 }
 
-  if after.size == before.size {
-    prove after == before
-  } else {
-    savings_gain(after[..after.size - 1], before, offer, id)
-  }
+  if after.size > before.size { savings_gain(after[..after.size - 1], before, offer, id) }
 }
