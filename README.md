@@ -46,10 +46,15 @@ These hold for every cart and every list of offers, whenever a receipt is worked
 - Two offers share an item only if they're set to Stack, and never share a cart if they're set to
   Never.
 - An offer that's on, has its conditions met and isn't shut out by a Never takes exactly what it
-  should off the items that are open to it, in total, unless it's an add-on.
+  should off the items that are open to it, in total, unless it's an add-on or its limit holds it back.
 - An add-on in the same position makes only bundles that its rules allow, and takes exactly its
   percentage of one extra for each. No other set of such bundles would save more, or as much in more
-  bundles.
+  bundles. Its limit, if it has one, is applied after that.
+- **No offer takes more than its limit off one cart,** whether you go by its own total or add up its
+  savings on the items. One that has no limit, or doesn't go over it, is left as it was worked out.
+- An offer that would go over its limit gives exactly the limit, and its step records what it would
+  have given. Shrinking it keeps its items and bundles, and leaves the earlier offers' savings alone.
+  Each item's saving ends less than a cent from its exact share, and each bundle saves what its items do.
 - Each product has one line on the receipt. That line has its own items' quantity, price and savings
   from each offer, the number of them sold below cost, and how much was lost on those.
 - The ledger's `take_off` gives each item its share of a discount by price, to within a cent.
@@ -85,6 +90,8 @@ prices, prices of a few cents and free products.
 
 - Which items go together in a bundle, which of two equally good sets an add-on takes, and the exact
   cents on each item. Whole checkouts are compared with a plain till, on generated shops.
+- That an offer picks the same items and bundles when its limit is taken away, on generated shops.
+  Page tests check that the bars, Combinations and the stress test show the limited savings.
 - That one more item never makes the saving smaller, when an add-on is the only offer.
 - The reason that's given for an offer not applying, the items that it's shown to have used and
   passed over, and the order of a receipt's lines and savings.
@@ -108,7 +115,8 @@ prices, prices of a few cents and free products.
 
 ## What's checked as it runs
 
-- Amounts, counts and percentages are checked as they're typed, or read from a file.
+- Amounts, counts and percentages are checked as they're typed, or read from a file. A typed limit is
+  checked when its form is saved.
 - A shop is refused unless its ids are all different. A file is also refused if it has an unknown
   field, such as a misspelled "conditions".
 - A shop has at most 5,000 past orders, and each of their rows points at a name that's listed.
@@ -152,8 +160,8 @@ The brief leaves these open, so check them against your own till.
   price go in the order that their products were added.
 - A bundle's saving is spread over all its items by price, so a "free" item isn't flagged just for
   being the free one. Below cost is judged item by item, and exactly at cost isn't flagged.
-- A bundle that would save nothing isn't made, and an item that's already free is passed over. So is
-  an add-on's extra that's too cheap to save a cent.
+- A bundle that would save nothing, even with no limit, isn't made. An item that's already free is
+  passed over, and so is an add-on's extra that's too cheap to save a cent.
 - A percentage is rounded once, on the total that it covers, and half a cent goes to the shopper.
 - An item counts as used by an offer even if its share rounds to nothing. So one cent off three teas
   keeps a Separate offer off all three.
@@ -176,6 +184,7 @@ The brief leaves these open, so check them against your own till.
   have given. Giving exactly the limit isn't being held back.
 - A limit is typed like an amount in a file, so it may have a dollar sign and commas between its
   thousands. A mistyped one stays in its field, and stops the form, until it's mended or cleared.
+- A version of the page from before limits drops them from a save, and refuses a file that has them.
 
 ## How files are imported
 
