@@ -31,65 +31,73 @@ orders are read by rules/order_import.stet and priced by rules/report.stet.
 
 ## What's proved
 
-These hold for every cart and every list of offers, whenever a receipt is worked out.
+The proofs are about the sums and rules in site/src/rules. They don't cover what the page hands to
+those rules or how it shows their answers, and they don't rule out a calculation stopping with an
+error.
+
+For every cart and every list of offers:
 
 - **An item used in one bundle is never used in another.** Each item that a multibuy, bundle price
-  or add-on discounts is recorded in one of that offer's bundles, and each bundle has its full number
-  of items. Such an offer takes nothing off an item that's already in a bundle.
+  or add-on discounts is in one of that offer's bundles, and each bundle has its full number of
+  items. Such an offer takes nothing off an item that's already in a bundle.
 - **No price falls below zero,** and no offer raises one.
 - **The savings on the items add up to the cart's discount, to the cent.** So do those on the
   receipt's lines, and the subtotal less the discount is the amount to pay.
-- Each of the shop's products is rung up at its own price, as many times as the cart holds it. The
-  offers then take their turns in your order, each on what the last one left.
+- **No offer takes more than its limit off one cart.** One that would go over gives exactly the limit.
+- Each product is rung up at its own price, as many times as the cart holds it. The offers then take
+  their turns in your order, each on what the last one left.
 - An offer takes nothing if it's switched off or a condition is unmet at its turn, and nothing from
   an item that it doesn't cover.
 - Two offers share an item only if they're set to Stack, and never share a cart if they're set to
   Never.
-- An offer that's on, has its conditions met and isn't shut out by a Never takes exactly what it
-  should off the items that are open to it, in total, unless it's an add-on or its limit holds it back.
-- An add-on in the same position makes only bundles that its rules allow, and takes exactly its
-  percentage of one extra for each. No other set of such bundles would save more, or as much in more
-  bundles. Its limit, if it has one, is applied after that.
-- **No offer takes more than its limit off one cart,** whether you go by its own total or add up its
-  savings on the items. One that has no limit, or doesn't go over it, is left as it was worked out.
-- An offer that would go over its limit gives exactly the limit, and its step records what it would
-  have given. Shrinking it keeps its items and bundles, and leaves the earlier offers' savings alone.
-  Each item's saving ends less than a cent from its exact share, and each bundle saves what its items do.
-- Each product has one line on the receipt. That line has its own items' quantity, price and savings
-  from each offer, the number of them sold below cost, and how much was lost on those.
-- The ledger's `take_off` gives each item its share of a discount by price, to within a cent.
-  Working out the shares never overflows.
-- An offer that the comparison of orders leaves out would do nothing in any order.
-- A shop whose ids are all different reads back as it was saved, and they stay different when a form
-  is saved, a cart is added or products are imported.
-- A pair of offers reads the same from either side, whichever way round a file lists it, and changing
-  one pair leaves the others alone.
+- An offer that's on, has its conditions met and isn't shut out by a Never gives its whole reward, up
+  to its limit. That's worked out on the items that it covers and that earlier offers left open to it.
+- An add-on makes only bundles that its rules allow, each saving its percentage of one extra. No other
+  set of them would save more, or as much in more bundles. Any limit is applied after that.
+- Each product in the cart has one line on the receipt. The line has the right quantity, price and
+  savings for its items, how many of them were sold below cost, and how much was lost on those.
 
-These hold for every shop, whenever its past orders are priced or a file is imported.
+**An offer's total is proved, but which items get how much of it is only partly proved.** That matters
+because the below-cost flags go by each item's price. These two steps are proved, and it's only tested
+that each offer uses them on the right items:
 
-- **Each order that the shop holds is either counted once, whole, or left out.** It's left out just
-  when it names a product that you don't have, or has over 99 of one. Otherwise its cart has exactly
-  its quantities and its membership. Reading the file into orders, and matching their coupons, are
-  only tested.
+- Sharing a discount among some items gives each its share by price, to within a cent.
+- Shrinking an offer to its limit keeps its items and bundles, and leaves the earlier offers' savings
+  alone. Each item's saving shrinks in the same proportion, to within a cent, and each bundle saves
+  what its items do.
+
+For past orders and CSV files:
+
+- **Each past order is either counted once, whole, or left out.** It's left out only if it names a
+  product that you don't have, or has over 99 of one. Otherwise it's priced with exactly its
+  quantities and its membership. Matching its coupons is only tested.
 - **Every total is the sum of the counted orders' own receipts, and what the offers gave away adds up
   to the discount, to the cent.** An offer that's off has zeros.
-- The counted orders run from the least profit to the most, with ties in the order that they're held.
-- **A refused file changes nothing.** Which files are refused is only tested.
-- Importing orders changes nothing else. Importing products leaves the offers, carts and orders alone,
-  and every product that you had keeps its place, its name and its emoji.
+- The counted orders run from the least profit to the most, and ties keep their order.
+- **A refused CSV file changes nothing.** Importing orders changes only the orders. Importing products
+  changes only the products, and each one that you had keeps its place, its name and its emoji.
 
-It's also proved that the page only runs its code for discarding an unreadable save after a yes.
+Reading a CSV file is only tested. That includes which files are refused, and which orders, prices
+and costs come out of one.
 
-The other proofs stop at the values in rules/, and say nothing of a call that panics. No claim covers
-what the page passes to the rules, or what it draws of their answers.
+For the rest of the page:
+
+- The text that a shop is saved as reads back as the same shop, so long as no two of its products,
+  offers and carts share an id. Saving a form, adding a cart or importing products never makes two
+  share one. Keeping that text in the browser, and opening a downloaded file, are only tested.
+- Stack, Separate or Never is the same seen from either offer, and changing one pair leaves the
+  others alone.
+- An offer that fails the check for "could apply" under Combinations would do nothing to that cart in
+  any order. That Combinations leaves out no other offer is only tested.
+- The page's code for discarding an unreadable save only runs after you've said yes.
 
 ## What's only tested
 
 The generated shops in rules/sales.tests have every reward and condition, offers that are off, tied
 prices, prices of a few cents and free products.
 
-- Which items go together in a bundle, which of two equally good sets an add-on takes, and the exact
-  cents on each item. Whole checkouts are compared with a plain till, on generated shops.
+- Which items go together in a bundle, which of two equally good sets an add-on takes, and how much
+  of an offer's total each item gets. Whole checkouts are compared with a plain till, on generated shops.
 - That an offer picks the same items and bundles when its limit is taken away, on generated shops.
   Page tests check that the bars, Combinations and the stress test show the limited savings.
 - That one more item never makes the saving smaller, when an add-on is the only offer.
