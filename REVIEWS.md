@@ -71,3 +71,59 @@ README.md or the page owns up to most of these, but each could mislead.
   one order that earns Big basket, with takings of $54.00 and not $64.00.
 - **A renaming can't be taken back by renaming again.** With orders for Jam and for a missing
   Marmalade, rename Jam to Marmalade and back. The Marmalade orders are now counted as Jam.
+
+## 2027-01-08, a second review, of commit 5cfc371
+
+This looked where the review above didn't, again in the built page, in Chromium. It found one small
+bug. The code hasn't changed since that review, so its two bugs are still open, and both are worse.
+
+**Tried, and found right.** 200 random shops, with add-ons anywhere in the order, agreed with a newly
+written till on each item's price and flag, on the savings, limits and bundles under "Offer by offer",
+on the totals under Combinations and "Use this order", and on the stress test's lowest prices. Also
+tried: leaving a half-typed quantity by mouse and by touch, odd numbers in the forms, dragging with
+Escape and Undo, Back to a page that another tab had changed, a frozen tab, blocked storage, shop files
+edited by hand, odd quotes and names in a CSV, a shorter import while on a table's later page, and
+10,000 products. 5,000 orders of 60 rows each outlasted a reload, a download and opening that.
+
+### Bug
+
+**A replaced shop is lost after 1,000 more changes, though the page promised that Undo would bring it
+back.** Each press of a cart's + or − is a change, so a tab that's left open could get there.
+
+1. Import a product, Rake. Under Shop, choose "Go back to the example". The question says "Undo can
+   bring them back until you close or reload this page, or change the shop in another tab." Press
+   Replace.
+2. Make 1,000 changes in that tab. I pressed a cart's Member button.
+3. Press Undo until it's off.
+
+- Right: the shop with the Rake comes back, as promised, or else the question says that Undo has a
+  limit. README.md gives none either.
+- Seen: Undo stops at the example shop, with no message, and the Rake is gone. After 999 changes it
+  does come back.
+
+### For the owner to decide
+
+- **The stress test can be all green while one item with two coupons sells below cost.** Have only
+  three offers, each a coupon on the whole shop: STAFF at 30%, then SPRING and WELCOME at 20%. Set
+  the last two to Stack, and STAFF to Never with both. It says "Nothing sold below cost in the carts
+  that were tried", and that a Skillet's lowest price is $22.40. A Skillet with SPRING and WELCOME is
+  $20.48, and costs $21.00. The small print does say that it tries each coupon and all of them, but
+  warns only of "a larger or more mixed cart". Should it try pairs of coupons?
+- **An exception stops working, with no warning, when its category is renamed.** Give Welcome coupon
+  the exception Kitchen. Import the Skillet, Bowl and Scoop under Kitchenware. The card still reads
+  "15% off the whole shop, except Kitchen", and the coupon now takes $4.80 off a Skillet. Half-price
+  treat has no warning either once Bakery is empty. Should a card warn of any empty category it names?
+- **An item's flag can depend on a cent from another item, even with no limit.** Make Welcome coupon
+  50%, and a Croissant's cost $1.75. Alone with WELCOME15, it saves $1.75 and isn't flagged. Add a
+  Chocolate, and the Croissant saves $1.76 of its $3.50, and is flagged as below cost. That could meet
+  any half-price sale on goods priced at twice their cost. Should a share that's exact stay exact?
+- **The stress test's old all-clear stays up while it searches again.** With 200 products and a green
+  verdict, I raised Welcome coupon to 95%. The verdict stayed for 35 s, dimmed and under a progress
+  bar, and then became "200 products can be had below cost." Should it be hidden, as in Past orders?
+- **A till that starts its order numbers again each day has its days merged.** Order 1 on January 4
+  and order 1 on January 5, each a Skillet, become one order that earns Big basket. Takings are $54.00
+  and not $64.00. Should an import warn when one order's rows have different dates?
+- **Combinations' shorter search can miss half of the range.** Add four offers on the whole shop, all
+  on Stack: 10% off, $1 off each, $5 off the total and 5% off. For Coupon stacker it says that the
+  total moves by $9.60, and that there are too many orders to try. Other orders give $27.55 and $46.46,
+  which are $18.91 apart. Should it offer a longer search?
