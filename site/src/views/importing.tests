@@ -36,6 +36,28 @@ test "a file of products with mistakes names their rows, and changes nothing" {
   expect product_names(tab)[12..] == ["📦 Rake"]
 }
 
+test "an unquoted comma is refused, even if the cell that it pushes out is blank" {
+  (things, text) = each(
+    ("products", "name,category,price,cost,notes\nSkillet,Kitchen,$1,250.00,800.00,"),
+    ("orders", "order,product,quantity,coupon,member\nA,Cookie,1,200,,"),
+  )
+  tab = open_tab("/")
+  import_file(tab, things, text)
+  expect mistakes(tab) == ["Row 2: It has more cells than there are columns. Is a comma unquoted?"]
+  tab.click("Close")
+  expect tab.is_disabled("Undo") and tab.stored(:unsent, "shop") is none
+}
+
+test "a quoted comma, a long blank row and a row that stops short are imported" {
+  rows = [`Skillet,Kitchen,"$1,250.00",800.00,`, ",,,,,,,", "Jam,Pantry,7.00,2.90"]
+  tab = open_tab("/")
+  import_file(tab, "products", "name,category,price,cost,notes\n" + rows.join("\n"))
+  expect tab.is_visible("Added 0 products and updated 2.")
+  (prices, costs) =
+    (tab.texts(css("tbody td:nth-child(3)")), tab.texts(css("tbody td:nth-child(4)")))
+  expect (prices[9], costs[9], prices[7]) == ("$1,250.00", "$800.00", "$7.00")
+}
+
 test "the mistakes after the first 20 are counted" {
   tab = open_tab("/")
   import_file(tab, "products", header + ",Garden,1,1\n".repeat(23))
