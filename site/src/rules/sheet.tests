@@ -56,6 +56,31 @@ test "a row that a comma has pushed past the last column is a mistake" {
     == ["2: It has more cells than there are columns. Is a comma unquoted?", "3: No count."]
 }
 
+type Cell = blank | spaces | empty_quotes | word | quoted_comma
+
+table written(cell: Cell) -> Str {
+  :blank        => ""
+  :spaces       => "  "
+  :empty_quotes => `""`
+  :word         => "tea"
+  :quoted_comma => `"1,250"`
+}
+
+test "a row is refused just if it has more cells than columns, and isn't wholly blank" (
+  cells: List<Cell>,
+  other_columns: List<Bool>,
+) {
+  header = ["name", "count"] + other_columns.map(is_named => if is_named { "date" } else { "" })
+  end = each("", "\n", "\r\n")
+  text = "{header.join(",")}\nmilk,1\n{cells.map(it => written(it)).join(",")}{end}"
+  if cells.size > header.size and cells.any(it => it is :word | :quoted_comma) {
+    expect mistakes_in(refusal_for(text))
+      == ["3: It has more cells than there are columns. Is a comma unquoted?"]
+  } else {
+    expect rows_of(text) succeeds
+  }
+}
+
 test "a broken quote is reported at its row, after the mistakes above it" {
   expect mistakes_in(refusal_for("name,count\n\"a\nb\",?\n\n\"tea,3\nmilk,4"))
     == ["2: No count.", "4: The file can't be read from here on: a quote isn't closed."]
