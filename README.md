@@ -207,9 +207,11 @@ The brief leaves these open, so check them against your own till.
 - A file is UTF-8, with commas between its cells. The first row that isn't blank names the columns, in
   any order. Other columns, spaces around a cell and capitals are ignored, and so is a row that's blank
   in all the columns that are read.
-- A row may stop short, and the rest of it is blank. A row with more cells than there are columns is a
-  mistake, since that's what a comma outside quotes looks like. So is naming a column twice, if it's
-  one that's read. Nothing after a broken quote is read.
+- A row with more cells than there are columns is a mistake, even if the extra cells are blank, since
+  that's what a comma outside quotes looks like. A wholly blank row is skipped, however long it is.
+- A row may stop short, and the rest of it is blank. **A stray comma can't be seen in a row that stops
+  short.** Under five columns, `Skillet,Kitchen,$1,250.00,800.00` is a $1.00 Skillet that costs $250.00.
+- Naming a column twice is a mistake, if it's one that's read. Nothing after a broken quote is read.
 - An amount may have a dollar sign, and commas between its thousands. A quantity may have the commas,
   and be written 2.00. One that's too large to store, at about 19 digits, is a mistake.
 - A coupon cell holds one code. In a cart that's opened from an order, a code that no offer asks for

@@ -39,7 +39,7 @@ pub fn read_rows(
   var has_data = false
   while next_row(edit reader, edit refusal) is some(row) {
     // A comma outside quotes would have moved the cells after it into the wrong columns.
-    if row.cells.size > header.cells.size and not are_blank(row.cells[header.cells.size..]) {
+    if row.cells.size > header.cells.size {
       refusal.note(row.number, "It has more cells than there are columns. Is a comma unquoted?")
       continue
     }

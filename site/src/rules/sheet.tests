@@ -33,7 +33,7 @@ test "what spreadsheets write is read" {
 }
 
 test "a blank row is skipped but has a number, and a line break in a cell doesn't" {
-  expect rows_of("\n,,\nname,count,date\n\n , ,\n,,May\n\"a\nb\",1\nc,2,,,\n\n")
+  expect rows_of("\n,,\nname,count,date\n\n , ,,,\n,,May\n\"a\nb\",1\nc,2,\n\n")
     == ["7: a\nb|1|", "8: c|2|"]
 }
 
