@@ -1,4 +1,10 @@
+import json
 import test_tabs { BrowserTab, css, open_tab, role, wait }
+import ../rules/example { example_shop }
+import ../rules/money { Percent }
+import ../rules/offer { Offer, OfferId }
+import ../rules/pairings { Pairings }
+import ../rules/shop { Shop }
 import ./reading { set_limit, totals }
 
 with test_tabs
@@ -52,4 +58,46 @@ test "it owns up to an offer that none of its carts set off" {
   tab.click(role(:tab, "Stress test"))
   wait(1s)
   expect tab.is_visible("None of these carts set off Big basket, so try that by hand.")
+}
+
+// The only offers are coupons on the whole shop: STAFF at 30%, which is Never with the others, and
+// then these, which stack.
+fn stressed_with(codes: [Str], percent: Percent) -> BrowserTab {
+  var shop = Shop { ..example_shop(), offers: [], pairings: Pairings() }
+  for code in ["STAFF"] + codes {
+    id = OfferId(shop.new_id())
+    for at, other in shop.offers {
+      shop.pairings.set(id, other.id, if at == 0 { :exclusive } else { :stack })
+    }
+
+    off: Percent = if code == "STAFF" { 30 } else { percent }
+    shop.offers.push(Offer {
+      id,
+      name: code,
+      reward: :percent_off(off),
+      conditions: [:coupon(code)],
+    })
+  }
+
+  tab = open_tab("/")
+  tab.store(:unsent, "shop", json.encode(shop))
+  tab.click(role(:tab, "Stress test"))
+  wait(1s)
+  tab
+}
+
+test "it finds two coupons that sell below cost together, though all three don't" {
+  tab = stressed_with(["SPRING", "WELCOME"], 20)
+  expect tab.texts(css(".alert")) == ["1 product can be had below cost."]
+  expect tab.texts(css("tbody td"))[..4] == ["🍳 Skillet", "$20.48", "$21.00", "−$0.52"]
+  tab.click("1 × Skillet, SPRING, WELCOME")
+  expect totals(tab)[2] == "$20.48"
+}
+
+test "it finds three coupons out of four" {
+  tab = stressed_with(["RED", "GREEN", "BLUE"], 15)
+  expect tab.texts(css(".alert")) == ["1 product can be had below cost."]
+  expect tab.texts(css("tbody td"))[..4] == ["🍳 Skillet", "$19.65", "$21.00", "−$1.35"]
+  tab.click("1 × Skillet, RED, GREEN, BLUE")
+  expect totals(tab)[2] == "$19.65"
 }
