@@ -5,7 +5,10 @@ import ./pairings { Pairing }
 import ./sales { draw_shop }
 
 fn searched(offers: [Offer], pairing: Pairing) -> Findings {
-  shop = Shop { ..Shop.empty(), products, offers, pairings: all_paired(pairing) }
+  findings_in(Shop { ..Shop.empty(), products, offers, pairings: all_paired(pairing) })
+}
+
+fn findings_in(shop: Shop) -> Findings {
   var findings = Findings.begin(shop)
   for batch in batches(shop) { findings.search(batch, shop) }
   findings
@@ -48,24 +51,57 @@ test "it hands over every coupon if they stack" {
   expect searched(offers, :stack).bargains.get(tea.id)?.item.paid == 250
 }
 
-// The carts that the page says it tries, written out. A drawn shop asks for no other codes.
-fn promised_carts(shop: Shop) -> List<Cart> {
-  hands: List<List<Text>> = [[], ["HI"], ["HIGH"], ["HI", "HIGH"]]
-  var carts = copy shop.carts
-  for shopper in 0..8 {
-    empty = Cart { id: CartId(0), name: "", coupons: hands[shopper % 4], is_member: shopper >= 4 }
-    for at, first in shop.products {
-      for firsts in 1..=24 {
-        var alone = copy empty
-        alone.add(first.id, firsts)
-        carts.push(alone)
-        if firsts > 4 { continue }
+// The sets of these codes that the page says it tries, on carts of one product or of two.
+fn promised_sets(codes: [Text], is_one_product: Bool) -> List<List<Text>> {
+  every_set = List.filled_by(
+    1 << codes.size,
+    bits => codes.filter(code => (bits >> (codes.find(code) else panic("it's listed"))) % 2 == 1),
+  )
+  every_set.filter(
+    it => it.size <= 1
+      or it.size == codes.size
+      or (is_one_product and (codes.size <= 6 or it.size == 2))
+  )
+}
 
+// In each shop only one set loses money, since any other code shuts its offer out.
+test "one item that's below cost with a promised set of coupons is never missed" {
+  codes: List<Text> = List.filled_by(each(1..=8), at => "C{at}")
+  for coupons in promised_sets(codes, true) {
+    others = codes.filter(code => not coupons.has(code))
+    var offers = List.filled_by(others.size, at => Offer {
+      ..offer_of(at + 1, :percent_off(1)),
+      conditions: [:coupon(others[at])],
+    })
+
+    offers.push(Offer {
+      ..offer_of(9, :percent_off(50)),
+      conditions: coupons.map(it => :coupon(it)),
+    })
+
+    found = findings_in(Shop { ..Shop.empty(), products: [tea], offers })
+    best = found.bargains.get(tea.id) else panic("every product is tried")
+    expect best.item.is_below_cost() and best.cart_size == 1 and best.cart.coupons == coupons
+  }
+}
+
+// The carts that the page says it tries, written out.
+fn promised_carts(shop: Shop) -> List<Cart> {
+  var carts = copy shop.carts
+  for is_member in [false, true] {
+    for at, first in shop.products {
+      empty = Cart { id: CartId(0), name: "", is_member }
+      for coupons in promised_sets(shop.coupons(), true) {
+        for count in 1..=24 {
+          carts.push(Cart { ..empty, coupons, quantities: holding([(first.id, count)]) })
+        }
+      }
+
+      for coupons in promised_sets(shop.coupons(), false) {
         for second in shop.products[..at] {
-          var mixed = copy alone
-          for _ in 0..4 {
-            mixed.add(second.id, 1)
-            carts.push(mixed)
+          for counts in 0..16 {
+            quantities = holding([(first.id, counts / 4 + 1), (second.id, counts % 4 + 1)])
+            carts.push(Cart { ..empty, coupons, quantities })
           }
         }
       }
@@ -75,12 +111,8 @@ fn promised_carts(shop: Shop) -> List<Cart> {
   carts
 }
 
-test "each bargain is real, and no promised cart is cheaper, or as cheap and smaller" {
-  var rng = random.new(each(0..100))
-  shop = draw_shop(edit rng)
-  var findings = Findings.begin(shop)
-  for batch in batches(shop) { findings.search(batch, shop) }
-
+fn check_bargains(shop: Shop) {
+  findings = findings_in(shop)
   for _, bargain in findings.bargains {
     items = shop.check_out(bargain.cart).ledger.items
     expect items.has(bargain.item) and items.size == bargain.cart_size
@@ -92,4 +124,16 @@ test "each bargain is real, and no promised cart is cheaper, or as cheap and sma
       expect (best.item.paid, best.cart_size) <= (item.paid, cart.size())
     }
   }
+}
+
+test "each bargain is real, and no promised cart is cheaper, or as cheap and smaller" {
+  var rng = random.new(each(0..100))
+  check_bargains(draw_shop(edit rng))
+}
+
+test "that holds too where each offer has a code of its own" {
+  var rng = random.new(each(0..30))
+  var shop = draw_shop(edit rng, most_offers: 8)
+  for at in 0..shop.offers.size { shop.offers[at].conditions = [:coupon("C{at}")] }
+  check_bargains(shop)
 }
