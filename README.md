@@ -9,8 +9,7 @@ meets a coupon and a spending threshold. It opens with an example shop whose sal
   made, why an offer didn't apply, and a receipt to print. Anything sold below cost is flagged in red.
 - **Combinations** has every pair of offers in a grid, and what a cart would come to in other orders.
 - **Stress test** tries thousands of small carts, and reports the lowest price that it found for each
-  product. It's a search, so a larger or more mixed cart could go lower. It takes about 3 seconds
-  for 50 products, and 40 for 200.
+  product. It's a search, so another set of coupons, or a larger or more mixed cart, could go lower.
 - **Past orders** prices the orders that your till exports at today's prices and offers, and shows
   what each offer would have cost you. With 200 products and 10 offers, 5,000 orders take about 3
   seconds if they average 5 rows, and 12 if they average 20. The page answers meanwhile.
@@ -193,6 +192,16 @@ The brief leaves these open, so check them against your own till.
 - A limit is typed like an amount in a file, so it may have a dollar sign and commas between its
   thousands. A mistyped one stays in its field, and stops the form, until it's mended or cleared.
 - A version of the page from before limits drops them from a save, and refuses a file that has them.
+
+## What the stress test tries
+
+- It tries your own carts, then 1 to 24 of each product, and then 1 to 4 each of every two products.
+  It tries the made-up carts as a member too, if an offer that's on asks for that.
+- Carts of one product get **every set of coupons if there are six codes or fewer.** With more codes
+  they get none, each one, every pair and all of them, so three together could go lower. The code of
+  an offer that's switched off counts among the six.
+- Carts of two products get no coupon, each one and all of them, so any other set could go lower.
+- It takes about 3 seconds for 50 products, and 40 for 200.
 
 ## How files are imported
 

@@ -1,5 +1,5 @@
-// Searches made-up carts for the lowest price that each product can be had for. It goes a batch at
-// a time, so that the page can draw between batches.
+// Searches made-up carts for the lowest price that each product can be had for. It goes one batch
+// and one shopper at a time, so that the page can draw in between.
 import ./cart { Cart, CartId, Quantity }
 import ./catalog { ProductId }
 import ./ledger { Item }
@@ -8,11 +8,14 @@ import ./shop { Shop }
 
 pub const most_alone = 24
 pub const most_in_a_pair = 4
+const most_codes_for_every_set = 6
 
 // An item at the lowest price found for it, and the smallest cart that gets that price.
 pub data Bargain { item: Item, cart: Cart, cart_size: Int }
 
+// `tries_every_set` is whether the carts of one product get every set of coupons.
 pub data Findings {
+  tries_every_set: Bool,
   bargains: Map<ProductId, Bargain> = Map(),
   applied: Set<OfferId> = Set(),
   carts_tried: Int = 0,
@@ -20,7 +23,7 @@ pub data Findings {
 
 // Begins with the owner's own carts, so the search never misses a loss that a receipt shows.
 pub fn Findings.begin(shop: Shop) -> Findings {
-  var findings = Findings {}
+  var findings = Findings { tries_every_set: has_few_codes(shop) }
   for cart in shop.carts { findings.try_cart(cart, shop) }
   findings
 }
@@ -37,9 +40,11 @@ pub fn batches(shop: Shop) -> List<Batch> {
   all
 }
 
-pub fn Findings.search(edit self, batch: Batch, shop: Shop) {
-  for shopper in shoppers(shop) {
-    for quantities in fillings(batch) { @try_cart(Cart { ..shopper, quantities }, shop) }
+pub fn Findings.search(edit self, batch: Batch, shopper: Cart, shop: Shop) {
+  var cart = copy shopper
+  for quantities in fillings(batch) {
+    cart.quantities = quantities
+    @try_cart(cart, shop)
   }
 }
 
@@ -77,15 +82,27 @@ fn holding(lines: [(ProductId, Quantity)]) -> Map<ProductId, Quantity> {
   Map.of(lines, line => line)
 }
 
-// Empty carts with no coupon, with each one and with all of them, for guests and for members. More
-// isn't always better for the shopper, since a small offer can shut a large one out.
-fn shoppers(shop: Shop) -> List<Cart> {
+fn has_few_codes(shop: Shop) -> Bool { shop.coupons().size <= most_codes_for_every_set }
+
+// Empty carts with each set of coupons that the batch gets, for guests and for members. More isn't
+// always better for the shopper, since a small offer can shut a large one out.
+pub fn shoppers(batch: Batch, shop: Shop) -> List<Cart> {
   codes = shop.coupons()
-  var hands: List<List<Text>> = [[]]
-  for code in codes { hands.push([code]) }
-  if codes.size > 1 { hands.push(codes) }
+  most = if batch.first != batch.second { 1 } else if has_few_codes(shop) { codes.size } else { 2 }
+  var hands = sets_of(codes, most)
+  if codes.size > most { hands.push(codes) }
 
   guests = hands.map(coupons => Cart { id: CartId(0), name: "", coupons })
   if not shop.offers.any(offer => offer.is_on and offer.conditions.has(:member)) { return guests }
   guests + guests.map(guest => Cart { ..guest, is_member: true })
+}
+
+// Every set of up to `most` codes. The smallest come first, so a bargain shows no needless coupon.
+fn sets_of(codes: [Text], most: Int) -> List<List<Text>> {
+  var sets: List<List<Text>> = [[]]
+  for code in codes {
+    sets.append(sets.filter(it => it.size < most).map(it => it + [code]))
+  }
+
+  sets.sorted_by(it => it.size)
 }

@@ -10,7 +10,10 @@ fn searched(offers: [Offer], pairing: Pairing) -> Findings {
 
 fn findings_in(shop: Shop) -> Findings {
   var findings = Findings.begin(shop)
-  for batch in batches(shop) { findings.search(batch, shop) }
+  for batch in batches(shop) {
+    for shopper in shoppers(batch, shop) { findings.search(batch, shopper, shop) }
+  }
+
   findings
 }
 

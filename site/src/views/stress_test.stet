@@ -19,13 +19,15 @@ pub view StressTest() {
     batches = stress.batches(shop)
     var found = Findings.begin(shop), next_pause = 0
     for done, batch in batches {
-      if found.carts_tried >= next_pause {
-        @progress = F64(done) / F64(batches.size)
-        next_pause = found.carts_tried + carts_between_pauses
-        await sleep(1ms)
-      }
+      for shopper in stress.shoppers(batch, shop) {
+        if found.carts_tried >= next_pause {
+          @progress = F64(done) / F64(batches.size)
+          next_pause = found.carts_tried + carts_between_pauses
+          await sleep(1ms)
+        }
 
-      found.search(batch, shop)
+        found.search(batch, shopper, shop)
+      }
     }
 
     @findings = found
@@ -47,8 +49,14 @@ pub view StressTest() {
         <Verdict findings={findings}/>
         <BargainTable bargains={findings.bargains.values()}/>
         <small class="muted scope">
-          "It tried {findings.carts_tried.with_commas()} carts: yours, and then up to {stress.most_alone} of one product, or up to {stress.most_in_a_pair} each of two, "
-          "with no coupon, each coupon and all of them, and as a member if that matters. A larger or more mixed cart could go lower."
+          "It tried {findings.carts_tried.with_commas()} carts: yours, and then up to {stress.most_alone} of one product with "
+          if findings.tries_every_set {
+            "every set of coupons"
+          } else {
+            "no coupon, each coupon, every pair and all of them"
+          }
+          ", and up to {stress.most_in_a_pair} each of two products with no coupon, each coupon and all of them. "
+          "It shopped as a member too, if that matters. Another set of coupons, or a larger or more mixed cart, could go lower."
         </small>
       </div>
     }

@@ -101,3 +101,16 @@ test "it finds three coupons out of four" {
   tab.click("1 × Skillet, RED, GREEN, BLUE")
   expect totals(tab)[2] == "$19.65"
 }
+
+// After the 3 example carts, six codes make 12 × 24 × 64 + 66 × 16 × 8 carts, and seven make
+// 12 × 24 × (1 + 7 + 21 + 1) + 66 × 16 × 9.
+test "the small print says which sets of coupons were tried" {
+  (others, carts, sets) = each(
+    (5, "26,883", "every set of coupons"),
+    (6, "18,147", "no coupon, each coupon, every pair and all of them"),
+  )
+  tab = stressed_with(["A", "B", "C", "D", "E", "F"][..others], 1)
+  expect tab.texts(css(".scope")) == [
+    "It tried {carts} carts: yours, and then up to 24 of one product with {sets}, and up to 4 each of two products with no coupon, each coupon and all of them. It shopped as a member too, if that matters. Another set of coupons, or a larger or more mixed cart, could go lower.",
+  ]
+}
