@@ -50,6 +50,19 @@ test "a change in the middle of a search starts it again" {
   expect tab.texts(css(".alert")) == ["Nothing sold below cost in the carts that were tried."]
 }
 
+test "an old all-clear isn't green while a changed shop is being searched" {
+  tab = stressed()
+  tab.click("Welcome coupon is on")
+  wait(1s)
+  all_clear = "Nothing sold below cost in the carts that were tried."
+  expect tab.texts(css(".alert.success")) == [all_clear]
+
+  tab.click("Welcome coupon is on")
+  expect tab.has_text(css(".stale"), all_clear) and tab.count(css(".success")) == 0
+  wait(1s)
+  expect tab.texts(css(".alert")) == ["1 product can be had below cost."]
+}
+
 test "it owns up to an offer that none of its carts set off" {
   tab = open_tab("/")
   tab.click("Edit Big basket")
