@@ -201,6 +201,8 @@ The brief leaves these open, so check them against your own till.
   they get none, each one, every pair and all of them, so three together could go lower. The code of
   an offer that's switched off counts among the six.
 - Carts of two products get no coupon, each one and all of them, so any other set could go lower.
+- After a change, the old results stay up, dimmed, until the new search ends. An old all-clear loses
+  its green meanwhile, since it's about the shop as it was.
 - It takes about 3 seconds for 50 products, and 40 for 200.
 
 ## How files are imported

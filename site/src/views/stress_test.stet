@@ -46,7 +46,7 @@ pub view StressTest() {
       <p class="empty">"Add something to sell first, under Products."</p>
     } else if @findings is some(findings) {
       <div class="stack" class.stale={@progress is not none}>
-        <Verdict findings={findings}/>
+        <Verdict findings={findings} is_current={@progress is none}/>
         <BargainTable bargains={findings.bargains.values()}/>
         <small class="muted scope">
           "It tried {findings.carts_tried.with_commas()} carts: yours, and then up to {stress.most_alone} of one product with "
@@ -63,7 +63,7 @@ pub view StressTest() {
   </section>
 }
 
-view Verdict(findings: Findings) {
+view Verdict(findings: Findings, is_current: Bool) {
   losers = findings.bargains.count((_, bargain) => bargain.item.is_below_cost())
   untried = document.shop.offers.filter(offer => offer.is_on and not findings.applied.has(offer.id))
 
@@ -73,7 +73,7 @@ view Verdict(findings: Findings) {
       "{losers.with_noun("product", "products")} can be had below cost."
     </p>
   } else {
-    <p class="alert success">
+    <p class="alert" class.success={is_current}>
       <Icon name={icons.shield_check}/>"Nothing sold below cost in the carts that were tried."
     </p>
   }
