@@ -1,4 +1,7 @@
+import json
+import random
 import test_tabs { BrowserTab, css, open_tab, wait }
+import ../rules/catalog { ProductId }
 import ../views/reading { import_file }
 
 with test_tabs
@@ -38,4 +41,74 @@ test "a tab that couldn't save doesn't erase what another has saved since" {
   expect has_rake(shop_in(second))
   second.reload()
   expect has_rake(shop_in(second))
+}
+
+test "a tab that never heard of a save doesn't erase it" {
+  tab = open_tab("/")
+  tab.set_storage_full(each(false, true))
+  tab.click("Remove one Bowl")
+  tab.set_storage_full(false)
+
+  var theirs = example_shop()
+  theirs.products[0].name = "Rake"
+  tab.store(:unsent, "shop", json.encode(theirs), is_heard: false)
+  tab.click(each("Undo", "Add one Jam"))
+  expect has_rake(saved_shop(tab))
+}
+
+fn saved_shop(tab: BrowserTab) -> Shop {
+  Shop.from_json(tab.stored(:unsent, "shop") else "") else panic("a shop should be saved")
+}
+
+// Each tab adds its own product to the first cart, so these quantities tell the shops apart.
+const marks = [("Cookie", ProductId(6)), ("Jam", ProductId(8)), ("Scoop", ProductId(12))]
+
+fn shown(tab: BrowserTab) -> List<Text> { marks.map(it => tab.value("Quantity of {it.0}")) }
+
+fn stored(tab: BrowserTab) -> List<Text> {
+  cart = saved_shop(tab).carts[0]
+  marks.map(it => "{cart.quantity(it.1)}")
+}
+
+const keep_mine = "Keep this tab's shop"
+const keep_theirs = "Keep the other tab's shop"
+
+test "whatever three tabs do, one that's behind saves nothing until it's told which shop to keep" {
+  set_time_limit(3m)
+  var rng = random.new(each(0..4))
+  tabs = [open_tab("/"), open_tab("/"), open_tab("/")]
+  tabs[0].click("Remove one Bowl")
+  wait(1s)
+
+  // A tab is behind if it had unsaved changes when another saved.
+  var is_behind = [false; 3]
+  for _ in 0..40 {
+    turn = rng.below(3)
+    (tab, before, screens) = (tabs[turn], stored(tabs[turn]), tabs.map(it => shown(it)))
+    var steps: List<Text> = ["Add one {marks[turn].0}", "Add one {marks[turn].0}"]
+    steps.append(["Undo", "Redo"].filter(it => not tab.is_disabled(it)).map(it => Text(it)))
+    if is_behind[turn] { steps.extend([keep_mine, keep_theirs]) }
+
+    (step, is_full) = (steps[rng.below(steps.size)], rng.chance(0.35))
+    tab.set_storage_full(is_full)
+    tab.click(step)
+    wait(1s)
+
+    after = stored(tab)
+    if is_behind[turn] and step != keep_mine { expect after == before }
+    if step == keep_mine { expect shown(tab) == screens[turn] }
+    if step == keep_theirs { expect shown(tab) == before and tab.is_disabled("Undo") }
+    if step == keep_mine or step == keep_theirs { is_behind[turn] = false }
+    if not is_behind[turn] and not is_full { expect after == shown(tab) }
+
+    for at, other in tabs {
+      if at != turn {
+        if after != before and screens[at] != before { is_behind[at] = true }
+        is_following = not is_behind[at] and screens[at] == before
+        expect shown(other) == if is_following { after } else { screens[at] }
+      }
+
+      expect other.count(css(".clash")) == Int(is_behind[at])
+    }
+  }
 }
