@@ -116,6 +116,7 @@ prices, prices of a few cents and free products.
 - The forms, the browser's storage and Undo, including what a form does to another tab's work, what
   becomes of its picks when the shop is replaced, and that nothing else loses a save that
   couldn't be read.
+- That no tab saves over another's work. Three tabs take random steps while storage fills and empties.
 - All that's drawn. Page tests read back the receipts, bars, lists, tables and the printed text. A
   printout of several sheets, and a crash of the browser, have only been tried by hand.
 - That nothing else overflows or panics. The largest cart tested has 1,188 items at $99,999.99.
@@ -133,6 +134,11 @@ prices, prices of a few cents and free products.
 - Each change is saved at once, and outlasts a crash. A cart's name or a typed quantity counts as a
   change when you press Enter or leave its field.
 - The browser asks before it leaves a form that has changes, or a shop that it had no room to save.
+- **No tab saves over another tab's work unless you tell it to.** If a tab has changes that it couldn't
+  save, and another tab saves, the first says so and saves nothing until you choose which shop to keep.
+  Meanwhile you can work in it and download its shop. Undo can't bring back the shop that you don't
+  keep. If yours still doesn't fit, it stays unsaved, and the tab asks again at the other's next save.
+  A browser has no lock on its storage, so two saves within a few milliseconds can still lose one.
 - Escape asks before it drops a form's changes, and if you decline, the form is as you left it. An
   unchanged form closes at once, and so does Cancel.
 - If another tab changes or deletes what a form is editing, the form says so, and saves yours as a

@@ -7,6 +7,7 @@ import widgets/tooltips
 import ./state/document
 import ./state/navigation { Screen }
 import ./state/unread
+import ./views/clash_notice { ClashNotice }
 import ./views/importing { RefusalDialog }
 import ./views/leave_guard { LeaveGuard }
 import ./views/offer_list { OfferList }
@@ -55,6 +56,7 @@ view Page() {
       </tabs.Tabs>
       <Toolbar/>
     </header>
+    <ClashNotice/>
     <UnreadNotices/>
     <div class="workspace">
       <OfferList/>

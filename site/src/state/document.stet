@@ -23,34 +23,80 @@ live saved = storage.slot(
 live earlier = storage.slot(key, example_shop(), from_text: Shop.from_json)
 live has_saved = @saved.found is not none or @saved.is_unreadable
 
-pub live shop = if @has_saved { @saved.value } else { @earlier.value }
+// Once a save has failed, the slot keeps this tab's shop and stops hearing the others. So their
+// saves are noticed by comparing with the text that was stored then.
+var stored_at_failure: Text? = none
+live other_tabs = storage.watch(key, on.outside_change: catch_up())
+
+// This tab's shop, if it was unsaved when another tab saved. It stays here until the owner chooses.
+var held: Shop? = none
+
+pub live shop = @held else if @has_saved { @saved.value } else { @earlier.value }
 pub live is_unreadable = if @has_saved { @saved.is_unreadable } else { @earlier.is_unreadable }
 pub live is_unsaved = @saved.has_failed
+pub live has_clash = @held is not none
 pub live can_undo = @history.can_undo()
 pub live can_redo = @history.can_redo()
 
 pub fn change<E>(make_change: fn(edit Shop) fails E) fails E {
+  catch_up()
   var next = copy @shop
   make_change(edit next)
   if next == @shop { return }
 
   @history.record(@shop)
-  @saved.set(next)
+  save(next)
 }
 
 pub fn step_back() {
+  catch_up()
   var next = copy @shop
-  if @history.undo(edit next) { @saved.set(next) }
+  if @history.undo(edit next) { save(next) }
 }
 
 pub fn step_forward() {
+  catch_up()
   var next = copy @shop
-  if @history.redo(edit next) { @saved.set(next) }
+  if @history.redo(edit next) { save(next) }
+}
+
+pub fn keep_this_tabs_shop() { settle_on(copy @shop) }
+
+// If the other tab's shop has been erased or damaged since, this tab's is the only one left.
+pub fn keep_other_tabs_shop() {
+  @history.clear()
+  settle_on(Shop.from_json(stored_text() else "") else copy @shop)
 }
 
 // The shop on the screen is saved in its place, or an older one would stand in.
 pub fn erase_unreadable(area: StorageArea) {
   shown = copy @shop
   _ = Storage.set(area, key, none)
-  if area == :unsent { @saved.set(shown) }
+  if area == :unsent { save(shown) }
+}
+
+fn stored_text() -> Text? { Storage.get(:unsent, key) }
+
+// This comes before each change too, since a tab can miss the news of a save.
+fn catch_up() {
+  if not @is_unsaved { return @saved.read_again() }
+  if @has_clash { return }
+
+  text = stored_text() else return
+  if text != @stored_at_failure and Shop.from_json(text) is not none { @held = copy @shop }
+}
+
+fn settle_on(chosen: Shop) {
+  @held = none
+  save(chosen)
+}
+
+fn save(next: Shop) {
+  if @has_clash {
+    @held = next
+    return
+  }
+
+  @saved.set(next)
+  if @is_unsaved { @stored_at_failure = stored_text() }
 }

@@ -1,10 +1,13 @@
 import json
 import random
-import test_tabs { BrowserTab, css, open_tab, wait }
+import test_tabs { BrowserTab, css, open_tab, role, wait }
 import ../rules/catalog { ProductId }
 import ../views/reading { import_file }
 
 with test_tabs
+
+const keep_mine = "Keep this tab's shop"
+const keep_theirs = "Keep the other tab's shop"
 
 // What the tab's "Download as a file" gives.
 fn shop_in(tab: BrowserTab) -> Shop {
@@ -43,6 +46,40 @@ test "a tab that couldn't save doesn't erase what another has saved since" {
   expect has_rake(shop_in(second))
 }
 
+test "it says so, and its own shop can be downloaded, and isn't left without a question" {
+  (first, second) = clashing_tabs()
+  expect first.has_text(css(".clash"), "Another tab has saved") and second.count(css(".clash")) == 0
+  first.click("Download this tab's shop")
+  own = shop_in(first)
+  expect not has_big_basket(own) and not has_rake(own)
+  expect first.downloads()[0].text() == own.to_file()
+
+  first.click("Add one Jam")
+  first.reload()
+  expect first.browser_messages() == ["Leave site?"] and has_rake(shop_in(first))
+}
+
+test "both tabs end up with the shop that's chosen" {
+  choice = each(keep_mine, keep_theirs)
+  (first, second) = clashing_tabs()
+  first.click(choice)
+  wait(1s)
+  for tab in [first, second] {
+    kept = shop_in(tab)
+    expect has_rake(kept) == (choice == keep_theirs) and has_big_basket(kept) == has_rake(kept)
+    expect tab.count(role(:alert)) == 0
+    tab.reload()
+    expect shop_in(tab) == kept and tab.browser_messages().is_empty()
+  }
+}
+
+test "if the other tab's shop is gone by the time that it's chosen, this tab's is kept" {
+  (first, _) = clashing_tabs()
+  first.store(:unsent, "shop", none)
+  first.click(keep_theirs)
+  expect not has_big_basket(saved_shop(first))
+}
+
 test "a tab that never heard of a save doesn't erase it" {
   tab = open_tab("/")
   tab.set_storage_full(each(false, true))
@@ -60,18 +97,15 @@ fn saved_shop(tab: BrowserTab) -> Shop {
   Shop.from_json(tab.stored(:unsent, "shop") else "") else panic("a shop should be saved")
 }
 
-// Each tab adds its own product to the first cart, so these quantities tell the shops apart.
-const marks = [("Cookie", ProductId(6)), ("Jam", ProductId(8)), ("Scoop", ProductId(12))]
+// These quantities in the first cart tell the shops apart. Each tab adds one of the first three.
+const marks = [("Cookie", 6), ("Jam", 8), ("Scoop", 12), ("Bowl", 11)]
 
 fn shown(tab: BrowserTab) -> List<Text> { marks.map(it => tab.value("Quantity of {it.0}")) }
 
 fn stored(tab: BrowserTab) -> List<Text> {
   cart = saved_shop(tab).carts[0]
-  marks.map(it => "{cart.quantity(it.1)}")
+  marks.map(it => "{cart.quantity(ProductId(it.1))}")
 }
-
-const keep_mine = "Keep this tab's shop"
-const keep_theirs = "Keep the other tab's shop"
 
 test "whatever three tabs do, one that's behind saves nothing until it's told which shop to keep" {
   set_time_limit(3m)
