@@ -1,7 +1,7 @@
-import test_tabs { css, open_tab }
+import test_tabs { BrowserTab, css, open_tab }
 import ../rules/example { example_shop }
 import ../rules/offer { Offer }
-import ./reading { open_cart, totals }
+import ./reading { add_cart, open_cart, savings, set_limit, totals }
 
 with test_tabs
 
@@ -66,4 +66,50 @@ test "the receipt shows an add-on's best pairing" {
   expect totals(tab) == ["$36.00", "−$18.00", "$18.00"]
   tab.click("Add one Cookie")
   expect totals(tab) == ["$38.75", "−$18.00", "$20.75"]
+}
+
+fn set_cost(tab: BrowserTab, product: Str, typed: Str) {
+  for target in ["Products", "Edit {product}"] { tab.click(target) }
+  tab.type("Your cost ($)", typed)
+  for target in ["Save product", "Carts"] { tab.click(target) }
+}
+
+fn add_cart_with_coupon(tab: BrowserTab, products: [Str]) {
+  add_cart(tab, products)
+  tab.click("WELCOME15")
+}
+
+test "a spare cent goes to the largest fraction, and on a tie to the earlier line" {
+  tab = open_tab("/")
+  tab.click("Edit Welcome coupon")
+  tab.type("Percentage", "50")
+  tab.click("Save offer")
+  set_cost(tab, "Croissant", "1.75")
+
+  add_cart_with_coupon(tab, ["Croissant", "Chocolate"])
+  expect savings(tab) == ["−$1.75", "−$2.63"] and totals(tab)[2] == "$4.37"
+  expect tab.count(css(".flag")) == 0
+
+  add_cart_with_coupon(tab, ["Chocolate", "Cookie"])
+  expect savings(tab) == ["−$1.38", "−$2.62"]
+}
+
+test "a limit's spare cent goes to the largest fraction too" {
+  tab = open_tab("/")
+  set_limit(tab, "Welcome coupon", "5.00")
+  set_cost(tab, "Bowl", "10.64")
+  add_cart_with_coupon(tab, ["Skillet", "Bowl"])
+  expect savings(tab) == ["−$3.64", "−$1.36"] and tab.count(css(".flag")) == 0
+}
+
+// A Cookie's share is 41.25 cents and a Chocolate's is 78.75, so the Chocolates would win all four
+// spare cents if those went item by item.
+test "a product whose share is exact keeps it, whatever its items' fractions" {
+  tab = open_tab("/")
+  add_cart_with_coupon(tab, ["Cookie", "Chocolate"])
+  for name in ["Cookie", "Chocolate"] {
+    for _ in 0..3 { tab.click("Add one {name}") }
+  }
+
+  expect savings(tab) == ["−$1.65", "−$3.15"]
 }
