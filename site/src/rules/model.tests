@@ -59,19 +59,45 @@ fn Till.open(self, offer: Offer, targets: [Target], is_bundle: Bool) -> List<Siz
   open.sorted_by(at => -@items[at].paid)
 }
 
-// Each item's share is the step between two rounded-down running totals.
+// Each item's share of a saving, by these weights. The products get their exact shares rounded
+// down, and so do their items. Then a cent at a time goes to the product that's furthest short of
+// its exact share, and within that to the item that is. A tie goes to the earlier.
+fn Till.share_out(self, cents: Int, weights: [Int]) -> List<Int> {
+  (whole, places) = (weights.sum(), List.filled_by(@items.size, at => at))
+  lines = places.group_by(at => @items[at].product.id).values()
+  exact = lines.map(line => cents * line.sum(at => weights[at]))
+  var due = exact.map(it => it / whole), shares = weights.map(it => cents * it / whole)
+  while due.sum() < cents {
+    due[neediest(places[..lines.size], at => exact[at] - due[at] * whole)] += 1
+  }
+
+  for turn, line in lines {
+    while line.sum(at => shares[at]) < due[turn] {
+      shares[neediest(line, at => cents * weights[at] - shares[at] * whole)] += 1
+    }
+  }
+
+  shares
+}
+
+fn neediest(places: [Int], short_by: fn(Int) -> Int) -> Int {
+  var best = places[0]
+  for at in places {
+    if short_by(at) > short_by(best) { best = at }
+  }
+
+  best
+}
+
 fn Till.mark_down(edit self, offer: Offer, chosen: [Size], wanted: Int) {
-  whole = @price(chosen)
-  cents = min(wanted, whole)
+  cents = min(wanted, @price(chosen))
   if cents <= 0 { return }
 
-  var running = 0
+  prices = List.filled_by(@items.size, at => if chosen.has(at) { @items[at].paid } else { 0 })
+  shares = @share_out(cents, prices)
   for at in chosen {
-    edit item = @items[at]
-    share = cents * (running + item.paid) / whole - cents * running / whole
-    running += item.paid
-    item.paid -= share
-    item.savings.push(Saving { offer: offer.id, cents: share })
+    @items[at].paid -= shares[at]
+    @items[at].savings.push(Saving { offer: offer.id, cents: shares[at] })
   }
 }
 
@@ -148,14 +174,12 @@ fn Till.hold_back(edit self, offer: Offer) -> Int? {
   given = @items.sum(item => taken_by(offer, item))
   if given <= limit { return none }
 
-  var running = 0
-  for edit item in @items {
+  shares = @share_out(limit, @items.map(item => taken_by(offer, item)))
+  for at, edit item in @items {
     for edit saving in item.savings {
       if saving.offer != offer.id { continue }
-      share = limit * (running + saving.cents) / given - limit * running / given
-      running += saving.cents
-      item.paid += saving.cents - share
-      saving.cents = share
+      item.paid += saving.cents - shares[at]
+      saving.cents = shares[at]
     }
   }
 
