@@ -182,6 +182,19 @@ The brief leaves these open, so check them against your own till.
 - Money is in dollars, with no tax or shipping. An amount is at most $99,999.99, and a cart holds at
   most 99 of each product.
 
+## How a saving is shared out
+
+One rule serves for a discount on a total, for one bundle's saving and for a limit.
+
+- An item's exact share goes by its price at that turn. For a limit, it goes by what the item would
+  have saved with no limit, in whole cents. A product's exact share is that of its items together.
+- Each product gets its exact share, rounded down. The cents that are left go one each to the products
+  with the largest fractions, and on a tie to the one that's earlier on the receipt.
+- Within a product, each item gets its own exact share, rounded down. **The product's odd cents go one
+  each to its items with the largest fractions, and on a tie to the first of them,** which is the
+  highest under "Item by item". So each item is less than a cent from its exact share.
+- Items of one product can therefore end up a cent apart, and one be flagged while the next isn't.
+
 ## How a limit works
 
 - Any offer can have a limit, from $0.01 to $99,999.99. It's for that offer on one cart or past order,
@@ -189,8 +202,6 @@ The brief leaves these open, so check them against your own till.
 - An offer is first worked out as if it had no limit. If that's over the limit, it keeps the same items
   and bundles, and each item's saving shrinks in the same proportion, so that it gives exactly the
   limit. Later offers, thresholds and the below-cost flags go by the prices that this leaves.
-- The fraction of a cent that one item can't take is carried to the next, in the receipt's order. So
-  each item is less than a cent from its exact share, though not always on the nearer side.
 - A bundle saves what its items do, so bundles that were alike can end up a few cents apart. One whose
   saving shrinks to nothing is still made, and still uses its items up.
 - "Offer by offer" mentions a limit only when it held the offer back, and says what the offer would

@@ -60,7 +60,7 @@ test "only an offer that has applied shuts another out" {
 
 test "separate offers share a cart but not an item" {
   sale = run(cart_of(teas: 4), [three_for_two, tenth_off], pairing: :separate)
-  expect sale.ledger.items.map(item => item.paid) == [667, 667, 666, 900]
+  expect sale.ledger.items.map(item => item.paid) == [666, 667, 667, 900]
   expect sale.steps[0].skipped == [Skipped { position: 3, obstacle: none }]
   expect sale.steps[1].skipped.map(it => it.position) == [0, 1, 2]
   expect sale.steps[1].skipped.all(it => it.obstacle == :discounted_by(three_for_two.id))
@@ -94,14 +94,14 @@ test "a limit holds an offer back only from the cent above it" {
   expect at_limit.steps[0].held_back_from is none
 
   over = run(cart, [Offer { ..tenth_off, limit: 2.99 }])
-  expect paid(over) == [901, 1800] and over.steps[0].held_back_from == 300
+  expect paid(over) == [900, 1801] and over.steps[0].held_back_from == 300
 }
 
 test "a bundle that a limit leaves with no saving still uses its items up" {
   pairs = offer_of(4, :bundle_price(2, 1.00))
   sale = run(cart_of(teas: 7), [Offer { ..three_for_two, limit: 0.01 }, pairs])
   expect sale.ledger.bundles.map(it => (copy it.members, it.cents))
-    == [([0, 1, 2], 0), ([3, 4, 5], 1)]
+    == [([0, 1, 2], 1), ([3, 4, 5], 0)]
   expect outcomes(sale) == [:applied, :too_few_items]
 }
 

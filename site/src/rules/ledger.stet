@@ -1,9 +1,9 @@
 // The record of what offers have done to a cart. Every discount goes through it, so its claims hold
 // for every kind of offer, including any that's added later.
 import ./catalog { Product }
-import ./money
 import ./offer { OfferId }
 import ./pairings { Pairings }
+import ./sharing { Stake, spread }
 
 part lemmas/ledger
 
@@ -226,11 +226,12 @@ pub fn Ledger.take_off(edit self, offer: OfferId, positions: [Size], wanted: Int
     ).abs() < price
   }
 
-  prices = positions.map(at => @items[at].paid)
-  cents = min(wanted, prices.sum())
+  in_order = positions.sorted()
+  stakes = in_order.map(at => Stake { product: @items[at].product.id, weight: @items[at].paid })
+  cents = min(wanted, stakes.sum(it => it.weight))
   if cents <= 0 { return }
 
-  record_shares(edit @items, offer, positions, money.spread(cents, prices))
+  record_shares(edit @items, offer, in_order, spread(cents, stakes))
   @discounts.push(Saving { offer, cents })
 }
 
@@ -275,9 +276,13 @@ pub fn Ledger.scale_down(edit self, before: Ledger, offer: OfferId, limit: Int) 
   claim total(@discounts) == total(before.discounts) + limit
   claim @is_scaled_from(old self, before, offer)
 
-  in_full = List.filled_by(@items.size, at => before.items[at].paid - @items[at].paid)
-  proof falls_add_up(in_full, @items, before.items)
-  shares = money.spread(limit, in_full)
+  in_full = List.filled_by(@items.size, at => Stake {
+    product: @items[at].product.id,
+    weight: before.items[at].paid - @items[at].paid,
+  })
+
+  proof falls_add_up(in_full.map(it => it.weight), @items, before.items)
+  shares = spread(limit, in_full)
   replace_shares(edit @items, before.items, offer, shares)
   prove every at, share in shares { share == before.items[at].paid - @items[at].paid }
   proof falls_add_up(shares, @items, before.items)

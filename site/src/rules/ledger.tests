@@ -34,8 +34,8 @@ test "a bundle that saves nothing uses nothing up, and shuts nobody out" {
 test "separate offers keep off an item whose share was rounded to nothing" {
   var ledger = Ledger([tea, tea, mug], all_paired(:separate))
   ledger.take_off(first, [0, 1], 1)
-  expect ledger.items[0].paid == 1000
-  expect ledger.items[0].obstacle(second, false, ledger.pairings) == :discounted_by(first)
+  expect ledger.items[1].paid == 1000
+  expect ledger.items[1].obstacle(second, false, ledger.pairings) == :discounted_by(first)
   expect ledger.items[2].obstacle(second, false, ledger.pairings) is none
     and ledger.rival(second) is none
 }

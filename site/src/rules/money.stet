@@ -17,31 +17,3 @@ pub fn percent_of(cents: Int, percent: Percent) -> Int {
 
   (cents * percent + 50) / 100
 }
-
-// Divides a discount among items in proportion to their prices.
-pub fn spread(discount: Int, prices: [Int]) -> List<Int> {
-  proved require every price in prices { price >= 0 }
-  proved require 0 < discount <= prices.sum() <= Int.max_value()
-  claim never panics
-  claim result.size == prices.size and result.sum() == discount
-  claim every at, share in result { 0 <= share <= prices[at] }
-
-  // Each share is less than a cent from its exact value.
-  claim every at, share in result {
-    -prices.sum() < share * prices.sum() - discount * prices[at] < prices.sum()
-  }
-
-  whole = prices.sum()
-
-  // The fraction of a cent that one item can't take is carried to the next, so none is lost.
-  var shares = List<Int>(), carry = 0
-  for at, price in prices {
-    invariant 0 <= carry < whole and shares.sum() * whole + carry == discount * prices[..at].sum()
-
-    due = i128(discount) * price + carry
-    shares.push(Int(due / whole))
-    carry = Int(due % whole)
-  }
-
-  shares
-}

@@ -14,7 +14,7 @@ const three_for_two = offer_of(1, :multibuy(2, 1))
 
 test "a percentage is rounded once, on the total" {
   sweet = product(9, "Sweet", "Treats", 0.04, 0)
-  expect prices(after([offer_of(1, :percent_off(10))], [sweet, sweet, sweet])) == [4, 4, 3]
+  expect prices(after([offer_of(1, :percent_off(10))], [sweet, sweet, sweet])) == [3, 4, 4]
 }
 
 test "an amount off each item stops at that item's price" {
@@ -40,7 +40,7 @@ test "five for three gives two away, as often as it can" {
 test "a second bundle gets only what the first has left" {
   ledger = after([three_for_two, offer_of(2, :bundle_price(2, 12.00))], [tea, tea, tea, tea, cocoa])
   expect sets(ledger) == [[0, 1, 2], [3, 4]]
-  expect prices(ledger) == [667, 667, 666, 800, 400]
+  expect prices(ledger) == [666, 667, 667, 800, 400]
 }
 
 test "a bundle price never charges more than the items would cost" {

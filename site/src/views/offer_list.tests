@@ -34,8 +34,8 @@ test "moving the threshold to the top lets a cart reach it" {
   tab.drag(css(".offer h3", text: "Big basket"), css(".offer h3", text: "Three for two"))
   expect tab.texts(css(".offer h3"))[..2] == ["Big basket", "Three for two"]
 
-  // The $10.00 leaves each coffee at $11.31, and then one is free.
-  expect totals(tab) == ["$52.00", "−$21.31", "$30.69"]
+  // The $10.00 leaves the cheapest coffee at $11.30, and then that one is free.
+  expect totals(tab) == ["$52.00", "−$21.30", "$30.70"]
 }
 
 test "the example's tip does what it says" {

@@ -14,7 +14,7 @@ test "the first receipt has every saving, and they add up" {
     "1 × Croissant", "$3.50", "1 × Honey", "$11.00", "1 × Bowl", "$12.00",
   ]
   expect tab.texts(css(".saving .amount")).join(" ")
-    == "−$8.53 −$2.93 −$2.88 −$5.47 −$1.87 −$1.85 −$1.26 −$1.34 −$0.49 −$0.53 −$1.65 −$1.63 −$1.80 −$1.77"
+    == "−$8.52 −$2.92 −$2.88 −$5.48 −$1.88 −$1.85 −$1.26 −$1.35 −$0.49 −$0.52 −$1.65 −$1.63 −$1.80 −$1.77"
   expect totals(tab) == ["$81.50", "−$34.00", "$47.50"]
   expect tab.texts(css(".margin dd")) == ["$39.60", "$7.90"]
 }
@@ -22,7 +22,7 @@ test "the first receipt has every saving, and they add up" {
 test "only the line that's below cost is flagged" {
   tab = open_tab("/")
   expect tab.count(css(".flag")) == 1
-  expect tab.texts(css(".receipt-line:nth-child(2) .flag span")) == ["1 below cost", "$1.69 lost"]
+  expect tab.texts(css(".receipt-line:nth-child(2) .flag span")) == ["1 below cost", "$1.71 lost"]
 }
 
 test "each cart has its own receipt" {

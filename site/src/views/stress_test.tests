@@ -33,12 +33,13 @@ test "the worst bargain comes first, and its cart rings up the same" {
 }
 
 // A Kona now does best with two teas, where it gets half of the $9.00, and then 15% off $13.50.
+// That ties with the teas for a spare cent, and the Kona is earlier on the receipt.
 test "a limit can lift the worst bargain above its cost" {
   tab = stressed()
   set_limit(tab, "Three for two", "9.00")
   wait(1s)
   expect tab.texts(css(".alert")) == ["Nothing sold below cost in the carts that were tried."]
-  expect tab.texts(css("tbody td"))[..4] == ["🌋 Kona roast", "$11.48", "$10.50", "$0.98"]
+  expect tab.texts(css("tbody td"))[..4] == ["🌋 Kona roast", "$11.47", "$10.50", "$0.97"]
 }
 
 test "a change in the middle of a search starts it again" {
