@@ -57,13 +57,15 @@ For every cart and every list of offers:
   savings for its items, how many of them were sold below cost, and how much was lost on those.
 
 **An offer's total is proved, but which items get how much of it is only partly proved.** That matters
-because the below-cost flags go by each item's price. These two steps are proved, and it's only tested
+because the below-cost flags go by each item's price. These three steps are proved, and it's only tested
 that each offer uses them on the right items:
 
 - Sharing a discount among some items gives each its share by price, to within a cent.
 - Shrinking an offer to its limit keeps its items and bundles, and leaves the earlier offers' savings
   alone. Each item's saving shrinks in the same proportion, to within a cent, and each bundle saves
   what its items do.
+- Given the items product by product, a saving is rounded by the rule under "How a saving is shared
+  out". Gathering them by product, in the receipt's order, is only tested.
 
 For past orders and CSV files:
 

@@ -22,3 +22,9 @@ proof fn falls_add_up(falls: [Int], after: [Item], before: [Item]) {
   last = falls.size - 1
   falls_add_up(falls[..last], after[..last], before[..last])
 }
+
+proof fn one_more_stacks(after: Item, before: Item, saving: Saving, allowed: Pairings) {
+  require has_saved(after, before, saving) and all_stack(before.savings, allowed)
+  require before.obstacle(saving.offer, false, allowed) is none
+  claim all_stack(after.savings, allowed)
+}
