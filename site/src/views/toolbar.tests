@@ -3,7 +3,7 @@ import test_tabs { BrowserTab, css, open_tab }
 import ../rules/example { example_shop }
 import ../rules/sales { draw_shop }
 import ../rules/shop { Shop }
-import ./reading { add_cart, open_cart, set_limit, totals }
+import ./reading { add_cart, import_file, open_cart, set_limit, totals }
 
 with test_tabs
 
@@ -33,6 +33,29 @@ test "starting afresh asks first, and can be undone" {
   expect tab.is_visible("Add something to sell first, under Products.")
   tab.click("Undo")
   expect tab.count(css(".offer")) == 5
+}
+
+// The number is read from the question, so this holds it to whatever it promises.
+test "Undo goes back just as far as the question before replacing a shop says" {
+  set_time_limit(5m)
+  tab = open_tab("/")
+  import_file(tab, "products", "name,category,price,cost\nRake,Garden,20,9")
+  from_menu(tab, "Go back to the example")
+  expect tab.has_text(css("dialog"), "download your shop first")
+  steps = promised_steps(tab)
+  tab.click("Replace")
+
+  tab.click("Products")
+  for _ in 1..steps { tab.click("Kitchen club is on") }
+  for _ in 1..steps { tab.click("Undo") }
+  expect not tab.is_visible("Edit Rake")
+  tab.click("Undo")
+  expect tab.is_visible("Edit Rake") and tab.is_disabled("Undo")
+}
+
+fn promised_steps(tab: BrowserTab) -> Int {
+  words = tab.texts(css("dialog"))[0].replace(",", "").words().list()
+  words.filter_map(word => word.to_int()).first() else panic("the question should give a number")
 }
 
 test "a downloaded shop opens as it was" {
