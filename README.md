@@ -135,6 +135,9 @@ prices, prices of a few cents and free products.
 
 - Each change is saved at once, and outlasts a crash. A cart's name or a typed quantity counts as a
   change when you press Enter or leave its field.
+- **Undo goes back 1,000 changes,** until you close or reload the page, or change the shop in another
+  tab. Replacing the shop is one change, and so is each press of a cart's + or −. So download a shop
+  before you replace it, if you may want it again.
 - The browser asks before it leaves a form that has changes, or a shop that it had no room to save.
 - **No tab saves over another tab's work unless you tell it to.** If a tab has changes that it couldn't
   save, and another tab saves, the first says so and saves nothing until you choose which shop to keep.

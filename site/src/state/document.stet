@@ -6,8 +6,9 @@ import ../rules/example { example_shop }
 import ../rules/shop { Shop }
 
 pub const key = "shop"
+pub const undo_steps = 1000
 
-var history = undo.History<Shop>.new()
+var history = undo.History<Shop>.new(max_steps: undo_steps)
 
 // This area outlasts a crash of the browser. Undo would erase what another tab has just done, so
 // its change clears the history.

@@ -45,12 +45,13 @@ test "Undo goes back just as far as the question before replacing a shop says" {
   steps = promised_steps(tab)
   tab.click("Replace")
 
-  tab.click("Products")
-  for _ in 1..steps { tab.click("Kitchen club is on") }
-  for _ in 1..steps { tab.click("Undo") }
-  expect not tab.is_visible("Edit Rake")
+  // Keys are far quicker to simulate than clicks.
+  tab.focus("Member")
+  for _ in 1..steps { tab.press("enter") }
+  for _ in 1..steps { tab.press("control+z") }
+  expect not tab.is_visible("Add one Rake")
   tab.click("Undo")
-  expect tab.is_visible("Edit Rake") and tab.is_disabled("Undo")
+  expect tab.is_visible("Add one Rake") and tab.is_disabled("Undo")
 }
 
 fn promised_steps(tab: BrowserTab) -> Int {
