@@ -164,6 +164,18 @@ test "every screen fits a phone, where the offers start folded" {
   }
 }
 
+test "on every screen, the body and its background reach the bottom of the window" {
+  height = each(900, 2000)
+  tab = open_tab("/")
+  tab.resize(1440, height)
+  for screen in Screen.all {
+    tab.click(role(:tab, screen.label))
+    wait(1s)
+    body = tab.bounding_box(css("body"))
+    expect body.y == 0.0 and body.height >= F64(height)
+  }
+}
+
 test "the keyboard reaches each tooltip, unless the page has its words elsewhere" {
   reached = "button, :has(input), [tabindex='0'], [data-tip][tabindex='0'] *"
 
