@@ -11,7 +11,7 @@ h1, h2, h3, p { margin: 0; }
 h2 { font-family: var(--font-heading); }
 
 @media screen {
-  body { background: light-dark(#f4f0e8, #141311); }
+  body { min-height: 100dvh; background: light-dark(#f4f0e8, #141311); }
 }
 
 @media print {
