@@ -37,7 +37,7 @@ pub action restore_example() {
 }
 
 fn replace_with(next: Shop, question: Str) {
-  detail = "It replaces your products, offers, carts and past orders. Undo can take back only your last {document.undo_steps.with_commas()} changes, counting this one, and only until you close or reload this page, or change the shop in another tab. To keep them for longer, cancel and download your shop first."
+  detail = "It replaces your products, offers, carts and past orders. Undo can take back only your last {document.undo_steps.with_commas()} changes, counting this one, and only until you close or reload this page, or change the shop in another tab. To be safe, cancel and download your shop first."
   if not await dialog.confirm(question, detail: detail, accept: "Replace") { return }
 
   document.change(shop => shop = next)
