@@ -24,9 +24,10 @@ It's written in Stet, whose pages are experimental. It has been tried only in Ch
     stet prove          # proves the claims
 
 In site/src, rules/ has the pricing and its claims, state/ has what's open and saved, and views/
-draws it. Start reading at rules/ledger.stet, which every discount goes through. rules/terms.stet
-says what an offer promises, for the claims, and rules/lemmas/ has the longer proofs. The past
-orders are read by rules/order_import.stet and priced by rules/report.stet.
+draws it. Start reading at rules/ledger.stet, which every discount goes through, and
+rules/sharing.stet, which shares it out. rules/terms.stet says what an offer promises, for the claims,
+and rules/lemmas/ has the longer proofs. The past orders are read by rules/order_import.stet and
+priced by rules/report.stet.
 
 ## What's proved
 
@@ -106,7 +107,8 @@ prices, prices of a few cents and free products.
   passed over, and the order of a receipt's lines and savings.
 - That the comparison lists every total, which is checked against trying every order of up to five
   offers. Its shorter search, for when there are too many orders, has only examples.
-- That the stress test's bargains are real, and the lowest among the carts that it says it tries.
+- That the stress test's bargains are real, and the lowest among the carts that it says it tries. For
+  up to eight codes, each set that it promises is tried in a shop where only that set loses money.
 - That the other edits keep a shop's ids different, that nothing new is taken for a product or an
   offer that's gone, and that a downloaded file passes the check for unknown fields.
 - Each offer's own count of orders, what it gave away, and the change in takings without it. Reports
@@ -183,6 +185,10 @@ The brief leaves these open, so check them against your own till.
 - A percentage is rounded once, on the total that it covers, and half a cent goes to the shopper.
 - An item counts as used by an offer even if its share rounds to nothing. So one cent off three teas
   keeps a Separate offer off all three.
+- An offer names a category by its name, and isn't told when that's renamed or emptied. If an import
+  moves all of Kitchen to Kitchenware, "except Kitchen" excludes nothing, and there's no warning.
+- When there are too many orders to try, Combinations tries only those that move one offer. The real
+  range of totals can then be twice as wide as it shows, or more.
 - The printed receipt is for you and not for a shopper, so it shows your costs, profit and losses.
 - Money is in dollars, with no tax or shipping. An amount is at most $99,999.99, and a cart holds at
   most 99 of each product.
@@ -223,9 +229,13 @@ One rule serves for a discount on a total, for one bundle's saving and for a lim
   they get none, each one, every pair and all of them, so three together could go lower. The code of
   an offer that's switched off counts among the six.
 - Carts of two products get no coupon, each one and all of them, so any other set could go lower.
+- It doesn't try your past orders, or build a cart to reach a threshold. So it can be green while an
+  order under Past orders has an item below cost.
 - After a change, the old results stay up, dimmed, until the new search ends. An old all-clear loses
   its green meanwhile, since it's about the shop as it was.
-- It takes about 3 seconds for 50 products, and 40 for 200.
+- With the example's offers it takes about 3 seconds for 50 products, and 40 for 200. More codes take
+  far longer: about 20 seconds for 50 products with six, or for 12 with thirty. A thousand products
+  take over 20 minutes, and 20,000 stop it with an error. Its first search shows only a progress bar.
 
 ## How files are imported
 
@@ -247,8 +257,12 @@ One rule serves for a discount on a total, for one bundle's saving and for a lim
 - Naming a column twice is a mistake, if it's one that's read. Nothing after a broken quote is read.
 - An amount may have a dollar sign, and commas between its thousands. A quantity may have the commas,
   and be written 2.00. One that's too large to store, at about 19 digits, is a mistake.
-- A coupon cell holds one code. In a cart that's opened from an order, a code that no offer asks for
-  is in capitals.
+- A coupon cell holds one code, so "WELCOME15, SPRING" is one that no offer asks for. In a cart that's
+  opened from an order, such a code is in capitals.
+- An import doesn't say which columns it ignored, or which codes no offer asks for. Columns named
+  "coupon code" or "is member" are ignored, and those orders are priced with no coupon or membership.
+- Orders are told apart only by the order column, whatever its capitals. So aB3x and Ab3X are one
+  order, and so are two days' order 1 if your till starts its numbers again. There's no warning.
 
 ## How past orders are counted
 
@@ -257,7 +271,8 @@ One rule serves for a discount on a total, for one bundle's saving and for a lim
 - An order is left out whole while it names a product that you don't have, or has over 99 of one.
 - Renaming a product renames it in the orders. Deleting it leaves them out until a product has the
   name that it had last. A product that takes a missing name gets that name's orders, and keeps them
-  if it's renamed again. If a shop file gives two products one name, the name means the first.
+  if it's renamed again, so only Undo takes that back. If a shop file gives two products one name, the
+  name means the first.
 - An offer applied to an order if it took something off. An order loses money if its profit is below
   zero, and one that breaks even doesn't.
 - While the figures are being worked out, the old ones are hidden.
