@@ -226,6 +226,7 @@ pub fn Ledger.take_off(edit self, offer: OfferId, positions: [Size], wanted: Int
     ).abs() < price
   }
 
+  // The items are in the receipt's order, which settles a tie for a spare cent.
   in_order = positions.sorted()
   stakes = in_order.map(at => Stake { product: @items[at].product.id, weight: @items[at].paid })
   cents = min(wanted, stakes.sum(it => it.weight))
@@ -234,17 +235,12 @@ pub fn Ledger.take_off(edit self, offer: OfferId, positions: [Size], wanted: Int
   prove @permits(offer, in_order, false)
   prove stakes.sum(it => it.weight) == price
   shares = spread(cents, stakes)
-  prove every turn, at in in_order {
-    (shares[turn] * price - cents * @items[at].paid).abs() < price
-  }
-
   record_shares(edit @items, offer, in_order, shares)
   prove every at in in_order {
     (((old @items)[at].paid - @items[at].paid) * price - cents * (old @items)[at].paid).abs()
       < price
   }
 
-  prove every at in positions { in_order.has(at) }
   prove every turn, at in in_order { all_stack(@items[at].savings, @pairings) } by {
     one_more_stacks(@items[at], (old @items)[at], Saving { offer, cents: shares[turn] }, @pairings)
   }
@@ -303,10 +299,6 @@ pub fn Ledger.scale_down(edit self, before: Ledger, offer: OfferId, limit: Int) 
   spec due = total(@discounts) - total(before.discounts)
   prove in_full.sum(it => it.weight) == due
   shares = spread(limit, in_full)
-  prove every at, share in shares {
-    -due < share * due - limit * (before.items[at].paid - @items[at].paid) < due
-  }
-
   replace_shares(edit @items, before.items, offer, shares)
   prove every at, share in shares { share == before.items[at].paid - @items[at].paid }
   proof falls_add_up(shares, @items, before.items)

@@ -40,10 +40,8 @@ fn spread_by_line(saving: Int, lines: [List<Int>]) -> List<List<Int>> {
   claim is_rounded_fairly(result.map(it => it.sum()), saving, lines.map(it => it.sum()), all)
   claim every at, shares in result { is_rounded_fairly(shares, saving, lines[at], all) }
 
-  prove every line in lines { line.sum() >= 0 }
   prove every line in lines { line.sum() <= all }
   weights = lines.map(line => add_up(line))
-  prove every weight in weights { weight >= 0 }
   prove weights.sum() == all
   whole = add_up(weights)
   totals = round_shares(saving, weights, whole, saving)

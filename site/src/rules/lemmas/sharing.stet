@@ -37,11 +37,6 @@ proof fn rounding_up_is_fair(
   require are_rounded_down(floors, fractions, saving, weights, whole)
   require favors_largest(shares, floors, fractions)
   claim is_rounded_fairly(shares, saving, weights, whole)
-
-  prove every at, share in shares {
-    share * whole - saving * weights[at]
-      == if share == floors[at] { -fractions[at] } else { whole - fractions[at] }
-  }
 }
 
 proof fn enough_have_fractions(fractions: [Int], whole: Int) {
@@ -63,10 +58,7 @@ proof fn first_have_fractions(order: [Int], fractions: [Int], first: Int) {
   claim every turn in 0..first { fractions[order[turn]] > 0 }
 
   spec sorted = order.map(at => fractions[at])
-  prove range_list(0, fractions.size).map(at => fractions[at]) == fractions
-  permutation_map(order, range_list(0, fractions.size), at => fractions[at])
   prove sorted.count(it => it > 0) == fractions.count(it => it > 0)
-  prove sorted == sorted[..first - 1] + sorted[first - 1..]
   prove sorted[first - 1..].count(it => it > 0) > 0
 }
 
