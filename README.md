@@ -140,7 +140,8 @@ prices, prices of a few cents and free products.
 - **Undo goes back 1,000 changes,** until you close or reload the page, or change the shop in another
   tab. Replacing the shop is one change, and so is each press of a cart's + or −. So download a shop
   before you replace it, if you may want it again.
-- The browser asks before it leaves a form that has changes, or a shop that it had no room to save.
+- The browser asks before it leaves a shop that it had no room to save, or a form that has changes.
+  It doesn't ask if a form's only change is unpicked text, or a mistyped number in a blank field.
 - **No tab saves over another tab's work unless you tell it to.** If a tab has changes that it couldn't
   save, and another tab saves, the first says so and saves nothing until you choose which shop to keep.
   Meanwhile you can work in it and download its shop. Undo can't bring back the shop that you don't
