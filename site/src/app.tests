@@ -1,7 +1,8 @@
 import json
 import test_tabs { TabStorageArea, css, open_tab, role, wait }
 import ./rules/example { example_shop }
-import ./views/reading { totals }
+import ./testing/acting { add_product, replace_shop }
+import ./testing/reading { totals }
 
 with test_tabs
 
@@ -195,7 +196,7 @@ test "a form that's saved after another tab has emptied the shop leaves a shop t
   (first, second) = (open_tab("/"), open_tab("/"))
   first.click(role(:tab, screen))
   first.click(opener)
-  for target in ["Shop", "Start an empty shop", "Replace"] { second.click(target) }
+  replace_shop(second, "Start an empty shop")
   wait(1s)
   first.click(saver)
   first.reload()
@@ -209,15 +210,12 @@ test "an offer for a product that another tab took away doesn't cover the next o
   first.type("Name", "Coffee week")
   first.type(role(:field, "Applies to"), "Kona roast")
   first.click(role(:option, "Kona roast"))
-  for target in ["Shop", "Start an empty shop", "Replace"] { second.click(target) }
+  replace_shop(second, "Start an empty shop")
   wait(1s)
   first.click("Save offer")
   wait(1s)
 
-  second.click("Add product")
-  for field in ["Name", "Category"] { second.type(role(:field, field), "Rake") }
-  for field in ["Shelf price ($)", "Your cost ($)"] { second.type(field, "20") }
-  second.click("Save product")
+  add_product(second, "Rake", "Garden", "20", "20")
   expect second.texts(css(".offer .reward")) == ["10% off a deleted product"]
 }
 

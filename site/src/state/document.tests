@@ -2,7 +2,8 @@ import json
 import random
 import test_tabs { BrowserTab, css, open_tab, role, wait }
 import ../rules/catalog { ProductId }
-import ../views/reading { import_file }
+import ../testing/acting { download_shop, import_file, replace_shop }
+import ../testing/reading { saved_shop }
 
 with test_tabs
 
@@ -11,9 +12,7 @@ const keep_theirs = "Keep the other tab's shop"
 
 // What the tab's "Download as a file" gives.
 fn shop_in(tab: BrowserTab) -> Shop {
-  for target in ["Shop", "Download as a file"] { tab.click(target) }
-  file = tab.downloads().last() else panic("there should be a download")
-  Shop.from_file(file.text()) else panic("it should be a shop")
+  Shop.from_file(download_shop(tab)) else panic("it should be a shop")
 }
 
 fn has_rake(shop: Shop) -> Bool { shop.products.any(it => it.name == "Rake") }
@@ -33,13 +32,12 @@ fn clashing_tabs() -> (BrowserTab, BrowserTab) {
 
 test "a tab that couldn't save doesn't erase what another has saved since" {
   (first, second) = clashing_tabs()
-  steps: List<Text> = each(
-    ["Undo"],
-    ["Undo", "Undo", "Redo"],
-    ["Add one Jam"],
-    ["Shop", "Start an empty shop", "Replace"],
-  )
-  for target in steps { first.click(target) }
+  steps: List<Text> =
+    each(["Undo"], ["Undo", "Undo", "Redo"], ["Add one Jam"], ["Start an empty shop"])
+  for step in steps {
+    if step == "Start an empty shop" { replace_shop(first, step) } else { first.click(step) }
+  }
+
   wait(1s)
   expect has_rake(shop_in(second))
   second.reload()
@@ -91,10 +89,6 @@ test "a tab that never heard of a save doesn't erase it" {
   tab.store(:unsent, "shop", json.encode(theirs), is_heard: false)
   tab.click(each("Undo", "Add one Jam"))
   expect has_rake(saved_shop(tab))
-}
-
-fn saved_shop(tab: BrowserTab) -> Shop {
-  Shop.from_json(tab.stored(:unsent, "shop") else "") else panic("a shop should be saved")
 }
 
 // These quantities in the first cart tell the shops apart. Each tab adds one of the first three.

@@ -1,11 +1,12 @@
 import test_tabs { BrowserTab, css, open_tab }
-import ./reading { import_file, open_cart, totals }
+import ../testing/acting { edit_product, import_file, open_cart }
+import ../testing/reading { totals }
 
 with test_tabs
 
 fn cart_names(tab: BrowserTab) -> List<Text> { tab.texts(css(".cart-summary strong")) }
 
-fn from_menu(tab: BrowserTab, item: Str) {
+fn from_cart_menu(tab: BrowserTab, item: Str) {
   tab.click("Cart actions")
   tab.click(item)
 }
@@ -43,9 +44,9 @@ test "handing back the coupon lets the members' offer in" {
 
 test "a duplicate changes without its original" {
   tab = open_tab("/")
-  from_menu(tab, "Duplicate cart")
+  from_cart_menu(tab, "Duplicate cart")
   expect tab.value("Cart name") == "Coupon stacker 2" and totals(tab)[2] == "$47.50"
-  from_menu(tab, "Empty cart")
+  from_cart_menu(tab, "Empty cart")
   expect tab.is_visible("Nothing to ring up.")
   open_cart(tab, "Coupon stacker")
   expect totals(tab)[2] == "$47.50"
@@ -63,7 +64,7 @@ test "a name that's half typed stays with its own cart, and a blank one is turne
 
 test "deleting every cart leaves a way to start again" {
   tab = open_tab("/")
-  for _ in 0..3 { from_menu(tab, "Delete cart") }
+  for _ in 0..3 { from_cart_menu(tab, "Delete cart") }
   expect tab.is_visible("Add a cart to try your offers on.")
   tab.click("Add cart")
   expect cart_names(tab) == ["New cart"]
@@ -72,9 +73,8 @@ test "deleting every cart leaves a way to start again" {
 test "a long name can be read on the shelf without a pointer" {
   name = "Organic strawberry preserve, large"
   tab = open_tab("/")
-  for target in ["Products", "Edit Jam"] { tab.click(target) }
-  tab.type("Name", name)
-  for target in ["Save product", "Carts"] { tab.click(target) }
+  edit_product(tab, "Jam", "Name", name)
+  tab.click("Carts")
   expect not tab.overflows_horizontally(css(".tile strong", text: name))
 }
 

@@ -1,5 +1,5 @@
 import test_tabs { BrowserTab, css, open_tab }
-import ./reading { import_file }
+import ../testing/acting { import_file }
 
 with test_tabs
 

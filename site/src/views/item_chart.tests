@@ -1,5 +1,5 @@
 import test_tabs { css, open_tab, wait }
-import ./reading { add_cart, open_cart }
+import ../testing/acting { add_cart, edit_product, open_cart }
 
 with test_tabs
 
@@ -43,9 +43,8 @@ test "a product's odd cent goes to the first of its items" {
 
 test "a product that costs more than its price keeps its cost mark on the bar" {
   tab = open_tab("/")
-  for target in ["Products", "Edit Jam"] { tab.click(target) }
-  tab.type("Your cost ($)", "13")
-  for target in ["Save product", "Carts", "Add cart", "Add one Jam"] { tab.click(target) }
+  edit_product(tab, "Jam", "Your cost ($)", "13")
+  for target in ["Carts", "Add cart", "Add one Jam"] { tab.click(target) }
   expect tab.attribute(css(".below-cost .paid"), "style") == "width: 50%;"
   expect tab.attribute(css(".below-cost .cost"), "style") == "left: 100%;"
 }

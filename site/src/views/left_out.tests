@@ -1,21 +1,13 @@
-import test_tabs { BrowserTab, css, open_tab, role }
+import test_tabs { css, open_tab }
 import ../rules/order_import { four_orders }
-import ./past_orders { expect_the_four_orders, with_four_orders }
-import ./reading { figure, import_file, open_cart, rows }
+import ../testing/acting { add_product, edit_product, import_file, open_cart }
+import ../testing/order_figures { expect_the_four_orders, figure, with_four_orders }
+import ../testing/reading { rows }
 
 with test_tabs
 
 const more_rows = "A5,,Jam,1,,\nA5,,\"Mug, large\",1,,\nA6,,Cookie,60,,\nA6,,Cookie,40,,\n"
 const a6 = "A6 | It has 100 × Cookie, and a cart holds at most 99 of each."
-
-fn add_to_pantry(tab: BrowserTab, name: Str) {
-  for target in ["Products", "Add product"] { tab.click(target) }
-  tab.type("Name", name)
-  tab.type(role(:field, "Category"), "Pantry")
-  tab.type("Shelf price ($)", "6.50")
-  tab.type("Your cost ($)", "2.90")
-  tab.click("Save product")
-}
 
 test "an order that's left out says why, and is counted once its product is imported" {
   tab = open_tab("/")
@@ -49,18 +41,16 @@ test "an order that's left out says why, and is counted once its product is impo
 
 test "a renamed product keeps its orders, and a deleted one leaves them out until its name is back" {
   tab = with_four_orders()
-  for target in ["Products", "Edit Jam"] { tab.click(target) }
-  tab.type("Name", "Strawberry jam")
-  tab.click("Save product")
+  edit_product(tab, "Jam", "Name", "Strawberry jam")
   expect figure(tab, "Takings") == "$111.20"
 
   for target in ["Products", "Edit Strawberry jam", "Delete product"] { tab.click(target) }
   expect figure(tab, "Orders counted") == "3" and figure(tab, "Takings") == "$73.20"
-  add_to_pantry(tab, "Marmalade")
+  add_product(tab, "Marmalade", "Pantry", "6.50", "2.90")
   expect figure(tab, "Takings") == "$73.20"
   expect rows(tab, :left_out) == ["A2 | You have no “Strawberry jam”."]
 
-  add_to_pantry(tab, "Strawberry jam")
+  add_product(tab, "Strawberry jam", "Pantry", "6.50", "2.90")
   expect figure(tab, "Takings") == "$111.20" and tab.count(css(".left_out, .alert")) == 0
 }
 

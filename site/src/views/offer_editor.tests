@@ -1,5 +1,6 @@
 import test_tabs { css, open_tab, role }
-import ./reading { add_cart, open_cart, pick, savings, set_limit, totals }
+import ../testing/acting { add_cart, open_cart, pick, set_limit }
+import ../testing/reading { savings, totals }
 
 with test_tabs
 

@@ -1,5 +1,6 @@
 import test_tabs { css, open_tab }
-import ./reading { open_cart, totals }
+import ../testing/acting { open_cart }
+import ../testing/reading { totals }
 
 with test_tabs
 

@@ -1,5 +1,6 @@
 import test_tabs { css, open_tab, role, wait }
-import ./reading { open_cart, set_limit, totals }
+import ../testing/acting { open_cart, set_limit }
+import ../testing/reading { totals }
 
 with test_tabs
 

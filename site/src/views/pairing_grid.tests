@@ -1,5 +1,5 @@
 import test_tabs { open_tab, role }
-import ./reading { totals }
+import ../testing/reading { totals }
 
 with test_tabs
 

@@ -1,45 +1,11 @@
-import test_tabs { BrowserTab, css, open_tab, role, wait }
+import test_tabs { css, open_tab, role, wait }
 import ../rules/order_import { copies_of_a2, four_orders }
-import ./reading { figure, import_file, rows }
-import ./toolbar { from_menu, open_file }
+import ../testing/acting { download_shop, import_file, open_file, replace_shop }
+import ../testing/order_figures { expect_the_four_orders, figure, with_four_orders }
 
 with test_tabs
 
 const working = "Working out the figures…"
-
-pub fn with_four_orders() -> BrowserTab {
-  tab = open_tab("/")
-  import_file(tab, "orders", four_orders)
-  tab
-}
-
-pub fn expect_the_four_orders(tab: BrowserTab) {
-  expect figure(tab, "Takings") == "$111.20"
-  expect tab.texts(css(".stats div")).map(it => it.words().list().join(" ")) == [
-    "Orders counted 4",
-    "Subtotal $167.50",
-    "Discount $56.30",
-    "Takings $111.20",
-    "Cost of goods $90.60",
-    "Profit $20.60",
-    "Profit with no offers $76.90",
-    "Have an item below cost 1 order",
-    "Lose money overall 1 order",
-  ]
-  expect rows(tab, :effects) == [
-    "Three for two | 2 | $28.00 | +$14.15",
-    "Half-price treat | 0 | $0.00 | $0.00",
-    "Welcome coupon | 1 | $4.80 | +$4.80",
-    "Big basket | 1 | $10.00 | +$7.50",
-    "Kitchen club | 1 | $13.50 | +$13.50",
-  ]
-  expect rows(tab, :sales) == [
-    "A3 | $40.50 | −$1.50 | Item below cost",
-    "A1 | $27.20 | $3.70",
-    "A4 | $5.50 | $3.90",
-    "A2 | $38.00 | $14.50",
-  ]
-}
 
 test "the four orders have the same figures after a reload, and in a downloaded shop" {
   tab = with_four_orders()
@@ -49,10 +15,11 @@ test "the four orders have the same figures after a reload, and in a downloaded 
   expect tab.count(css(".cart-summary")) == 3
   expect_the_four_orders(tab)
 
-  for item in ["Download as a file", "Start an empty shop"] { from_menu(tab, item) }
-  for target in ["Replace", "Past orders"] { tab.click(target) }
+  downloaded = download_shop(tab)
+  replace_shop(tab, "Start an empty shop")
+  tab.click("Past orders")
   expect tab.is_visible("Download a sample file") and tab.count(css(".stats")) == 0
-  open_file(tab, tab.downloads()[0].text())
+  open_file(tab, downloaded)
   tab.click("Replace")
   expect_the_four_orders(tab)
 }

@@ -1,5 +1,6 @@
 import test_tabs { css, open_tab, role }
-import ./reading { totals }
+import ../testing/acting { add_product, edit_product }
+import ../testing/reading { totals }
 
 with test_tabs
 
@@ -36,10 +37,7 @@ test "a new product joins its category's offers, however the category is typed" 
 
 test "a changed cost moves the flag, and a deleted product leaves the carts" {
   tab = open_tab("/")
-  tab.click(role(:tab, "Products"))
-  tab.click("Edit Kona roast")
-  tab.type("Your cost ($)", "5")
-  tab.click("Save product")
+  edit_product(tab, "Kona roast", "Your cost ($)", "5")
   tab.click("Edit Skillet")
   tab.click("Delete product")
   tab.click(role(:tab, "Carts"))
@@ -73,10 +71,6 @@ test "a category that's restocked gets its offers back, however it's typed" {
     tab.click("Delete product")
   }
 
-  tab.click("Add product")
-  tab.type("Name", "Pan")
-  tab.type(role(:field, "Category"), "kitchen")
-  for field in ["Shelf price ($)", "Your cost ($)"] { tab.type(field, "20") }
-  tab.click("Save product")
+  add_product(tab, "Pan", "kitchen", "20", "20")
   expect tab.count(css("td [aria-label='Welcome coupon, Big basket and Kitchen club']")) == 1
 }

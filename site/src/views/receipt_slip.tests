@@ -1,7 +1,8 @@
 import test_tabs { BrowserTab, css, open_tab }
 import ../rules/example { example_shop }
 import ../rules/offer { Offer }
-import ./reading { add_cart, open_cart, savings, set_limit, totals }
+import ../testing/acting { add_cart, edit_product, open_cart, set_limit }
+import ../testing/reading { savings, totals }
 
 with test_tabs
 
@@ -68,12 +69,6 @@ test "the receipt shows an add-on's best pairing" {
   expect totals(tab) == ["$38.75", "−$18.00", "$20.75"]
 }
 
-fn set_cost(tab: BrowserTab, product: Str, typed: Str) {
-  for target in ["Products", "Edit {product}"] { tab.click(target) }
-  tab.type("Your cost ($)", typed)
-  for target in ["Save product", "Carts"] { tab.click(target) }
-}
-
 fn add_cart_with_coupon(tab: BrowserTab, products: [Str]) {
   add_cart(tab, products)
   tab.click("WELCOME15")
@@ -84,7 +79,8 @@ test "a spare cent goes to the largest fraction, and on a tie to the earlier lin
   tab.click("Edit Welcome coupon")
   tab.type("Percentage", "50")
   tab.click("Save offer")
-  set_cost(tab, "Croissant", "1.75")
+  edit_product(tab, "Croissant", "Your cost ($)", "1.75")
+  tab.click("Carts")
 
   add_cart_with_coupon(tab, ["Croissant", "Chocolate"])
   expect savings(tab) == ["−$1.75", "−$2.63"] and totals(tab)[2] == "$4.37"
@@ -97,7 +93,8 @@ test "a spare cent goes to the largest fraction, and on a tie to the earlier lin
 test "a limit's spare cent goes to the largest fraction too" {
   tab = open_tab("/")
   set_limit(tab, "Welcome coupon", "5.00")
-  set_cost(tab, "Bowl", "10.64")
+  edit_product(tab, "Bowl", "Your cost ($)", "10.64")
+  tab.click("Carts")
   add_cart_with_coupon(tab, ["Skillet", "Bowl"])
   expect savings(tab) == ["−$3.64", "−$1.36"] and tab.count(css(".flag")) == 0
 }

@@ -1,7 +1,8 @@
-import test_tabs { css, open_tab, role, wait }
+import test_tabs { css, open_tab }
 import ../rules/order_import { copies_of_a2 }
-import ./past_orders { with_four_orders }
-import ./reading { figure, import_file, rows, set_limit, totals }
+import ../testing/acting { import_file, set_limit }
+import ../testing/order_figures { figure, with_four_orders }
+import ../testing/reading { rows, totals }
 
 with test_tabs
 

@@ -1,5 +1,6 @@
 import test_tabs { BrowserTab, css, open_tab }
-import ./reading { add_cart, open_cart, savings, set_limit, totals }
+import ../testing/acting { add_cart, open_cart, set_limit }
+import ../testing/reading { savings, totals }
 
 with test_tabs
 

@@ -5,7 +5,8 @@ import ../rules/money { Percent }
 import ../rules/offer { Offer, OfferId }
 import ../rules/pairings { Pairings }
 import ../rules/shop { Shop }
-import ./reading { set_limit, totals }
+import ../testing/acting { set_limit }
+import ../testing/reading { totals }
 
 with test_tabs
 

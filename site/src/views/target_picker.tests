@@ -1,19 +1,12 @@
 // What an offer's form does with its picks when another tab changes the shop under it.
 import json
-import test_tabs { BrowserTab, css, open_tab, role, wait }
+import test_tabs { BrowserTab, css, open_tab, wait }
 import ../rules/example { example_shop }
 import ../rules/shop { Shop }
-import ./reading { pick }
+import ../testing/acting { add_product, pick, replace_shop }
+import ../testing/reading { saved_shop }
 
 with test_tabs
-
-fn add_product(tab: BrowserTab, name: Str) {
-  tab.click("Add product")
-  tab.type(role(:field, "Category"), "Garden")
-  tab.type("Name", name)
-  for field in ["Shelf price ($)", "Your cost ($)"] { tab.type(field, "20") }
-  tab.click("Save product")
-}
 
 fn begin_offer() -> BrowserTab {
   tab = open_tab("/")
@@ -25,8 +18,8 @@ fn begin_offer() -> BrowserTab {
 test "a product that went when another tab started afresh is saved as a deleted one" {
   (first, second) = (begin_offer(), open_tab("/"))
   pick(first, "Applies to", each("House blend", "Kona roast"))
-  for target in ["Shop", "Start an empty shop", "Replace"] { second.click(target) }
-  for name in ["Rake", "Spade"] { add_product(second, name) }
+  replace_shop(second, "Start an empty shop")
+  for name in ["Rake", "Spade"] { add_product(second, name, "Garden", "20", "20") }
   wait(1s)
   first.click("Save offer")
   expect first.texts(css(".offer .reward")) == ["10% off a deleted product"]
@@ -37,10 +30,6 @@ test "a product that went when another tab started afresh is saved as a deleted 
 fn swap_in(tab: BrowserTab, shop: Shop) {
   tab.store(:unsent, "shop", json.encode(shop))
   wait(1s)
-}
-
-fn saved_shop(tab: BrowserTab) -> Shop {
-  Shop.from_json(tab.stored(:unsent, "shop") else "") else panic("a shop should be saved")
 }
 
 // A new add-on, with one of the example's first four products in each picker.
@@ -131,12 +120,11 @@ test "a renamed offer holds up an edit only if their pair was changed" {
 
 test "a pick doesn't pass to the product that gets its id after an Undo" {
   (first, second) = (begin_offer(), open_tab("/"))
-  second.click("Products")
-  add_product(second, "Rake")
+  add_product(second, "Rake", "Garden", "20", "20")
   wait(1s)
   pick(first, "Applies to", "Rake")
   second.click("Undo")
-  add_product(second, "Spade")
+  add_product(second, "Spade", "Garden", "20", "20")
   wait(1s)
   first.press_in("Name", "enter")
   expect first.count(css(".offer")) == 5 and first.is_visible("Rake (pick again)")

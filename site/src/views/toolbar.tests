@@ -3,29 +3,21 @@ import test_tabs { BrowserTab, css, open_tab }
 import ../rules/example { example_shop }
 import ../rules/sales { draw_shop }
 import ../rules/shop { Shop }
-import ./reading { add_cart, import_file, open_cart, set_limit, totals }
+import ../testing/acting {
+  add_cart, download_shop, from_shop_menu, import_file, open_cart, open_file, replace_shop,
+  set_limit,
+}
+import ../testing/reading { totals }
 
 with test_tabs
 
-pub fn from_menu(tab: BrowserTab, item: Str) {
-  tab.click("Shop")
-  tab.click(item)
-}
-
-pub fn open_file(tab: BrowserTab, text: Str) {
-  tab.add_file("shop.json", "application/json", text.bytes)
-  tab.click("Open a shop file")
-  tab.type(css(".toolbar input[type=file]"), "shop.json")
-}
-
 test "starting afresh asks first, and can be undone" {
   tab = open_tab("/")
-  from_menu(tab, "Start an empty shop")
+  from_shop_menu(tab, "Start an empty shop")
   tab.click("Cancel")
   expect tab.count(css(".offer")) == 5
 
-  from_menu(tab, "Start an empty shop")
-  tab.click("Replace")
+  replace_shop(tab, "Start an empty shop")
   expect tab.is_visible("Add what you sell, with its price and its cost.")
   tab.click("Combinations")
   expect tab.is_visible("It takes two offers to combine.")
@@ -40,7 +32,7 @@ test "Undo goes back just as far as the question before replacing a shop says" {
   set_time_limit(5m)
   tab = open_tab("/")
   import_file(tab, "products", "name,category,price,cost\nRake,Garden,20,9")
-  from_menu(tab, "Go back to the example")
+  from_shop_menu(tab, "Go back to the example")
   expect tab.has_text(css("dialog"), "download your shop first")
   steps = promised_steps(tab)
   tab.click("Replace")
@@ -62,12 +54,11 @@ fn promised_steps(tab: BrowserTab) -> Int {
 test "a downloaded shop opens as it was" {
   tab = open_tab("/")
   tab.click("Big basket is on")
-  from_menu(tab, "Download as a file")
-  from_menu(tab, "Go back to the example")
-  tab.click("Replace")
+  downloaded = download_shop(tab)
+  replace_shop(tab, "Go back to the example")
   expect totals(tab)[2] == "$47.50"
 
-  open_file(tab, tab.downloads()[0].text())
+  open_file(tab, downloaded)
   tab.click("Replace")
   expect totals(tab)[2] == "$57.50"
 }
@@ -80,11 +71,10 @@ test "a limit outlasts a reload and a download, until its field is cleared" {
   tab.reload()
   expect tab.texts(css(".offer .limit")) == ["Up to $5.50 off"]
 
-  from_menu(tab, "Download as a file")
-  from_menu(tab, "Go back to the example")
-  tab.click("Replace")
+  downloaded = download_shop(tab)
+  replace_shop(tab, "Go back to the example")
   expect tab.count(css(".offer .limit")) == 0
-  open_file(tab, tab.downloads()[0].text())
+  open_file(tab, downloaded)
   tab.click("Replace")
   open_cart(tab, "New cart")
   expect tab.texts(css(".offer .limit")) == ["Up to $5.50 off"] and totals(tab)[2] == "$38.50"
@@ -129,8 +119,7 @@ test "a generated shop is opened, outlasts a reload, and is downloaded unchanged
   open_file(tab, text)
   tab.click("Replace")
   tab.reload()
-  from_menu(tab, "Download as a file")
-  expect tab.downloads()[0].text() == text
+  expect download_shop(tab) == text
 }
 
 test "a shop with a high counter outlasts a reload after something is added to it" {

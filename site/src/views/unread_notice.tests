@@ -3,7 +3,8 @@ import random
 import test_tabs { BrowserTab, TabStorageArea, css, open_tab, wait }
 import ../rules/example { example_shop }
 import ../rules/shop { Shop }
-import ./reading { totals }
+import ../testing/acting { replace_shop }
+import ../testing/reading { totals }
 
 with test_tabs
 
@@ -94,8 +95,8 @@ test "whatever happens, both tabs offer just the damaged saves that weren't disc
       }
       2 => tab.reload()
       3 => for target in ["Carts", "Add cart"] { tab.click(target) }
-      4 => for target in ["Shop", "Start an empty shop", "Replace"] { tab.click(target) }
-      5 => for target in ["Shop", "Go back to the example", "Replace"] { tab.click(target) }
+      4 => replace_shop(tab, "Start an empty shop")
+      5 => replace_shop(tab, "Go back to the example")
       6 => if not tab.is_disabled("Undo") { tab.click("Undo") }
       else => {
         if kept.is_empty() { continue }
