@@ -63,3 +63,16 @@ test "text that isn't a number is a change too" {
   tab.click("Keep editing")
   expect tab.value("Your cost ($)") == "3.5O"
 }
+
+test "the browser asks before it leaves a form that has changes, and only then" {
+  opener = each("Add offer", "Edit Big basket", "Add product", "Edit Jam")
+  tab = open_tab("/")
+  for target in ["Products", opener] { tab.click(target) }
+  tab.reload()
+  expect tab.browser_messages().is_empty()
+
+  for target in ["Products", opener] { tab.click(target) }
+  tab.type("Name", "Half done")
+  tab.reload()
+  expect tab.browser_messages() == ["Leave site?"]
+}

@@ -15,6 +15,11 @@ fn open_with(area: TabStorageArea, text: Str) -> BrowserTab {
   tab
 }
 
+test "a damaged save is reported" {
+  tab = open_with(each(TabStorageArea.unsent, :local), "[1, 2")
+  expect tab.has_text(css(".alert"), "couldn't be read") and totals(tab)[2] == "$47.50"
+}
+
 test "a damaged save outlasts an edit and a reload, until it's discarded" {
   tab = open_with(each(TabStorageArea.unsent, :local), "[1, 2")
   tab.click("Remove one Bowl")
