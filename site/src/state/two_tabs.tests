@@ -273,6 +273,53 @@ test "both tabs end up with the shop that's chosen" {
   }
 }
 
+fn coupon_name(tab: BrowserTab) -> Text { tab.texts(css(".offer h3"))[2] }
+
+test "a form that's saved while the tab asks is part of that tab's shop, and of no other" {
+  (first, second) = clashing_tabs()
+  first.click("Edit Welcome coupon")
+  first.type("Name", "Hello")
+  first.click("Save offer")
+  wait(1s)
+  expect coupon_name(first) == "Hello" and first.is_visible(keep_mine)
+  expect coupon_name(second) == "Welcome coupon" and has_rake(shop_in(second))
+
+  first.click(keep_mine)
+  wait(1s)
+  for tab in [first, second] {
+    kept = shop_in(tab)
+    expect coupon_name(tab) == "Hello" and not has_big_basket(kept) and not has_rake(kept)
+  }
+}
+
+test "keeping the other tab's shop takes its latest save, and leaves nothing to undo" {
+  (first, second) = clashing_tabs()
+  import_file(second, "products", "name,category,price,cost\nHoe,Garden,15,7")
+  first.click(keep_theirs)
+  wait(1s)
+  for tab in [first, second] {
+    kept = shop_in(tab)
+    expect kept.products[12..].map(it => it.name) == ["Rake", "Hoe"] and has_big_basket(kept)
+  }
+
+  expect first.is_disabled("Undo")
+}
+
+test "if the other tab's shop is damaged when it's chosen, this tab's is kept, with a notice" {
+  (first, second) = clashing_tabs()
+  first.store(:unsent, "shop", "[1, 2")
+  wait(1s)
+  first.click(keep_theirs)
+  wait(1s)
+  for tab in [first, second] {
+    kept = shop_in(tab)
+    expect not has_big_basket(kept) and not has_rake(kept)
+    expect tab.texts(css(".alert p")) == [
+      "A shop that was saved in this browser couldn't be read. Its text is kept until you discard it.",
+    ]
+  }
+}
+
 test "if the other tab's shop is gone by the time that it's chosen, this tab's is kept" {
   (first, _) = clashing_tabs()
   first.store(:unsent, "shop", none)

@@ -76,3 +76,16 @@ test "the browser asks before it leaves a form that has changes, and only then" 
   tab.reload()
   expect tab.browser_messages() == ["Leave site?"]
 }
+
+test "a form's advice goes as soon as something is typed" {
+  (opener, name, saver, advice) = each(
+    ("Edit Jam", "honey", "Save product", "Another product has that name."),
+    ("Edit Big basket", "", "Save offer", "Give the offer a name."),
+  )
+  tab = open_form(opener)
+  tab.type("Name", name)
+  tab.click(saver)
+  expect tab.is_visible(advice)
+  tab.type("Name", "Something new")
+  expect not tab.is_visible(advice) and tab.is_visible(saver)
+}

@@ -1,5 +1,5 @@
 import test_tabs { css, open_tab }
-import ../testing/acting { open_cart }
+import ../testing/acting { add_cart, import_file, open_cart, pick }
 import ../testing/reading { totals }
 
 with test_tabs
@@ -44,4 +44,22 @@ test "the example's tip does what it says" {
   expect tab.is_visible(css(".tip")) and tab.count(css(".flag")) == 1
   tab.drag(css(".offer h3", text: "Half-price treat"), css(".offer h3", text: "Three for two"))
   expect not tab.is_visible(css(".tip")) and tab.count(css(".flag")) == 0
+}
+
+test "an exception whose category is renamed excludes nothing, and its card doesn't warn" {
+  tab = open_tab("/")
+  tab.click("Edit Welcome coupon")
+  pick(tab, "Except", "All of Kitchen")
+  tab.click("Save offer")
+  add_cart(tab, ["Skillet"])
+  tab.click("WELCOME15")
+  expect totals(tab)[2] == "$32.00"
+
+  moved = "Skillet,Kitchenware,32,21\nBowl,Kitchenware,12,5.50\nScoop,Kitchenware,6,2"
+  import_file(tab, "products", "name,category,price,cost\n" + moved)
+  tab.click("Carts")
+  expect totals(tab)[2] == "$27.20"
+  expect tab.texts(css(".offer .reward"))[2] == "15% off the whole shop, except Kitchen"
+  expect tab.texts(css(".offer .warning")) == ["It covers none of your products."]
+  expect tab.texts(css(".offer:has(.warning) h3")) == ["Kitchen club"]
 }

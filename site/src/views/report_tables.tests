@@ -82,3 +82,25 @@ test "5,000 orders of 212 products are counted, and the last can be opened" {
   tab.type("Search products", "kona")
   expect tab.texts(css(".tile strong")) == ["Kona roast"] and totals(tab)[2] == "$38.00"
 }
+
+test "ids that differ only in capitals are one order, and a column named coupon code is ignored" {
+  tab = open_tab("/")
+  import_file(
+    tab,
+    "orders",
+    "order,product,quantity,coupon code\naB3x,Skillet,1,WELCOME15\nAb3X,Skillet,1,WELCOME15",
+  )
+  expect figure(tab, "Subtotal") == "$64.00" and figure(tab, "Takings") == "$54.00"
+  expect figure(tab, "Profit") == "$12.00" and rows(tab, :sales) == ["aB3x | $54.00 | $12.00"]
+  tab.click("Open aB3x")
+  expect tab.texts(css(".shopper [aria-pressed=true]")).is_empty()
+}
+
+test "a cell with two codes is one coupon that no offer asks for" {
+  tab = open_tab("/")
+  import_file(tab, "orders", "order,product,quantity,coupon\nA,Skillet,1,\"welcome15, spring\"")
+  expect figure(tab, "Takings") == "$32.00"
+  tab.click("Open A")
+  expect tab.texts(css(".shopper [aria-pressed=true]")) == ["WELCOME15, SPRING (no offer)"]
+  expect totals(tab)[2] == "$32.00"
+}

@@ -94,6 +94,10 @@ fn stressed_with(codes: [Str], percent: Percent) -> BrowserTab {
     })
   }
 
+  stressed_shop(shop)
+}
+
+fn stressed_shop(shop: Shop) -> BrowserTab {
   tab = open_tab("/")
   tab.store(:unsent, "shop", json.encode(shop))
   tab.click(role(:tab, "Stress test"))
@@ -128,4 +132,30 @@ test "the small print says which sets of coupons were tried" {
   expect tab.texts(css(".scope")) == [
     "It tried {carts} carts: yours, and then up to 24 of one product with {sets}, and up to 4 each of two products with no coupon, each coupon and all of them. It shopped as a member too, if that matters. Another set of coupons, or a larger or more mixed cart, could go lower.",
   ]
+}
+
+// The Skillet alone makes 24 carts for each of 64 sets, and then for each of 1 + 7 + 21 + 1.
+test "the code of an offer that's switched off counts among the six" {
+  (offers, carts, sets) = each(
+    (6, "1,536", "every set of coupons"),
+    (7, "720", "no coupon, each coupon, every pair and all of them"),
+  )
+  var shop = Shop { ..Shop.empty(), products: [example_shop().products[9]] }
+  for at in 0..offers {
+    id = OfferId(shop.new_id())
+    shop.offers.push(Offer {
+      id,
+      name: "Offer {at}",
+      reward: :percent_off(15),
+      conditions: [:coupon("C{at}")],
+      is_on: at < 6,
+    })
+  }
+
+  tab = stressed_shop(shop)
+  expect tab.has_text(
+    css(".scope"),
+    "It tried {carts} carts: yours, and then up to 24 of one product with {sets}, and up to 4",
+  )
+  expect tab.texts(css("tbody td"))[..2] == ["🍳 Skillet", "$27.20"]
 }
