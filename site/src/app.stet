@@ -6,7 +6,7 @@ import widgets/toasts
 import widgets/tooltips
 import ./state/document
 import ./state/navigation { Screen }
-import ./state/unread
+import ./state/saves
 import ./views/clash_notice { ClashNotice }
 import ./views/importing { RefusalDialog }
 import ./views/leave_guard { LeaveGuard }
@@ -21,8 +21,8 @@ import ./views/toolbar { Toolbar }
 import ./views/unread_notice { UnreadNotices }
 
 // A saved shop that couldn't be read is only discarded once the owner has agreed.
-claim before unread.discard(_) { dialog.confirm returned true }
-claim before document.erase_unreadable(_) { dialog.confirm returned true }
+claim before document.discard_unreadable(_) { dialog.confirm returned true }
+claim before saves.erase_unreadable(_) { dialog.confirm returned true }
 
 type Shortcut = undo | redo
 
