@@ -11,10 +11,10 @@ import ./views/clash_notice { ClashNotice }
 import ./views/importing { RefusalDialog }
 import ./views/leave_guard { LeaveGuard }
 import ./views/offer_list { OfferList }
-import ./views/order_list { OrderList }
 import ./views/pairing_grid { PairingGrid }
 import ./views/past_orders { PastOrders }
 import ./views/product_table { ProductTable }
+import ./views/sequence_list { SequenceList }
 import ./views/stress_test { StressTest }
 import ./views/test_bench { TestBench }
 import ./views/toolbar { Toolbar }
@@ -64,7 +64,7 @@ view Page() {
         <tabs.Panel id="screens">
           match navigation.screen {
             :carts => <TestBench/>
-            :combinations => <div class="stack"><PairingGrid/><OrderList/></div>
+            :combinations => <div class="stack"><PairingGrid/><SequenceList/></div>
             :stress_test => <StressTest/>
             :past_orders => <PastOrders/>
             :products => <ProductTable/>

@@ -1,4 +1,4 @@
-// Runs a cart past the offers in the owner's order, and notes what became of each one.
+// Runs a cart past the offers, one after another, and notes what became of each one.
 import ./cart { Cart }
 import ./catalog { Product }
 import ./conditions { Shortfall, shortfall }

@@ -227,21 +227,21 @@ pub fn Ledger.take_off(edit self, offer: OfferId, positions: [Size], wanted: Int
   }
 
   // The items are in the receipt's order, which settles a tie for a spare cent.
-  in_order = positions.sorted()
-  stakes = in_order.map(at => Stake { product: @items[at].product.id, weight: @items[at].paid })
+  sorted = positions.sorted()
+  stakes = sorted.map(at => Stake { product: @items[at].product.id, weight: @items[at].paid })
   cents = min(wanted, stakes.sum(it => it.weight))
   if cents <= 0 { return }
 
-  prove @permits(offer, in_order, false)
+  prove @permits(offer, sorted, false)
   prove stakes.sum(it => it.weight) == price
   shares = spread(cents, stakes)
-  record_shares(edit @items, offer, in_order, shares)
-  prove every at in in_order {
+  record_shares(edit @items, offer, sorted, shares)
+  prove every at in sorted {
     (((old @items)[at].paid - @items[at].paid) * price - cents * (old @items)[at].paid).abs()
       < price
   }
 
-  prove every turn, at in in_order { all_stack(@items[at].savings, @pairings) } by {
+  prove every turn, at in sorted { all_stack(@items[at].savings, @pairings) } by {
     one_more_stacks(@items[at], (old @items)[at], Saving { offer, cents: shares[turn] }, @pairings)
   }
 

@@ -9,7 +9,7 @@ import ./pairings { Pairing, Pairings }
 import ./past_order { PastOrders }
 import ./tally { tally }
 
-// The offers are in the order that they're applied. Products, offers and carts all take their ids
+// The offers are applied from the first to the last. Products, offers and carts all take their ids
 // from `next_id`. The past orders are frozen so that each step of Undo doesn't hold a copy of them.
 pub data Shop {
   products: List<Product>,
@@ -147,7 +147,7 @@ pub fn Shop.add_cart(edit self, cart: Cart) {
   @carts.push(Cart { ..cart, id, name })
 }
 
-// Replaces the offer that has this id, or else adds it at the end of the order.
+// Replaces the offer that has this id, or else adds it after the others.
 pub fn Shop.put_offer(edit self, offer: Offer) {
   if @offers.find_where(it => it.id == offer.id) is some(at) {
     @offers[at] = offer
@@ -193,8 +193,8 @@ pub fn Shop.remove_product(edit self, id: ProductId) {
   for edit cart in @carts { cart.set_quantity(id, 0) }
 }
 
-pub fn Shop.reorder_offers(edit self, order: [OfferId]) {
+pub fn Shop.reorder_offers(edit self, sequence: [OfferId]) {
   claim is_permutation(@offers, old @offers)
 
-  @offers.sort_by(offer => order.find(offer.id) else order.size)
+  @offers.sort_by(offer => sequence.find(offer.id) else sequence.size)
 }

@@ -48,16 +48,16 @@ proof fn enough_have_fractions(fractions: [Int], whole: Int) {
   }
 }
 
-proof fn first_have_fractions(order: [Int], fractions: [Int], first: Int) {
-  require order.size == fractions.size and is_permutation(order, range_list(0, fractions.size))
-  require every i in 0..order.size {
-    every j in 0..i { fractions[order[j]] >= fractions[order[i]] }
+proof fn first_have_fractions(ranking: [Int], fractions: [Int], first: Int) {
+  require ranking.size == fractions.size and is_permutation(ranking, range_list(0, fractions.size))
+  require every i in 0..ranking.size {
+    every j in 0..i { fractions[ranking[j]] >= fractions[ranking[i]] }
   }
 
   require 0 < first <= fractions.count(it => it > 0)
-  claim every turn in 0..first { fractions[order[turn]] > 0 }
+  claim every turn in 0..first { fractions[ranking[turn]] > 0 }
 
-  spec sorted = order.map(at => fractions[at])
+  spec sorted = ranking.map(at => fractions[at])
   prove sorted.count(it => it > 0) == fractions.count(it => it > 0)
   prove sorted[first - 1..].count(it => it > 0) > 0
 }

@@ -1,13 +1,13 @@
 import widgets/tabs
 import ../rules/cart { Cart }
 import ../rules/money { dollars }
-import ../rules/orders { Comparison, Ending }
+import ../rules/sequences { Comparison, Ending }
 import ../state/bench
 import ../state/document
 import ./cart_tabs { CartTabs }
 import ./offer_badge { OfferBadges }
 
-pub view OrderList() {
+pub view SequenceList() {
   <section class="panel" aria-label="Does the order matter?">
     <header class="heading">
       <hgroup>
@@ -67,7 +67,7 @@ view EndingRow(ending: Ending, highest: Int) {
     <button
       class="small"
       disabled={ending.is_current}
-      on.click={document.change(shop => shop.reorder_offers(ending.order))}
+      on.click={document.change(shop => shop.reorder_offers(ending.sequence))}
     >
       if ending.is_current { "Your order" } else { "Use this order" }
     </button>

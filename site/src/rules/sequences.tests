@@ -2,8 +2,10 @@ import random
 import ./fixtures { all_paired, cart_of, offer_of, products }
 import ./sales { draw_shop }
 
-expect all_orders([1, 2, 3]) == [[1, 2, 3], [1, 3, 2], [2, 1, 3], [2, 3, 1], [3, 1, 2], [3, 2, 1]]
-expect nearby_orders([1, 2, 3]) == [[1, 2, 3], [2, 1, 3], [2, 3, 1], [1, 3, 2], [3, 1, 2]]
+expect all_sequences([1, 2, 3])
+  == [[1, 2, 3], [1, 3, 2], [2, 1, 3], [2, 3, 1], [3, 1, 2], [3, 2, 1]]
+
+expect nearby_sequences([1, 2, 3]) == [[1, 2, 3], [2, 1, 3], [2, 3, 1], [1, 3, 2], [3, 1, 2]]
 
 fn compare(shop: Shop, cart: Cart) -> Comparison {
   var comparison = Comparison.begin(shop, cart)
@@ -21,7 +23,7 @@ test "a percentage takes more if it comes first, and an idle offer stays where i
   found = compare(shop, cart_of(mugs: 1))
   expect found.is_complete and found.tried == 2
   expect found.endings.map(it => (it.to_pay, it.is_current)) == [(1350, false), (1300, true)]
-  expect found.endings[0].order.map(id => Int(id)) == [3, 2, 1]
+  expect found.endings[0].sequence.map(id => Int(id)) == [3, 2, 1]
 }
 
 test "with many offers, only single moves are tried" {
@@ -35,16 +37,19 @@ test "with many offers, only single moves are tried" {
 
 expect compare(shop_with([offer_of(1, :percent_off(10))]), cart_of()).tried == 1
 
-// Puts each offer into every gap. It leaves no offer out, and shares no code with `all_orders`.
-fn every_order(offers: [Offer]) -> List<List<Offer>> {
-  var orders: List<List<Offer>> = [[]]
+// Puts each offer into every gap. It leaves no offer out, and shares no code with `all_sequences`.
+fn every_sequence(offers: [Offer]) -> List<List<Offer>> {
+  var sequences: List<List<Offer>> = [[]]
   for offer in offers {
-    orders = orders.flat_map(
-      order => List.filled_by(order.size + 1, gap => order[..gap] + [offer] + order[gap..])
+    sequences = sequences.flat_map(
+      sequence => List.filled_by(
+        sequence.size + 1,
+        gap => sequence[..gap] + [offer] + sequence[gap..],
+      )
     )
   }
 
-  orders
+  sequences
 }
 
 fn figures(shop: Shop, offers: [Offer]) -> (Int, Int) {
@@ -52,11 +57,11 @@ fn figures(shop: Shop, offers: [Offer]) -> (Int, Int) {
   (items.sum(item => item.paid), items.count(item => item.paid < item.product.cost.units))
 }
 
-test "the comparison finds what trying every order of every offer finds" (seed: u64) {
+test "the comparison finds what trying every sequence of every offer finds" (seed: u64) {
   var rng = random.new(seed)
   shop = draw_shop(edit rng, most_offers: 5)
   found = compare(shop, shop.carts[0])
-  possible = Set.of(every_order(shop.offers).map(offers => figures(shop, offers)))
+  possible = Set.of(every_sequence(shop.offers).map(offers => figures(shop, offers)))
 
   listed = found.endings.map(it => (it.to_pay, it.below_cost))
   expect found.is_complete and Set.of(listed) == possible and listed.size == possible.size
@@ -65,19 +70,19 @@ test "the comparison finds what trying every order of every offer finds" (seed: 
     == [figures(shop, shop.offers)]
 }
 
-test "using an ending's order leads to that ending" (seed: u64) {
+test "using an ending's sequence leads to that ending" (seed: u64) {
   var rng = random.new(seed)
   shop = draw_shop(edit rng, most_offers: 5)
   for ending in compare(shop, shop.carts[0]).endings {
     var reordered = copy shop
-    reordered.reorder_offers(ending.order)
+    reordered.reorder_offers(ending.sequence)
     steps = reordered.check_out(shop.carts[0]).steps
     expect figures(shop, reordered.offers) == (ending.to_pay, ending.below_cost)
     expect steps.filter(step => step.saved > 0).map(step => step.offer.id) == ending.applied
   }
 }
 
-test "a comparison that takes several advances misses no order" {
+test "a comparison that takes several advances misses no sequence" {
   offers = [
     offer_of(1, :amount_off(100.00)), offer_of(2, :amount_off(10.00)),
     offer_of(3, :percent_off(50)),
@@ -91,7 +96,7 @@ test "a comparison that takes several advances misses no order" {
   expect compare(shop, cart).endings.map(it => it.to_pay) == [167_750, 167_250, 162_750, 162_250]
 }
 
-test "two orders with the same total are both listed, if only one sells below cost" {
+test "two sequences with the same total are both listed, if only one sells below cost" {
   off_tea = Offer { ..offer_of(1, :amount_off(5.00)), targets: [:category("Drinks")] }
   off_mug = Offer { ..offer_of(2, :amount_off(5.00)), targets: [:category("Ware")] }
   shop = Shop { ..shop_with([off_mug, off_tea]), pairings: all_paired(:exclusive) }
