@@ -95,7 +95,7 @@ For the rest of the page:
 
 ## What's only tested
 
-The generated shops in rules/sales.tests have every reward and condition, offers that are off, tied
+The generated shops in rules/drawn_shops.tests have every reward and condition, offers that are off, tied
 prices, prices of a few cents and free products.
 
 - Which items go together in a bundle, which of two equally good sets an add-on takes, and how much

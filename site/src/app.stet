@@ -12,7 +12,7 @@ import ./views/importing { RefusalDialog }
 import ./views/leave_guard { LeaveGuard }
 import ./views/offer_list { OfferList }
 import ./views/pairing_grid { PairingGrid }
-import ./views/past_orders { PastOrders }
+import ./views/past_orders { PastOrdersScreen }
 import ./views/product_table { ProductTable }
 import ./views/sequence_list { SequenceList }
 import ./views/stress_test { StressTest }
@@ -66,7 +66,7 @@ view Page() {
             :carts => <TestBench/>
             :combinations => <div class="stack"><PairingGrid/><SequenceList/></div>
             :stress_test => <StressTest/>
-            :past_orders => <PastOrders/>
+            :past_orders => <PastOrdersScreen/>
             :products => <ProductTable/>
           }
         </tabs.Panel>

@@ -1,12 +1,12 @@
 // Judges an add-on by trying every set of bundles that a small cart could make.
 import random { Rng }
 import ./catalog { Product, Target }
+import ./drawn_shops { pick }
 import ./fixtures { all_paired, offer_of, product }
 import ./ledger { Item, Ledger }
 import ./money { Dollars, Percent }
 import ./offer { Count, Offer }
 import ./rewards
-import ./sales { pick }
 
 // A product's category says which sides it fits.
 const categories: List<Text> = ["Buy", "Extra", "Extra", "Both", "Both", "Both", "Neither"]

@@ -80,12 +80,12 @@ pub proof fn no_offer_takes_more_than_its_limit(
 ) {
   require turn < offers.size and offers.all_distinct(offer => offer.id)
   claim if offers[turn].limit is some(limit)
-      and check_out(cart, products, offers, allowed) returns sale {
-    sale.ledger.items.sum(item => saved_by(offers[turn].id, item.savings)) <= limit.units
+      and check_out(cart, products, offers, allowed) returns checkout {
+    checkout.ledger.items.sum(item => saved_by(offers[turn].id, item.savings)) <= limit.units
   }
 
-  if check_out(cart, products, offers, allowed) returns sale {
-    takes_only_in_its_turn(sale, cart, turn, offers.size)
+  if check_out(cart, products, offers, allowed) returns checkout {
+    takes_only_in_its_turn(checkout, cart, turn, offers.size)
   }
 }
 

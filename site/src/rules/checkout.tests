@@ -1,8 +1,8 @@
 import random
+import ./drawn_shops { draw_shop }
 import ./fixtures { all_paired, cart_of, mug, offer_of, product, products, tea }
 import ./offer { Condition }
 import ./pairings { Pairing }
-import ./sales { draw_shop }
 import ./shop { Shop }
 
 const three_for_two = Offer { ..offer_of(1, :multibuy(2, 1)), targets: [:category("Drinks")] }
@@ -17,11 +17,11 @@ fn run(cart: Cart, offers: [Offer], pairing: Pairing = :stack) -> Checkout {
   check_out(cart, products, offers, all_paired(pairing))
 }
 
-fn outcomes(sale: Checkout) -> List<Outcome> { sale.steps.map(step => step.outcome) }
+fn outcomes(checkout: Checkout) -> List<Outcome> { checkout.steps.map(step => step.outcome) }
 
 test "each offer works on what the one before it left" {
-  sale = run(cart_of(teas: 3, mugs: 1), [three_for_two, tenth_off, five_off_thirty])
-  expect sale.steps.map(step => (step.saved, step.to_pay))
+  checkout = run(cart_of(teas: 3, mugs: 1), [three_for_two, tenth_off, five_off_thirty])
+  expect checkout.steps.map(step => (step.saved, step.to_pay))
     == [(1000, 4000), (400, 3600), (500, 3100)]
 }
 
@@ -33,8 +33,8 @@ test "an earlier offer can take a cart back under a threshold" {
 }
 
 test "a threshold at shelf prices ignores earlier offers" {
-  sale = run(cart_of(teas: 3), [tenth_off, five_off_if(:spend(30.00, :at_shelf_prices))])
-  expect sale.ledger.to_pay() == 2200
+  checkout = run(cart_of(teas: 3), [tenth_off, five_off_if(:spend(30.00, :at_shelf_prices))])
+  expect checkout.ledger.to_pay() == 2200
 }
 
 test "every condition has to be met" {
@@ -59,11 +59,11 @@ test "only an offer that has applied shuts another out" {
 }
 
 test "separate offers share a cart but not an item" {
-  sale = run(cart_of(teas: 4), [three_for_two, tenth_off], pairing: :separate)
-  expect sale.ledger.items.map(item => item.paid) == [666, 667, 667, 900]
-  expect sale.steps[0].skipped == [Skipped { position: 3, obstacle: none }]
-  expect sale.steps[1].skipped.map(it => it.position) == [0, 1, 2]
-  expect sale.steps[1].skipped.all(it => it.obstacle == :discounted_by(three_for_two.id))
+  checkout = run(cart_of(teas: 4), [three_for_two, tenth_off], pairing: :separate)
+  expect checkout.ledger.items.map(item => item.paid) == [666, 667, 667, 900]
+  expect checkout.steps[0].skipped == [Skipped { position: 3, obstacle: none }]
+  expect checkout.steps[1].skipped.map(it => it.position) == [0, 1, 2]
+  expect checkout.steps[1].skipped.all(it => it.obstacle == :discounted_by(three_for_two.id))
 }
 
 test "an offer says why it did nothing" {
@@ -78,13 +78,13 @@ test "an offer says why it did nothing" {
   expect outcomes(run(cart_of(mugs: 2), [free_mug])) == [:applied]
 }
 
-fn paid(sale: Checkout) -> List<Int> { sale.ledger.items.map(item => item.paid) }
+fn paid(checkout: Checkout) -> List<Int> { checkout.ledger.items.map(item => item.paid) }
 
 test "a limit shrinks each item's saving in proportion to that saving, and not to its price" {
   seven_off_each = Offer { ..offer_of(4, :amount_off_each(7.00)), limit: 9.50 }
-  sale = run(cart_of(teas: 1, cocoas: 1, mugs: 1), [seven_off_each])
-  expect paid(sale) == [650, 250, 1650]
-  expect (sale.steps[0].saved, sale.steps[0].held_back_from) == (950, some(1900))
+  checkout = run(cart_of(teas: 1, cocoas: 1, mugs: 1), [seven_off_each])
+  expect paid(checkout) == [650, 250, 1650]
+  expect (checkout.steps[0].saved, checkout.steps[0].held_back_from) == (950, some(1900))
 }
 
 test "a limit holds an offer back only from the cent above it" {
@@ -99,18 +99,18 @@ test "a limit holds an offer back only from the cent above it" {
 
 test "a bundle that a limit leaves with no saving still uses its items up" {
   pairs = offer_of(4, :bundle_price(2, 1.00))
-  sale = run(cart_of(teas: 7), [Offer { ..three_for_two, limit: 0.01 }, pairs])
-  expect sale.ledger.bundles.map(it => (copy it.members, it.cents))
+  checkout = run(cart_of(teas: 7), [Offer { ..three_for_two, limit: 0.01 }, pairs])
+  expect checkout.ledger.bundles.map(it => (copy it.members, it.cents))
     == [([0, 1, 2], 1), ([3, 4, 5], 0)]
-  expect outcomes(sale) == [:applied, :too_few_items]
+  expect outcomes(checkout) == [:applied, :too_few_items]
 }
 
 test "a limit leaves the earlier offers' savings alone, and the later ones work on what it leaves" {
   all_free = Offer { ..offer_of(4, :percent_off(100)), limit: 5.00 }
-  sale = run(cart_of(teas: 3, mugs: 1), [three_for_two, all_free, five_off_thirty])
-  expect sale.steps.map(step => (step.saved, step.to_pay))
+  checkout = run(cart_of(teas: 3, mugs: 1), [three_for_two, all_free, five_off_thirty])
+  expect checkout.steps.map(step => (step.saved, step.to_pay))
     == [(1000, 4000), (500, 3500), (500, 3000)]
-  expect sale.ledger.bundles.map(bundle => bundle.cents) == [1000]
+  expect checkout.ledger.bundles.map(bundle => bundle.cents) == [1000]
 }
 
 test "the largest limit is exact on a huge cart of the dearest goods" {
@@ -118,9 +118,9 @@ test "the largest limit is exact on a huge cart of the dearest goods" {
   var cart = cart_of()
   for gem in dearest { cart.set_quantity(gem.id, 99) }
   all_free = Offer { ..offer_of(4, :percent_off(100)), limit: 99_999.99 }
-  sale = check_out(cart, dearest, [all_free], Pairings())
-  expect sale.ledger.to_pay() == 4949 * 9_999_999
-  expect sale.ledger.items.all(item => item.savings[0].cents is 2020 | 2021)
+  checkout = check_out(cart, dearest, [all_free], Pairings())
+  expect checkout.ledger.to_pay() == 4949 * 9_999_999
+  expect checkout.ledger.items.all(item => item.savings[0].cents is 2020 | 2021)
 }
 
 test "an offer uses the same items and bundles as it would without its limit" (seed: u64) {

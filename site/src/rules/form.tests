@@ -1,8 +1,8 @@
 // The pricing compares categories and codes exactly, so the forms have to keep to one spelling.
 import random
+import ./drawn_shops { draw_shop }
 import ./offer_draft { OfferDraft }
 import ./product_draft { ProductDraft }
-import ./sales { draw_shop }
 import ./shop { Shop }
 
 fn totals(shop: Shop) -> List<Int> { shop.check_out(shop.carts[0]).steps.map(step => step.to_pay) }

@@ -1,13 +1,13 @@
 // Compares the checkout with a slow, plain till that shares none of its pricing, on generated
-// sales.
+// shops.
 import random
 import ./cart { Cart }
 import ./catalog { Product, Target }
+import ./drawn_shops { draw_shop }
 import ./ledger { Bundle, Item, Saving }
 import ./offer { Condition, Offer }
 import ./pairings { Pairings }
 import ./receipt { Receipt }
-import ./sales { draw_shop }
 import ./shop { Shop }
 
 data Till { cart: Cart, allowed: Pairings, items: List<Item> = [], bundles: List<Bundle> = [] }
@@ -199,11 +199,11 @@ test "the checkout agrees with a plain till" (seed: u64) {
   var rng = random.new(seed)
   for _ in 0..30 {
     shop = draw_shop(edit rng)
-    sale = shop.check_out(shop.carts[0])
-    printed = Receipt.of(sale.ledger).lines.flat_map(line => line.savings)
+    checkout = shop.check_out(shop.carts[0])
+    printed = Receipt.of(checkout.ledger).lines.flat_map(line => line.savings)
     var till = Till(shop, shop.carts[0])
     for turn, offer in shop.offers {
-      (step, before) = (sale.steps[turn], till.to_pay())
+      (step, before) = (checkout.steps[turn], till.to_pay())
       till.run(offer)
       expect step.held_back_from == till.hold_back(offer)
       expect step.to_pay == till.to_pay()
@@ -212,7 +212,7 @@ test "the checkout agrees with a plain till" (seed: u64) {
       expect printed.filter(it => it.offer == offer.id).sum(it => it.cents) == step.saved
     }
 
-    expect sale.ledger.items == till.items
-    expect sale.ledger.bundles == till.bundles
+    expect checkout.ledger.items == till.items
+    expect checkout.ledger.bundles == till.bundles
   }
 }

@@ -1,6 +1,6 @@
 import random
+import ./drawn_shops { pick }
 import ./example { example_shop }
-import ./sales { pick }
 import ./sheet { mistakes_in }
 
 pub const four_orders = """

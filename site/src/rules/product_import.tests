@@ -1,8 +1,8 @@
 import random
+import ./drawn_shops { draw_shop, pick }
 import ./example { example_shop }
 import ./form { is_same_name }
 import ./product_draft { ProductDraft }
-import ./sales { draw_shop, pick }
 import ./sheet { mistakes_in }
 
 const header = "name,category,price,cost\n"

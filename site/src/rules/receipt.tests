@@ -1,7 +1,7 @@
 import random
+import ./drawn_shops { draw_shop }
 import ./fixtures { all_paired, cocoa, mug, tea }
 import ./offer { OfferId }
-import ./sales { draw_shop }
 
 const first = OfferId(7)
 const second = OfferId(2)

@@ -9,7 +9,7 @@ import ./shop { Shop }
 import ./tally { Tally }
 
 // An order that's counted, with the figures from its receipt. `position` is its place in the file.
-pub data Sale {
+pub data CountedOrder {
   position: Size,
   cart: Cart,
   subtotal: Int,
@@ -19,29 +19,30 @@ pub data Sale {
   has_item_below_cost: Bool,
 }
 
-pub fn Sale.profit(self) -> Int { @takings - @cost }
+pub fn CountedOrder.profit(self) -> Int { @takings - @cost }
 
 pub data LeftOut { position: Size, name: Text, snags: Snags }
 
 // What one offer did. `change_if_off` is how takings would change with it alone switched off.
 pub data Effect { offer: OfferId, orders: Int = 0, gave_away: Int = 0, change_if_off: Int = 0 }
 
-// The sales run from the least profit to the most. The effects are in the offers' order.
-pub data Report { sales: List<Sale>, left_out: List<LeftOut>, effects: List<Effect> }
+// The counted orders run from the least profit to the most. There's an effect for each offer,
+// in turn.
+pub data Report { counted: List<CountedOrder>, left_out: List<LeftOut>, effects: List<Effect> }
 
 pub fn Report.of(shop: Shop) -> Report {
   // Each order is either counted once, whole, or left out because it can't be.
   spec orders = shop.past_orders.all
   spec matched = shop.past_orders.matches(shop.products)
   claim every at: Int {
-    result.sales.count(it => it.position == at) + result.left_out.count(it => it.position == at)
+    result.counted.count(it => it.position == at) + result.left_out.count(it => it.position == at)
       == Int(0 <= at < orders.size)
   }
 
-  claim every sale in result.sales {
-    sale.position < orders.size
-      and can_be_counted(orders[sale.position], matched)
-      and is_whole(sale.cart, orders[sale.position], matched)
+  claim every order in result.counted {
+    order.position < orders.size
+      and can_be_counted(orders[order.position], matched)
+      and is_whole(order.cart, orders[order.position], matched)
   }
 
   claim every left in result.left_out {
@@ -51,16 +52,18 @@ pub fn Report.of(shop: Shop) -> Report {
   }
 
   // Each has its own receipt's figures, and what the offers gave away adds up to the discount.
-  claim every sale in result.sales { has_own_receipt(sale, shop) }
-  claim every sale in result.sales { 0 <= sale.takings == sale.subtotal - sale.discount }
-  claim result.effects.sum(it => it.gave_away) == result.sales.sum(it => it.discount)
+  claim every order in result.counted { has_own_receipt(order, shop) }
+  claim every order in result.counted { 0 <= order.takings == order.subtotal - order.discount }
+  claim result.effects.sum(it => it.gave_away) == result.counted.sum(it => it.discount)
   claim result.effects.size == shop.offers.size
   claim every turn, effect in result.effects { fits(effect, shop.offers[turn]) }
 
-  claim every at in 1..result.sales.size { comes_before(result.sales[at - 1], result.sales[at]) }
+  claim every at in 1..result.counted.size {
+    comes_before(result.counted[at - 1], result.counted[at])
+  }
 
   (matches, codes) = (shop.past_orders.matches(shop.products), shop.coupons())
-  var sales = List<Sale>(), left_out = List<LeftOut>()
+  var counted = List<CountedOrder>(), left_out = List<LeftOut>()
   var effects = shop.offers.map(offer => Effect { offer: offer.id })
   for position, order in shop.past_orders.all {
     cart = order.to_cart(matches, codes) catch snags {
@@ -68,19 +71,19 @@ pub fn Report.of(shop: Shop) -> Report {
       continue
     }
 
-    sales.push(ring_up(position, cart, shop, edit effects))
+    counted.push(ring_up(position, cart, shop, edit effects))
   }
 
-  sales.sort_by(sale => (sale.profit(), sale.position))
-  Report { sales, left_out, effects }
+  counted.sort_by(order => (order.profit(), order.position))
+  Report { counted, left_out, effects }
 }
 
-pub spec fn has_own_receipt(sale: Sale, shop: Shop) -> Bool {
+pub spec fn has_own_receipt(order: CountedOrder, shop: Shop) -> Bool {
   opaque
-  receipt = Receipt.of(shop.check_out(sale.cart).ledger)
-  (sale.subtotal, sale.discount, sale.takings, sale.cost)
+  receipt = Receipt.of(shop.check_out(order.cart).ledger)
+  (order.subtotal, order.discount, order.takings, order.cost)
       == (receipt.subtotal, receipt.discount, receipt.to_pay, receipt.cost)
-    and sale.has_item_below_cost == (receipt.lines.sum(line => line.below_cost) > 0)
+    and order.has_item_below_cost == (receipt.lines.sum(line => line.below_cost) > 0)
 }
 
 // An offer that's off has zeros.
@@ -88,12 +91,12 @@ pub spec fn fits(effect: Effect, offer: Offer) -> Bool {
   effect.offer == offer.id and (offer.is_on or effect == Effect { offer: offer.id })
 }
 
-pub spec fn comes_before(first: Sale, second: Sale) -> Bool {
+pub spec fn comes_before(first: CountedOrder, second: CountedOrder) -> Bool {
   gain = (second.takings - second.cost) - (first.takings - first.cost)
   gain > 0 or (gain == 0 and first.position <= second.position)
 }
 
-fn ring_up(position: Size, cart: Cart, shop: Shop, edit effects: List<Effect>) -> Sale {
+fn ring_up(position: Size, cart: Cart, shop: Shop, edit effects: List<Effect>) -> CountedOrder {
   proved require effects.size == shop.offers.size
   proved require every turn, effect in effects { fits(effect, shop.offers[turn]) }
   claim effects.size == shop.offers.size
@@ -113,7 +116,7 @@ fn ring_up(position: Size, cart: Cart, shop: Shop, edit effects: List<Effect>) -
     effects[turn].change_if_off += takings_without(turn, cart, shop) - receipt.to_pay
   }
 
-  Sale {
+  CountedOrder {
     position,
     cart,
     subtotal: receipt.subtotal,
@@ -143,24 +146,24 @@ pub data Totals {
 }
 
 pub fn Report.totals(self) -> Totals {
-  claim result.subtotal == @sales.sum(it => it.subtotal)
-    and result.discount == @sales.sum(it => it.discount)
-    and result.takings == @sales.sum(it => it.takings)
-    and result.cost == @sales.sum(it => it.cost)
+  claim result.subtotal == @counted.sum(it => it.subtotal)
+    and result.discount == @counted.sum(it => it.discount)
+    and result.takings == @counted.sum(it => it.takings)
+    and result.cost == @counted.sum(it => it.cost)
   claim result.profit == result.takings - result.cost
   claim result.profit_with_no_offers == result.subtotal - result.cost
-  claim result.below_cost == @sales.count(it => it.has_item_below_cost)
-  claim result.losing == @sales.count(it => it.takings < it.cost)
+  claim result.below_cost == @counted.count(it => it.has_item_below_cost)
+  claim result.losing == @counted.count(it => it.takings < it.cost)
 
   Totals {
-    subtotal: @sales.sum(sale => sale.subtotal),
-    discount: @sales.sum(sale => sale.discount),
-    takings: @sales.sum(sale => sale.takings),
-    cost: @sales.sum(sale => sale.cost),
-    profit: @sales.sum(sale => sale.profit()),
-    profit_with_no_offers: @sales.sum(sale => sale.subtotal - sale.cost),
-    below_cost: @sales.count(sale => sale.has_item_below_cost),
-    losing: @sales.count(sale => sale.profit() < 0),
+    subtotal: @counted.sum(order => order.subtotal),
+    discount: @counted.sum(order => order.discount),
+    takings: @counted.sum(order => order.takings),
+    cost: @counted.sum(order => order.cost),
+    profit: @counted.sum(order => order.profit()),
+    profit_with_no_offers: @counted.sum(order => order.subtotal - order.cost),
+    below_cost: @counted.count(order => order.has_item_below_cost),
+    losing: @counted.count(order => order.profit() < 0),
   }
 }
 

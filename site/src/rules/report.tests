@@ -1,10 +1,10 @@
 import random
 import ./cart { CartId, Quantity }
+import ./drawn_shops { draw_shop }
 import ./example { example_shop }
 import ./form { is_same_name }
 import ./order_import { four_orders, import_orders }
 import ./past_order { PastOrder }
-import ./sales { draw_shop }
 
 fn report_on(text: Str) -> Report {
   var shop = example_shop()
@@ -25,7 +25,7 @@ test "the four orders have the owner's figures" {
     losing: 1,
   }
 
-  expect report.sales.map(it => it.cart.name) == ["A3", "A1", "A4", "A2"]
+  expect report.counted.map(it => it.cart.name) == ["A3", "A1", "A4", "A2"]
   expect report.effects.map(it => (it.orders, it.gave_away, it.change_if_off))
     == [(2, 28_00, 14_15), (0, 0, 0), (1, 4_80, 4_80), (1, 10_00, 7_50), (1, 13_50, 13_50)]
 }
@@ -33,7 +33,7 @@ test "the four orders have the owner's figures" {
 test "a missing product is named once, with the number of its orders" {
   report = report_on("order,product,quantity\n1,Mug,1\n1,MUG,1\n2,Hoe,1\n2,mug,1\n3,Jam,100")
   expect report.missing() == [Tally { thing: "Mug", count: 2 }, Tally { thing: "Hoe", count: 1 }]
-  expect report.left_out.map(it => it.name) == ["1", "2", "3"] and report.sales.is_empty()
+  expect report.left_out.map(it => it.name) == ["1", "2", "3"] and report.counted.is_empty()
 }
 
 // The rest is a slow model, from the ticket's words. This is the cart that the owner would type in.
@@ -68,7 +68,7 @@ test "a report agrees with typing in each order, and then switching off each off
     shop = draw_shop(edit rng)
     (report, named) = (Report.of(shop), receipts(shop))
     all = named.map(it => it.1)
-    expect report.sales.map(it => (it.cart.name, it.takings, it.has_item_below_cost))
+    expect report.counted.map(it => (it.cart.name, it.takings, it.has_item_below_cost))
       == named.sorted_by(it => it.1.profit()).map(it => (it.0, it.1.to_pay, it.1.below_cost() > 0))
     expect report.left_out.map(it => it.name)
       == shop.past_orders.all.filter(it => typed_cart(it, shop) is none).map(it => it.name)
@@ -99,11 +99,11 @@ test "a report agrees with typing in each order, and then switching off each off
 test "the drawn shops reach the cases that a report could get wrong" {
   var rng = random.new(1)
   reports = List.filled_by(300, _ => Report.of(draw_shop(edit rng)))
-  (sales, effects) = (reports.flat_map(it => it.sales), reports.flat_map(it => it.effects))
+  (counted, effects) = (reports.flat_map(it => it.counted), reports.flat_map(it => it.effects))
   expect effects.any(it => it.change_if_off < 0)
   expect effects.any(it => 0 < it.change_if_off < it.gave_away)
-  expect sales.any(it => it.profit() == 0)
-  expect sales.any(it => it.has_item_below_cost and it.profit() > 0)
+  expect counted.any(it => it.profit() == 0)
+  expect counted.any(it => it.has_item_below_cost and it.profit() > 0)
   expect reports.any(it => it.left_out.any(order => order.snags.missing.is_empty()))
   expect reports.any(it => it.left_out.any(order => order.snags.too_many.is_empty()))
 }

@@ -1,7 +1,7 @@
 // Tries a cart with the offers in other sequences, to see how much that matters. The page says
 // "order" for a sequence, but the code keeps that name for an order from the till.
 import ./cart { Cart }
-import ./checkout { check_out }
+import ./checkout { check_out, reports }
 import ./offer { Offer, OfferId }
 import ./shop { Shop }
 import ./terms
@@ -67,17 +67,18 @@ fn could_apply(offer: Offer, shop: Shop, cart: Cart) -> Bool {
 pub proof fn left_out_does_nothing(shop: Shop, cart: Cart, sequence: [Offer], turn: Size) {
   require turn < sequence.size
   claim if could_apply(sequence[turn], shop, cart) returns false
-      and check_out(cart, shop.products, sequence, shop.pairings) returns sale {
-    sale.steps[turn].outcome != :applied and identical(sale.history[turn + 1], sale.history[turn])
+      and check_out(cart, shop.products, sequence, shop.pairings) returns checkout {
+    checkout.steps[turn].outcome != :applied
+      and identical(checkout.history[turn + 1], checkout.history[turn])
   }
 
   if check_out(cart, shop.products, [sequence[turn]], shop.pairings) returns alone
-      and check_out(cart, shop.products, sequence, shop.pairings) returns sale {
-    prove checkout.reports(alone.steps[0], alone.history[1], alone.history[0], cart)
+      and check_out(cart, shop.products, sequence, shop.pairings) returns checkout {
+    prove reports(alone.steps[0], alone.history[1], alone.history[0], cart)
       and alone.steps[0].offer == sequence[turn]
-    prove checkout.reports(sale.steps[turn], sale.history[turn + 1], sale.history[turn], cart)
-      and sale.steps[turn].offer == sequence[turn]
-    terms.going_first_is_no_worse(sequence[turn], cart, alone.history[0], sale.history[turn])
+    prove reports(checkout.steps[turn], checkout.history[turn + 1], checkout.history[turn], cart)
+      and checkout.steps[turn].offer == sequence[turn]
+    terms.going_first_is_no_worse(sequence[turn], cart, alone.history[0], checkout.history[turn])
   }
 }
 
@@ -125,12 +126,12 @@ fn put_in_place(sequence: [Size], offers: [Offer]) -> List<Offer> {
 }
 
 fn ending_of(offers: [Offer], shop: Shop, cart: Cart) -> Ending {
-  sale = check_out(cart, shop.products, offers, shop.pairings)
+  checkout = check_out(cart, shop.products, offers, shop.pairings)
   Ending {
-    to_pay: sale.ledger.to_pay(),
-    below_cost: sale.ledger.items.count(item => item.is_below_cost()),
+    to_pay: checkout.ledger.to_pay(),
+    below_cost: checkout.ledger.items.count(item => item.is_below_cost()),
     sequence: offers.map(offer => offer.id),
-    applied: sale.steps.filter(step => step.outcome == :applied).map(step => step.offer.id),
+    applied: checkout.steps.filter(step => step.outcome == :applied).map(step => step.offer.id),
     is_current: offers == shop.offers,
   }
 }

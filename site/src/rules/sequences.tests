@@ -1,6 +1,6 @@
 import random
+import ./drawn_shops { draw_shop }
 import ./fixtures { all_paired, cart_of, offer_of, products }
-import ./sales { draw_shop }
 
 expect all_sequences([1, 2, 3])
   == [[1, 2, 3], [1, 3, 2], [2, 1, 3], [2, 3, 1], [3, 1, 2], [3, 2, 1]]

@@ -1,8 +1,8 @@
 import random { Rng }
+import ./drawn_shops { draw_shop }
 import ./example { example_shop }
 import ./offer_draft { OfferDraft }
 import ./product_draft { ProductDraft }
-import ./sales { draw_shop }
 
 expect Shop.from_json(json.encode(example_shop())) == example_shop()
 expect Shop.from_json(`{"name": "some other file"}`) is none

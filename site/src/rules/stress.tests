@@ -1,8 +1,8 @@
 import random
+import ./drawn_shops { draw_shop }
 import ./fixtures { all_paired, cart_of, cocoa, mug, offer_of, products, tea }
 import ./offer { Offer }
 import ./pairings { Pairing }
-import ./sales { draw_shop }
 
 fn searched(offers: [Offer], pairing: Pairing) -> Findings {
   findings_in(Shop { ..Shop.empty(), products, offers, pairings: all_paired(pairing) })

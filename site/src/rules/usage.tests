@@ -1,5 +1,5 @@
 import random
-import ./sales { draw_shop }
+import ./drawn_shops { draw_shop }
 
 fn items_in(group: Group) -> Int {
   times = if group.fate is :bundled(bundles, _) { bundles } else { 1 }
@@ -9,12 +9,13 @@ fn items_in(group: Group) -> Int {
 test "each item that an offer covers is in one group, as used or as passed over" (seed: u64) {
   var rng = random.new(seed)
   shop = draw_shop(edit rng)
-  sale = shop.check_out(shop.carts[0])
-  for step in sale.steps.filter(it => it.outcome is :applied | :too_few_items) {
-    shown = groups(step, sale.ledger)
-    expect shown.sum(items_in) == sale.ledger.items.count(item => step.offer.covers(item.product))
+  checkout = shop.check_out(shop.carts[0])
+  for step in checkout.steps.filter(it => it.outcome is :applied | :too_few_items) {
+    shown = groups(step, checkout.ledger)
+    expect shown.sum(items_in)
+      == checkout.ledger.items.count(item => step.offer.covers(item.product))
     expect shown.filter(group => group.fate is not :skipped(_)).sum(items_in)
-      == sale.ledger.items.count(item => item.savings.any(it => it.offer == step.offer.id))
+      == checkout.ledger.items.count(item => item.savings.any(it => it.offer == step.offer.id))
 
     bundled =
       shown.sum(group => if group.fate is :bundled(times, cents) { times * cents } else { 0 })

@@ -38,7 +38,7 @@ pub fn expect_the_four_orders(tab: BrowserTab) {
     "Big basket | 1 | $10.00 | +$7.50",
     "Kitchen club | 1 | $13.50 | +$13.50",
   ]
-  expect rows(tab, :sales) == [
+  expect rows(tab, :counted) == [
     "A3 | $40.50 | −$1.50 | Item below cost",
     "A1 | $27.20 | $3.70",
     "A4 | $5.50 | $3.90",

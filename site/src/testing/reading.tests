@@ -12,7 +12,7 @@ pub fn saved_shop(tab: BrowserTab) -> Shop {
   Shop.from_json(tab.stored(:unsent, "shop") else "") else panic("a shop should be saved")
 }
 
-pub type ReportTable = effects | sales | left_out
+pub type ReportTable = effects | counted | left_out
 
 // Each row as "A1 | $27.20 | $3.70", without its blank cells or an offer's dot.
 pub fn rows(tab: BrowserTab, table: ReportTable) -> List<Text> {

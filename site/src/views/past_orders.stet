@@ -6,9 +6,9 @@ import ../state/figures
 import ../state/imports
 import ./importing { ImportButton }
 import ./left_out { LeftOutList, LeftOutWarning }
-import ./report_tables { EffectTable, SaleTable }
+import ./report_tables { EffectTable, OrderTable }
 
-pub view PastOrders() {
+pub view PastOrdersScreen() {
   has_orders = not document.shop.past_orders.all.is_empty()
 
   // The last figures keep their place, unseen, so that the page doesn't jump at each change.
@@ -41,7 +41,7 @@ pub view PastOrders() {
       <div class="figures stack">
         <EffectTable effects={report.effects}/>
         if not report.left_out.is_empty() { <LeftOutList report={report}/> }
-        <SaleTable sales={report.sales}/>
+        <OrderTable orders={report.counted}/>
       </div>
     }
   </div>
@@ -52,7 +52,7 @@ view Summary(report: Report) {
 
   if not report.left_out.is_empty() { <LeftOutWarning count={report.left_out.size}/> }
   <dl class="stats">
-    <div><dt>"Orders counted"</dt><dd>{report.sales.size.with_commas()}</dd></div>
+    <div><dt>"Orders counted"</dt><dd>{report.counted.size.with_commas()}</dd></div>
     <Amount label="Subtotal" cents={totals.subtotal}/>
     <Amount label="Discount" cents={totals.discount}/>
     <Amount label="Takings" cents={totals.takings}/>

@@ -3,7 +3,7 @@ import icons { Icon }
 import extra/data_table
 import ../rules/money { dollars }
 import ../rules/offer { OfferId }
-import ../rules/report { Effect, Sale }
+import ../rules/report { CountedOrder, Effect }
 import ../rules/wording
 import ../state/bench
 import ../state/document
@@ -55,33 +55,33 @@ pub view EffectTable(effects: [Effect]) {
   </section>
 }
 
-// `rank` is the sale's place in the report.
-data SaleRow { rank: Int, name: Text, total: Int, profit: Int, is_flagged: Bool }
-SaleRow is fields.Fields
+// `rank` is the order's place in the report.
+data OrderRow { rank: Int, name: Text, total: Int, profit: Int, is_flagged: Bool }
+OrderRow is fields.Fields
 
-pub view SaleTable(sales: [Sale]) {
+pub view OrderTable(orders: [CountedOrder]) {
   live columns = [
     data_table.column("name", "Order"),
     data_table.column("total", "Total"),
     data_table.column("profit", "Profit"),
     data_table.column("is_flagged", "Flag"),
   ]
-  live rows = List.filled_by(sales.size, rank => SaleRow {
+  live rows = List.filled_by(orders.size, rank => OrderRow {
     rank,
-    name: sales[rank].cart.name,
-    total: sales[rank].takings,
-    profit: sales[rank].profit(),
-    is_flagged: sales[rank].has_item_below_cost,
+    name: orders[rank].cart.name,
+    total: orders[rank].takings,
+    profit: orders[rank].profit(),
+    is_flagged: orders[rank].has_item_below_cost,
   })
 
   live table = data_table.table(@rows, row => "{row.rank}", @columns, default_sort: "profit")
 
   fn open(rank: Int) {
-    bench.add_cart(sales[rank].cart)
+    bench.add_cart(orders[rank].cart)
     navigation.go_to(:carts)
   }
 
-  <section class="panel sales" aria-label="Orders">
+  <section class="panel counted" aria-label="Orders">
     <header class="heading">
       <hgroup><h2>"Orders"</h2><p>"Open one to try a copy of it as a cart."</p></hgroup>
     </header>

@@ -20,7 +20,7 @@ test "an offer that's off shows zeros, and a new one finds the coupon that an or
   tab.click("Save offer")
   expect figure(tab, "Takings") == "$110.65"
   expect rows(tab, :effects)[5] == "Spring sale | 1 | $0.55 | +$0.55"
-  expect rows(tab, :sales).has("A4 | $4.95 | $3.35")
+  expect rows(tab, :counted).has("A4 | $4.95 | $3.35")
 }
 
 test "switching an offer off can lose money, and one Undo brings back the earlier orders" {
@@ -73,10 +73,10 @@ test "5,000 orders of 212 products are counted, and the last can be opened" {
   import_file(tab, "orders", copies_of_a2(5000))
   expect figure(tab, "Takings") == "$190,000.00" and figure(tab, "Profit") == "$72,500.00"
   expect rows(tab, :effects)[0] == "Three for two | 5,000 | $70,000.00 | +$11,250.00"
-  expect tab.texts(css(".sales .link")) == List.filled_by(25, at => "{at + 1}")
+  expect tab.texts(css(".counted .link")) == List.filled_by(25, at => "{at + 1}")
 
   tab.click("Page 200")
-  expect tab.texts(css(".sales .link")) == List.filled_by(25, at => "{at + 4976}")
+  expect tab.texts(css(".counted .link")) == List.filled_by(25, at => "{at + 4976}")
   tab.click("Open 5000")
   expect tab.value("Cart name") == "5000" and totals(tab)[2] == "$38.00"
   tab.type("Search products", "kona")
@@ -91,7 +91,7 @@ test "ids that differ only in capitals are one order, and a column named coupon 
     "order,product,quantity,coupon code\naB3x,Skillet,1,WELCOME15\nAb3X,Skillet,1,WELCOME15",
   )
   expect figure(tab, "Subtotal") == "$64.00" and figure(tab, "Takings") == "$54.00"
-  expect figure(tab, "Profit") == "$12.00" and rows(tab, :sales) == ["aB3x | $54.00 | $12.00"]
+  expect figure(tab, "Profit") == "$12.00" and rows(tab, :counted) == ["aB3x | $54.00 | $12.00"]
   tab.click("Open aB3x")
   expect tab.texts(css(".shopper [aria-pressed=true]")).is_empty()
 }

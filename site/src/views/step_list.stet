@@ -6,19 +6,19 @@ import ../rules/wording
 import ../state/document
 import ./offer_badge { OfferBadge }
 
-pub view StepList(sale: Checkout) {
+pub view StepList(checkout: Checkout) {
   <section class="panel" aria-label="Offer by offer">
     <header class="heading">
       <hgroup>
         <h2>"Offer by offer"</h2>
         <p>
-          "The cart starts at {dollars(sale.ledger.subtotal())}. Each offer works on what the last one left."
+          "The cart starts at {dollars(checkout.ledger.subtotal())}. Each offer works on what the last one left."
         </p>
       </hgroup>
     </header>
     <ol>
-      for step in sale.steps key step.offer.id {
-        <StepRow step={step} groups={usage.groups(step, sale.ledger)}/>
+      for step in checkout.steps key step.offer.id {
+        <StepRow step={step} groups={usage.groups(step, checkout.ledger)}/>
       }
     </ol>
   </section>

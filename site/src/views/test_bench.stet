@@ -25,18 +25,18 @@ pub view TestBench() {
 }
 
 view Trial(cart: Cart) {
-  live sale = document.shop.check_out(cart)
+  live checkout = document.shop.check_out(cart)
 
   <div class="trial">
     <div class="stack screen-only">
       <CartEditor cart={cart}/>
-      if @sale.ledger.items.is_empty() {
+      if @checkout.ledger.items.is_empty() {
         <p class="empty panel">"Put something in the cart to see what the offers do to it."</p>
       } else {
-        <ItemChart items={@sale.ledger.items}/>
-        if not @sale.steps.is_empty() { <StepList sale={@sale}/> }
+        <ItemChart items={@checkout.ledger.items}/>
+        if not @checkout.steps.is_empty() { <StepList checkout={@checkout}/> }
       }
     </div>
-    <ReceiptSlip title={cart.name} receipt={Receipt.of(@sale.ledger)}/>
+    <ReceiptSlip title={cart.name} receipt={Receipt.of(@checkout.ledger)}/>
   </div>
 }

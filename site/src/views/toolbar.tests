@@ -1,7 +1,7 @@
 import random
 import test_tabs { BrowserTab, css, open_tab }
+import ../rules/drawn_shops { draw_shop }
 import ../rules/example { example_shop }
-import ../rules/sales { draw_shop }
 import ../rules/shop { Shop }
 import ../testing/acting {
   add_cart, download_shop, from_shop_menu, import_file, open_cart, open_file, replace_shop,

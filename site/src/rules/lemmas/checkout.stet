@@ -6,21 +6,22 @@ spec fn taken_by(offer: OfferId, items: [Item]) -> Int {
 }
 
 // In these first turns, an offer has taken nothing before its own, and what its step says after.
-proof fn takes_only_in_its_turn(sale: Checkout, cart: Cart, own: Size, turns: Size) {
-  require own < sale.steps.size and turns <= sale.steps.size
-  require sale.history.size == sale.steps.size + 1 and sale.history[0].is_untouched()
-  require every turn, step in sale.steps {
-    reports(step, sale.history[turn + 1], sale.history[turn], cart)
-      and (turn == own or step.offer.id != sale.steps[own].offer.id)
+proof fn takes_only_in_its_turn(checkout: Checkout, cart: Cart, own: Size, turns: Size) {
+  require own < checkout.steps.size and turns <= checkout.steps.size
+  require checkout.history.size == checkout.steps.size + 1 and checkout.history[0].is_untouched()
+  require every turn, step in checkout.steps {
+    reports(step, checkout.history[turn + 1], checkout.history[turn], cart)
+      and (turn == own or step.offer.id != checkout.steps[own].offer.id)
   }
 
-  claim taken_by(sale.steps[own].offer.id, sale.history[turns].items)
-    == if turns > own { sale.steps[own].saved } else { 0 }
+  claim taken_by(checkout.steps[own].offer.id, checkout.history[turns].items)
+    == if turns > own { checkout.steps[own].saved } else { 0 }
 
   if turns == 0 { return }
-  takes_only_in_its_turn(sale, cart, own, turns - 1)
-  (after, before, step) = (sale.history[turns], sale.history[turns - 1], sale.steps[turns - 1])
-  a_turn_is_its_offers(step, after, before, cart, sale.steps[own].offer.id)
+  takes_only_in_its_turn(checkout, cart, own, turns - 1)
+  (after, before, step) =
+    (checkout.history[turns], checkout.history[turns - 1], checkout.steps[turns - 1])
+  a_turn_is_its_offers(step, after, before, cart, checkout.steps[own].offer.id)
 }
 
 proof fn a_turn_is_its_offers(step: Step, after: Ledger, before: Ledger, cart: Cart, id: OfferId) {
