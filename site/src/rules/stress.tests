@@ -9,12 +9,9 @@ fn searched(offers: [Offer], pairing: Pairing) -> Findings {
 }
 
 fn findings_in(shop: Shop) -> Findings {
-  var findings = Findings.begin(shop)
-  for batch in batches(shop) {
-    for shopper in shoppers(batch, shop) { findings.search(batch, shopper, shop) }
-  }
-
-  findings
+  var search = Search.begin(shop)
+  while not search.is_done() { search.advance(shop) }
+  search.findings
 }
 
 test "with no offers, the best cart is one item at its shelf price" {
@@ -45,7 +42,7 @@ test "it keeps back a coupon that would shut out a better one" {
 test "the owner's own carts count, however large" {
   bulk = Offer { ..offer_of(1, :percent_off(50)), conditions: [:contains(90, [:everything])] }
   shop = Shop { ..Shop.empty(), products, offers: [bulk], carts: [cart_of(teas: 90)] }
-  expect Findings.begin(shop).bargains.get(tea.id)?.item.paid == 500
+  expect Search.begin(shop).findings.bargains.get(tea.id)?.item.paid == 500
 }
 
 test "it hands over every coupon if they stack" {
@@ -53,6 +50,23 @@ test "it hands over every coupon if they stack" {
     [1, 2].map(id => Offer { ..offer_of(id, :percent_off(50)), conditions: [:coupon("C{id}")] })
   expect searched(offers, :stack).bargains.get(tea.id)?.item.paid == 250
 }
+
+// Five codes make 32 shoppers for the tea, with 24 carts each, and the 17th passes 400.
+test "a search can pause in the middle of a product's carts, and misses none" {
+  offers = List.filled_by(5, at => Offer {
+    ..offer_of(at + 1, :percent_off(10)),
+    conditions: [:coupon("C{at}")],
+  })
+
+  shop = Shop { ..Shop.empty(), products: [tea], offers }
+  var search = Search.begin(shop)
+  search.advance(shop)
+  expect not search.is_done() and search.findings.carts_tried == 17 * 24
+  search.advance(shop)
+  expect search.is_done() and search.findings.carts_tried == 32 * 24
+}
+
+expect Search.begin(Shop.empty()).is_done()
 
 // The sets of these codes that the page says it tries, on carts of one product or of two.
 fn promised_sets(codes: [Text], is_one_product: Bool) -> List<List<Text>> {
@@ -88,6 +102,10 @@ test "one item that's below cost with a promised set of coupons is never missed"
   }
 }
 
+fn quantities_of(lines: [(ProductId, Quantity)]) -> Map<ProductId, Quantity> {
+  Map.of(lines, line => line)
+}
+
 // The carts that the page says it tries, written out.
 fn promised_carts(shop: Shop) -> List<Cart> {
   var carts = copy shop.carts
@@ -96,14 +114,14 @@ fn promised_carts(shop: Shop) -> List<Cart> {
       empty = Cart { id: CartId(0), name: "", is_member }
       for coupons in promised_sets(shop.coupons(), true) {
         for count in 1..=24 {
-          carts.push(Cart { ..empty, coupons, quantities: holding([(first.id, count)]) })
+          carts.push(Cart { ..empty, coupons, quantities: quantities_of([(first.id, count)]) })
         }
       }
 
       for coupons in promised_sets(shop.coupons(), false) {
         for second in shop.products[..at] {
           for counts in 0..16 {
-            quantities = holding([(first.id, counts / 4 + 1), (second.id, counts % 4 + 1)])
+            quantities = quantities_of([(first.id, counts / 4 + 1), (second.id, counts % 4 + 1)])
             carts.push(Cart { ..empty, coupons, quantities })
           }
         }

@@ -1,36 +1,26 @@
 import icons { Icon }
-import ../rules/stress { Findings }
+import ../rules/stress { CouponSets, Findings, Search }
 import ../rules/wording
 import ../state/document
 import ./bargain_table { BargainTable }
-
-// The search lets the page draw after each run of this many carts.
-const carts_between_pauses = 400
 
 pub view StressTest() {
   // These stay on the screen, dimmed, until the next search has finished.
   var findings: Findings? = none
   var progress: F64? = 0.0
 
-  task search {
+  task hunt {
     restart on document.shop
 
     shop = copy document.shop
-    batches = stress.batches(shop)
-    var found = Findings.begin(shop), next_pause = 0
-    for done, batch in batches {
-      for shopper in stress.shoppers(batch, shop) {
-        if found.carts_tried >= next_pause {
-          @progress = F64(done) / F64(batches.size)
-          next_pause = found.carts_tried + carts_between_pauses
-          await sleep(1ms)
-        }
-
-        found.search(batch, shopper, shop)
-      }
+    var search = Search.begin(shop)
+    while not search.is_done() {
+      @progress = search.progress()
+      await sleep(1ms)
+      search.advance(shop)
     }
 
-    @findings = found
+    @findings = search.findings
     @progress = none
   }
 
@@ -49,18 +39,19 @@ pub view StressTest() {
         <Verdict findings={findings} is_current={@progress is none}/>
         <BargainTable bargains={findings.bargains.values()}/>
         <small class="muted scope">
-          "It tried {findings.carts_tried.with_commas()} carts: yours, and then up to {stress.most_alone} of one product with "
-          if findings.tries_every_set {
-            "every set of coupons"
-          } else {
-            "no coupon, each coupon, every pair and all of them"
-          }
-          ", and up to {stress.most_in_a_pair} each of two products with no coupon, each coupon and all of them. "
+          "It tried {findings.carts_tried.with_commas()} carts: yours, and then up to {stress.most_alone} of one product with {sets_text(findings.sets_for_one_product)}, "
+          "and up to {stress.most_in_a_pair} each of two products with {sets_text(stress.sets_for_two_products)}. "
           "It shopped as a member too, if that matters. Another set of coupons, or a larger or more mixed cart, could go lower."
         </small>
       </div>
     }
   </section>
+}
+
+table sets_text(sets: CouponSets) -> Str {
+  :every_set         => "every set of coupons"
+  :singles_and_pairs => "no coupon, each coupon, every pair and all of them"
+  :singles           => "no coupon, each coupon and all of them"
 }
 
 view Verdict(findings: Findings, is_current: Bool) {
