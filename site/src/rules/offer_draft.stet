@@ -1,13 +1,14 @@
 // An offer while it's in the form. A draft has the fields of every kind of reward, so that trying
 // another kind loses nothing, and any of them may be blank.
 import unicode
-import ./form { Incomplete, filled, known_spelling }
+import ./form { Incomplete, filled }
 import ./money { Percent, Price }
+import ./numbers
 import ./offer { Basis, Color, Condition, Count, Limit, Offer, OfferId, Reward }
 import ./pairings { Pairing }
 import ./pick { Pick, confirmed, picks_of, whole_shop }
-import ./sheet
 import ./shop { Shop }
+import ./spelling { known_spelling }
 
 pub table RewardKind | label: Str      | example: Str {
   percent_off        | "Percent off"   | "15% off"
@@ -158,7 +159,7 @@ pub fn OfferDraft.save(self, edit shop: Shop) {
 fn read_limit(field: Str) -> Limit? {
   typed = unicode.trim(field)
   if typed.is_empty() { return none }
-  if sheet.read_amount(typed) is some(amount) and Limit.of(amount) is some(limit) { return limit }
+  if numbers.read_amount(typed) is some(amount) and Limit.of(amount) is some(limit) { return limit }
   fail Incomplete {
     advice: "Enter a limit from $0.01 to $99,999.99, in whole cents, or leave it blank.",
   }

@@ -1,10 +1,11 @@
 // Brings a file of orders into the shop. Reading one doesn't depend on the shop, since an order can
 // name a product or a coupon that comes later.
 import unicode
-import ./form { is_same_name }
+import ./numbers
 import ./past_order { PastOrder, PastOrders, Units, most_orders }
 import ./sheet { quoted }
 import ./shop { Shop }
+import ./spelling { is_same_name }
 
 pub fn import_orders(edit shop: Shop, text: Str) {
   claim if fails { identical(shop, old shop) }
@@ -50,7 +51,7 @@ fn read_orders(text: Str) -> PastOrders {
   PastOrders { names, all: orders.values() }
 }
 
-fn read_units(cell: Str) -> Units? { Units.of(try sheet.read_whole_number(cell)) }
+fn read_units(cell: Str) -> Units? { Units.of(try numbers.read_whole_number(cell)) }
 
 fn quantity_problem(cell: Str) -> Text {
   if cell.is_empty() { return "The quantity is blank." }

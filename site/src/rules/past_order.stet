@@ -6,7 +6,7 @@
 import unicode
 import ./cart { Cart, CartId, Quantity }
 import ./catalog { Product, ProductId, places_by_name }
-import ./form { is_same_name }
+import ./spelling { is_same_name }
 
 pub const most_orders = 5000
 

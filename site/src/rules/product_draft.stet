@@ -1,9 +1,10 @@
 // A product while it's in the form.
 import unicode
 import ./catalog { Product, ProductId }
-import ./form { Incomplete, filled, is_same_name, known_spelling }
+import ./form { Incomplete, filled }
 import ./money { Price }
 import ./shop { Shop }
+import ./spelling { is_same_name, known_spelling }
 
 pub const usual_emoji = "📦"
 

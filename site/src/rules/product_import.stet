@@ -1,11 +1,12 @@
 // Brings a file of products into the shop, under the product form's rules.
 import unicode
 import ./catalog { Product, ProductId, places_by_name }
-import ./form { known_spelling }
 import ./money { Price }
+import ./numbers
 import ./product_draft { usual_emoji }
 import ./sheet { quoted }
 import ./shop { Shop }
+import ./spelling { known_spelling }
 
 // How many of a file's rows did each thing.
 pub data Changes { added: Int = 0, updated: Int = 0, unchanged: Int = 0 }
@@ -76,7 +77,7 @@ fn read_listings(text: Str) -> List<Listing> {
   listings
 }
 
-fn read_price(cell: Str) -> Price? { Price.of(try sheet.read_amount(cell)) }
+fn read_price(cell: Str) -> Price? { Price.of(try numbers.read_amount(cell)) }
 
 fn amount_problem(column: Str, cell: Str) -> Text {
   if cell.is_empty() { return "The {column} is blank." }

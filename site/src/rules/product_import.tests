@@ -1,9 +1,9 @@
 import random
 import ./drawn_shops { draw_shop, pick }
 import ./example { example_shop }
-import ./form { is_same_name }
 import ./product_draft { ProductDraft }
 import ./sheet { mistakes_in }
+import ./spelling { is_same_name }
 
 const header = "name,category,price,cost\n"
 

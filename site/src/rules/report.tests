@@ -2,9 +2,9 @@ import random
 import ./cart { CartId, Quantity }
 import ./drawn_shops { draw_shop }
 import ./example { example_shop }
-import ./form { is_same_name }
 import ./order_import { four_orders, import_orders }
 import ./past_order { PastOrder }
+import ./spelling { is_same_name }
 
 fn report_on(text: Str) -> Report {
   var shop = example_shop()

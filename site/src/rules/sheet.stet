@@ -1,7 +1,6 @@
 // Reads a CSV file as a spreadsheet would show it, and keeps the mistakes that are found in it.
 import csv
 import unicode
-import ./money { Dollars }
 
 pub const most_listed = 20
 
@@ -105,28 +104,4 @@ fn find_columns(header: Row, required: [Str], optional: [Str]) -> List<Size?> {
 // A cell, as a mistake quotes it. Two stray quotes can make one out of most of a file.
 pub fn quoted(cell: Str) -> Text {
   if cell.size <= 60 { "“{cell}”" } else { "“{cell.first_bytes(60)}…”" }
-}
-
-pub fn read_amount(cell: Str) -> Dollars? {
-  Dollars.read(try without_commas(unicode.trim(cell.strip_prefix("$") else cell)))
-}
-
-pub fn read_whole_number(cell: Str) -> Int? {
-  plain = try without_commas(cell)
-  (whole, fraction) = plain.cut('.')
-  if fraction is some(digits) and digits.bytes.any(digit => digit != '0') { return none }
-  whole.to_int()
-}
-
-// Commas can only set off thousands. Elsewhere one may be a decimal mark, and 12,50 isn't 1250.
-fn without_commas(number: Str) -> Text? {
-  if not number.has(',') { return number }
-
-  (whole, fraction) = number.cut('.')
-  groups = whole.split(',').list()
-  is_in_thousands = 1 <= groups[0].size <= 3
-    and not groups[0].starts_with("0")
-    and groups[1..].all(group => group.size == 3)
-    and not (fraction else "").has(',')
-  if is_in_thousands { number.replace(",", "") } else { none }
 }

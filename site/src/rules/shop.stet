@@ -3,10 +3,10 @@ import json { Json }
 import ./cart { Cart, CartId }
 import ./catalog { Product, ProductId }
 import ./checkout { Checkout }
-import ./form { is_same_name }
 import ./offer { Offer, OfferId }
 import ./pairings { Pairing, Pairings }
 import ./past_order { PastOrders }
+import ./spelling { is_same_name }
 import ./tally { tally }
 
 // The offers are applied from the first to the last. Products, offers and carts all take their ids
