@@ -1,7 +1,7 @@
 // An offer while it's in the form. A draft has the fields of every kind of reward, so that trying
 // another kind loses nothing, and any of them may be blank.
 import unicode
-import ./form { Incomplete, filled }
+import ./form { Draft, Incomplete, filled }
 import ./money { Percent, Price }
 import ./numbers
 import ./offer { Basis, Color, Condition, Count, Limit, Offer, OfferId, Reward }
@@ -45,9 +45,8 @@ pub data ConditionDraft {
   targets: List<Pick> = [],
 }
 
-// `original` is what the form opened with, here and below. A new offer has none. `name` is what
-// the other offer was called when the pair was chosen, which is kept for the same reason as a
-// pick's.
+// `original` is the pairing that the form opened with. `name` is what the other offer was called
+// when the pair was chosen, which is kept for the same reason as a pick's.
 pub data Link { key other: OfferId, name: Text, pairing: Pairing, original: Pairing? = none }
 
 pub fn Link.choose(edit self, pairing: Pairing, shop: Shop) {
@@ -97,8 +96,49 @@ pub fn OfferDraft.of(offer: Offer, shop: Shop) -> OfferDraft {
   }
 }
 
+pub OfferDraft is Draft {
+  fn is_new(self) -> Bool { @original is none }
+  fn has_original_in(self, shop: Shop) -> Bool { @replaces(shop) is not none }
+
+  fn delete_original(self, edit shop: Shop) {
+    if @original is some(offer) { shop.remove_offer(offer.id) }
+  }
+
+  // Fails with advice on the first thing that's missing.
+  fn save(self, edit shop: Shop) {
+    claim if fails { identical(shop, old shop) }
+    claim if (old shop).has_sound_ids() { shop.has_sound_ids() }
+
+    name = unicode.trim(@name)
+    if name.is_empty() { fail Incomplete { advice: "Give the offer a name." } }
+    reward = @reward.finish(shop)
+    limit = read_limit(@limit)
+    if @targets.is_empty() {
+      fail Incomplete { advice: "Choose what the offer applies to." }
+    }
+
+    targets = confirmed(@targets, shop)
+    exceptions = confirmed(@exceptions, shop)
+    conditions = @conditions.map(condition => condition.finish(shop))
+    if @links_in_doubt(shop).first() is some(link) {
+      fail Incomplete {
+        advice: "Another tab has renamed or replaced {link.name}. Choose that pair again.",
+      }
+    }
+
+    links = @links_to_save(shop)
+    replaced = @replaces(shop)
+    id = replaced?.id else OfferId(shop.new_id())
+    color = replaced?.color else least_used_color(shop)
+    is_on = replaced?.is_on else true
+    shop.put_offer(Offer { id, name, reward, limit, targets, exceptions, conditions, color, is_on })
+
+    for link in links { shop.pairings.set(id, link.other, link.pairing) }
+  }
+}
+
 // The offer that a save would replace. There's none once another tab has edited or removed it.
-pub fn OfferDraft.replaces(self, shop: Shop) -> Offer? {
+fn OfferDraft.replaces(self, shop: Shop) -> Offer? {
   original = try @original
   current = try shop.offer(original.id)
   is_unedited = current == Offer { ..original, is_on: current.is_on }
@@ -122,38 +162,6 @@ pub fn OfferDraft.links_in_doubt(self, shop: Shop) -> List<Link> {
 pub fn OfferDraft.add_condition(edit self, kind: ConditionKind) {
   number = (@conditions.last()?.number else 0) + 1
   @conditions.push(ConditionDraft { number, kind })
-}
-
-// Fails with advice on the first thing that's missing.
-pub fn OfferDraft.save(self, edit shop: Shop) {
-  claim if fails { identical(shop, old shop) }
-  claim if (old shop).has_sound_ids() { shop.has_sound_ids() }
-
-  name = unicode.trim(@name)
-  if name.is_empty() { fail Incomplete { advice: "Give the offer a name." } }
-  reward = @reward.finish(shop)
-  limit = read_limit(@limit)
-  if @targets.is_empty() {
-    fail Incomplete { advice: "Choose what the offer applies to." }
-  }
-
-  targets = confirmed(@targets, shop)
-  exceptions = confirmed(@exceptions, shop)
-  conditions = @conditions.map(condition => condition.finish(shop))
-  if @links_in_doubt(shop).first() is some(link) {
-    fail Incomplete {
-      advice: "Another tab has renamed or replaced {link.name}. Choose that pair again.",
-    }
-  }
-
-  links = @links_to_save(shop)
-  replaced = @replaces(shop)
-  id = replaced?.id else OfferId(shop.new_id())
-  color = replaced?.color else least_used_color(shop)
-  is_on = replaced?.is_on else true
-  shop.put_offer(Offer { id, name, reward, limit, targets, exceptions, conditions, color, is_on })
-
-  for link in links { shop.pairings.set(id, link.other, link.pairing) }
 }
 
 fn read_limit(field: Str) -> Limit? {
