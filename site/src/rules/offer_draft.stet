@@ -1,12 +1,13 @@
 // An offer while it's in the form. A draft has the fields of every kind of reward, so that trying
 // another kind loses nothing, and any of them may be blank.
 import unicode
+import ./catalog { Target }
 import ./form { Draft, Incomplete, filled }
 import ./money { Percent, Price }
 import ./numbers
 import ./offer { Basis, Color, Condition, Count, Limit, Offer, OfferId, Reward }
 import ./pairings { Pairing }
-import ./pick { Pick, confirmed, picks_of, whole_shop }
+import ./pick { Pick, confirmed, offer_of, picks_of, whole_shop }
 import ./shop { Shop }
 import ./spelling { known_spelling }
 
@@ -32,7 +33,7 @@ pub data RewardDraft {
   amount: Price? = 5.00,
   count: Count? = 2,
   free: Count? = 1,
-  extras: List<Pick> = [],
+  extras: List<Pick<Target>> = [],
 }
 
 pub data ConditionDraft {
@@ -42,17 +43,20 @@ pub data ConditionDraft {
   least: Price? = 50.00,
   basis: Basis = :after_earlier_offers,
   count: Count? = 1,
-  targets: List<Pick> = [],
+  targets: List<Pick<Target>> = [],
 }
 
-// `original` is the pairing that the form opened with. `name` is what the other offer was called
-// when the pair was chosen, which is kept for the same reason as a pick's.
-pub data Link { key other: OfferId, name: Text, pairing: Pairing, original: Pairing? = none }
+// How the offer combines with one other. `original` is how it did when the form opened, which a new
+// offer lacks.
+pub data PairDraft { other: Pick<OfferId>, pairing: Pairing, original: Pairing? = none }
 
-pub fn Link.choose(edit self, pairing: Pairing, shop: Shop) {
+pub fn PairDraft.other_id(self) -> OfferId { offer_of(@other) }
+
+// Choosing again settles a doubt. The pair is then with whichever offer has that id now.
+pub fn PairDraft.choose(edit self, pairing: Pairing, shop: Shop) {
   @pairing = pairing
-  if shop.offer(@other) is some(other) and other.name != @name {
-    self = Link { other: other.id, name: other.name, pairing }
+  if @other.is_in_doubt(shop) {
+    self = PairDraft { other: Pick.of(@other_id(), shop), pairing }
   }
 }
 
@@ -63,16 +67,16 @@ pub data OfferDraft {
   name: Text = "",
   reward: RewardDraft = RewardDraft {},
   limit: Text = "",
-  targets: List<Pick> = [whole_shop],
-  exceptions: List<Pick> = [],
+  targets: List<Pick<Target>> = [whole_shop],
+  exceptions: List<Pick<Target>> = [],
   conditions: List<ConditionDraft> = [],
-  links: List<Link>,
+  pairs: List<PairDraft>,
 }
 
 // A new offer starts out stacking with the rest, since that's the case most worth seeing.
 pub fn OfferDraft.blank(shop: Shop) -> OfferDraft {
   OfferDraft {
-    links: shop.offers.map(other => Link { other: other.id, name: other.name, pairing: :stack }),
+    pairs: shop.offers.map(other => PairDraft { other: Pick.of(other.id, shop), pairing: :stack }),
   }
 }
 
@@ -89,9 +93,9 @@ pub fn OfferDraft.of(offer: Offer, shop: Shop) -> OfferDraft {
       offer.conditions.size,
       at => condition_draft(at, offer.conditions[at], shop),
     ),
-    links: others.map(other => {
+    pairs: others.map(other => {
       pairing = shop.pairings.between(offer.id, other.id)
-      Link { other: other.id, name: other.name, pairing, original: pairing }
+      PairDraft { other: Pick.of(other.id, shop), pairing, original: pairing }
     }),
   }
 }
@@ -120,20 +124,16 @@ pub OfferDraft is Draft {
     targets = confirmed(@targets, shop)
     exceptions = confirmed(@exceptions, shop)
     conditions = @conditions.map(condition => condition.finish(shop))
-    if @links_in_doubt(shop).first() is some(link) {
-      fail Incomplete {
-        advice: "Another tab has renamed or replaced {link.name}. Choose that pair again.",
-      }
-    }
+    pairs = @pairs_to_save(shop)
+    others = confirmed(pairs.map(pair => pair.other), shop)
 
-    links = @links_to_save(shop)
     replaced = @replaces(shop)
     id = replaced?.id else OfferId(shop.new_id())
     color = replaced?.color else least_used_color(shop)
     is_on = replaced?.is_on else true
     shop.put_offer(Offer { id, name, reward, limit, targets, exceptions, conditions, color, is_on })
 
-    for link in links { shop.pairings.set(id, link.other, link.pairing) }
+    for at, other in others { shop.pairings.set(id, other, pairs[at].pairing) }
   }
 }
 
@@ -147,16 +147,16 @@ fn OfferDraft.replaces(self, shop: Shop) -> Offer? {
 
 // The pairs that a save would set. One that the form left alone may have been changed in another
 // tab.
-fn OfferDraft.links_to_save(self, shop: Shop) -> List<Link> {
+fn OfferDraft.pairs_to_save(self, shop: Shop) -> List<PairDraft> {
   is_new = @replaces(shop) is none
-  @links.filter(
-    link => (is_new or link.pairing != link.original) and shop.offer(link.other) is not none
+  @pairs.filter(
+    pair => (is_new or pair.pairing != pair.original) and shop.offer(pair.other_id()) is not none
   )
 }
 
 // Those of them whose other offer has been renamed or replaced.
-pub fn OfferDraft.links_in_doubt(self, shop: Shop) -> List<Link> {
-  @links_to_save(shop).filter(link => shop.offer(link.other)?.name != link.name)
+pub fn OfferDraft.pairs_in_doubt(self, shop: Shop) -> List<PairDraft> {
+  @pairs_to_save(shop).filter(pair => pair.other.is_in_doubt(shop))
 }
 
 pub fn OfferDraft.add_condition(edit self, kind: ConditionKind) {

@@ -1,54 +1,76 @@
-// Something that was picked in an offer's form. An id alone won't do there, since another tab may
-// open a shop in which it's some other product's. So a pick has the name that it was made under,
-// and only becomes a target by way of `confirmed`.
+// Something that was picked in an offer's form: a target, or the other offer of a pair. An id alone
+// won't do there, since another tab may open a shop in which it's something else's. So a pick has
+// the name that it was made under, and is only saved by way of `confirmed`.
 import ./catalog { Target }
 import ./form { Incomplete }
+import ./offer { OfferId }
 import ./shop { Shop }
-import ./wording { target_name }
+import ./wording { offer_name, target_name }
 
-pub type Pick { target: Target, name: Text }
+pub trait Pickable: Equal + Copy + Owned {
+  // What the form asks of the owner when such a pick is in doubt.
+  const remedy: Str
 
-pub const whole_shop = Pick.of(:everything, Shop.empty())
-
-pub fn Pick.of(target: Target, shop: Shop) -> Pick {
-  Pick { target, name: target_name(shop, target) }
+  name_in(self, shop: Shop) -> Text uses nothing
+  is_gone_from(self, shop: Shop) -> Bool uses nothing
 }
 
-pub fn picks_of(targets: [Target], shop: Shop) -> List<Pick> {
+Target is Pickable {
+  remedy = "Remove it, and pick again."
+
+  fn name_in(self, shop: Shop) -> Text { target_name(shop, self) }
+  fn is_gone_from(self, shop: Shop) -> Bool { self is :product(id) and shop.product(id) is none }
+}
+
+OfferId is Pickable {
+  remedy = "Choose that pair again."
+
+  fn name_in(self, shop: Shop) -> Text { offer_name(shop, self) }
+  fn is_gone_from(self, shop: Shop) -> Bool { shop.offer(self) is none }
+}
+
+pub type Pick<T: Pickable> { thing: T, name: Text }
+
+pub const whole_shop = Pick.of(Target.everything, Shop.empty())
+
+pub fn Pick.of(thing: T, shop: Shop) -> Pick<T> { Pick { thing, name: thing.name_in(shop) } }
+
+pub fn picks_of(targets: [Target], shop: Shop) -> List<Pick<Target>> {
   targets.map(it => Pick.of(it, shop))
 }
 
-// Its product may have been renamed, or replaced. One that's simply gone is in no doubt.
+// What was picked has been renamed, or replaced. If it's simply gone, there's no doubt.
 pub fn Pick.is_in_doubt(self, shop: Shop) -> Bool {
-  @target is :product(id) and shop.product(id) is some(product) and product.name != @name
+  @thing.name_in(shop) != @name and not @thing.is_gone_from(shop)
 }
 
-pub fn Pick.has_same_target(self, other: Pick) -> Bool { @target == other.target }
+pub fn Pick.is_of_same_thing(self, other: Pick<T>) -> Bool { @thing == other.thing }
+
+pub fn confirmed<T: Pickable>(picks: [Pick<T>], shop: Shop) -> List<T> {
+  if picks.first_where(it => it.is_in_doubt(shop)) is some(pick) {
+    fail Incomplete { advice: "Another tab has renamed or replaced {pick.name}. {T.remedy}" }
+  }
+
+  picks.map(it => it.thing)
+}
+
+// The offer that has this pick's id now, which may be a stranger.
+pub fn offer_of(pick: Pick<OfferId>) -> OfferId { pick.thing }
 
 // Tells it apart from every other pick.
-pub fn Pick.key(self) -> Text {
-  match @target {
+pub fn key_of(pick: Pick<Target>) -> Text {
+  match pick.thing {
     :everything => "everything"
     :category(name) => "category {name}"
-    :product(id) => "product {Int(id)} {@name}"
+    :product(id) => "product {Int(id)} {pick.name}"
   }
 }
 
-pub fn Pick.label(self, shop: Shop) -> Text {
-  match @target {
+pub fn label_of(pick: Pick<Target>, shop: Shop) -> Text {
+  match pick.thing {
     :everything => "The whole shop"
     :category(name) => "All of {name}"
-    :product(_) if @is_in_doubt(shop) => "{@name} (pick again)"
-    :product(_) => target_name(shop, @target)
+    :product(_) if pick.is_in_doubt(shop) => "{pick.name} (pick again)"
+    :product(_) => target_name(shop, pick.thing)
   }
-}
-
-pub fn confirmed(picks: [Pick], shop: Shop) -> List<Target> {
-  if picks.first_where(it => it.is_in_doubt(shop)) is some(pick) {
-    fail Incomplete {
-      advice: "Another tab has renamed or replaced {pick.name}. Remove it, and pick again.",
-    }
-  }
-
-  picks.map(it => it.target)
 }

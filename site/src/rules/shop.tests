@@ -158,7 +158,7 @@ test "a new offer combines with none that its form didn't list" (seed: u64) {
   var rng = random.new(seed)
   var shop = draw_pruned_shop(edit rng)
   for _ in 0..6 {
-    OfferDraft { name: "New", links: [] }.save(edit shop)
+    OfferDraft { name: "New", pairs: [] }.save(edit shop)
     others = shop.offers.size - 1
     expect shop.partners(shop.offers[others].id, :exclusive).size == others
   }
@@ -205,11 +205,11 @@ test "an offer's form replaces only what it opened with, and no pair that it lef
   var shop = copy theirs
 
   // The owner chooses again wherever the form asks her to.
-  links = OfferDraft.of(original, opened).links
-  var draft = OfferDraft { ..OfferDraft.of(original, theirs), name: "Mine", links }
-  in_doubt = draft.links_in_doubt(theirs)
-  for edit link in draft.links {
-    if in_doubt.has(link) { link.choose(link.pairing, theirs) }
+  pairs = OfferDraft.of(original, opened).pairs
+  var draft = OfferDraft { ..OfferDraft.of(original, theirs), name: "Mine", pairs }
+  in_doubt = draft.pairs_in_doubt(theirs)
+  for edit pair in draft.pairs {
+    if in_doubt.has(pair) { pair.choose(pair.pairing, theirs) }
   }
 
   draft.save(edit shop)

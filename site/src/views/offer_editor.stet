@@ -1,6 +1,6 @@
 import ../rules/offer_draft { OfferDraft }
 import ./form_dialog { FormDialog }
-import ./offer_fields { ConditionFields, LinkFields, RewardFields }
+import ./offer_fields { ConditionFields, PairFields, RewardFields }
 
 pub view OfferEditor(start: OfferDraft, on.close) {
   var draft = start
@@ -17,6 +17,6 @@ pub view OfferEditor(start: OfferDraft, on.close) {
     </label>
     <RewardFields draft={edit @draft}/>
     <ConditionFields draft={edit @draft}/>
-    if not @draft.links.is_empty() { <LinkFields draft={edit @draft}/> }
+    if not @draft.pairs.is_empty() { <PairFields draft={edit @draft}/> }
   </FormDialog>
 }

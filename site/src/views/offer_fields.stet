@@ -135,19 +135,19 @@ view ConditionSettings(edit condition: ConditionDraft) {
   }
 }
 
-pub view LinkFields(edit draft: OfferDraft) {
-  live in_doubt = @draft.links_in_doubt(document.shop)
+pub view PairFields(edit draft: OfferDraft) {
+  live in_doubt = @draft.pairs_in_doubt(document.shop)
 
   <fieldset>
     <legend>
       "Combines with " <small>"Stack shares items. Separate shares only the cart."</small>
     </legend>
-    for at, link in @draft.links {
-      name = wording.offer_name(document.shop, link.other)
+    for at, pair in @draft.pairs key at {
+      name = wording.offer_name(document.shop, pair.other_id())
       <div class="partner">
-        <OfferBadge id={link.other}/>
+        <OfferBadge id={pair.other_id()}/>
         <span>
-          {name} if @in_doubt.has(link) { " (choose again)" }
+          {name} if @in_doubt.has(pair) { " (choose again)" }
         </span>
         <div class="segmented" role="group" aria-label={name}>
           for pairing in Pairing.all {
@@ -155,8 +155,8 @@ pub view LinkFields(edit draft: OfferDraft) {
               type="button"
               class="small"
               aria-label="{name}: {pairing.label}"
-              aria-pressed={link.pairing == pairing and not @in_doubt.has(link)}
-              on.click={@draft.links[at].choose(pairing, document.shop)}
+              aria-pressed={pair.pairing == pairing and not @in_doubt.has(pair)}
+              on.click={@draft.pairs[at].choose(pairing, document.shop)}
             >
               {pairing.label}
             </button>

@@ -1,12 +1,16 @@
 import text_search
 import widgets/combobox { Option }
 import ../rules/catalog { Target }
-import ../rules/pick { Pick, picks_of, whole_shop }
+import ../rules/pick { Pick, key_of, label_of, picks_of, whole_shop }
 import ../state/document
 
 // A field for any mix of categories and products. Its pattern stops the form while there's text
 // that hasn't been picked, which a save would drop.
-pub view TargetPicker(label: Str, edit targets: List<Pick>, offers_everything: Bool = true) {
+pub view TargetPicker(
+  label: Str,
+  edit targets: List<Pick<Target>>,
+  offers_everything: Bool = true,
+) {
   var search = ""
 
   live choices =
@@ -14,10 +18,10 @@ pub view TargetPicker(label: Str, edit targets: List<Pick>, offers_everything: B
 
   fn choose(options: [Option]) {
     known = @targets + @choices
-    var picked = List<Pick>()
-    for pick in options.filter_map(option => known.first_where(it => it.key() == option.value)) {
+    var picked = List<Pick<Target>>()
+    for pick in options.filter_map(option => known.first_where(it => key_of(it) == option.value)) {
       // Picking a renamed product takes the place of the pick under its old name.
-      picked.retain(it => not it.has_same_target(pick))
+      picked.retain(it => not it.is_of_same_thing(pick))
       picked.push(pick)
     }
 
@@ -51,6 +55,6 @@ fn all_targets() -> List<Target> {
   [Target.everything] + categories + document.shop.products.map(it => Target.product(it.id))
 }
 
-fn option_for(pick: Pick) -> Option {
-  Option { value: pick.key(), label: pick.label(document.shop) }
+fn option_for(pick: Pick<Target>) -> Option {
+  Option { value: key_of(pick), label: label_of(pick, document.shop) }
 }
