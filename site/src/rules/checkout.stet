@@ -8,8 +8,8 @@ import ./pairings { Pairings }
 import ./receipt { saved_by }
 import ./rewards
 import ./terms {
-  bundle_size, has_enough, is_covered, is_due, is_fair_turn, is_limited_turn, keeps_bundle_terms,
-  keeps_limit, qualifies, spares_uncovered, stays_in_bounds,
+  bundle_size, has_enough, is_covered, is_due, is_fair_turn, is_limited_turn, qualifies,
+  stays_in_bounds,
 }
 
 part lemmas/checkout
@@ -157,20 +157,32 @@ pub spec fn explains(step: Step, offer: OfferId, item: Item) -> Bool {
     and (bundle_size(step.offer.reward) is none or item.bundled_by == offer)
 }
 
+// What an offer's turn did to the ledger agrees with its outcome, with or without a limit.
+spec fn bears_out(
+  outcome: Outcome,
+  after: Ledger,
+  before: Ledger,
+  offer: Offer,
+  cart: Cart,
+) -> Bool {
+  identical(after.pairings, before.pairings)
+    and after.contents() == before.contents()
+    and (outcome is :applied | :saves_nothing)
+      == (is_due(offer, cart, before) and has_enough(before, offer))
+    and if outcome == :applied {
+      qualifies(offer, cart, before.contents(), before.owed())
+        and total(after.discounts) > total(before.discounts)
+        and stays_in_bounds(after, before, offer)
+    } else {
+      identical(after, before)
+    }
+}
+
 // Also returns what the offer would have saved, if its limit held it back.
 fn try_within_limit(edit ledger: Ledger, offer: Offer, cart: Cart) -> (Outcome, Int?) {
-  claim identical(ledger.pairings, old ledger.pairings)
-  claim ledger.contents() == old ledger.contents()
   claim is_limited_turn(ledger, old ledger, offer, cart, result.1)
   claim is_within_limit(total(ledger.discounts) - total(old ledger.discounts), offer)
-  claim (result.0 is :applied | :saves_nothing)
-    == (is_due(offer, cart, old ledger) and has_enough(old ledger, offer))
-  claim if result.0 != :applied { identical(ledger, old ledger) }
-  claim if result.0 == :applied {
-    qualifies(offer, cart, old ledger.contents(), old ledger.owed())
-      and total(ledger.discounts) > total(old ledger.discounts)
-      and stays_in_bounds(ledger, old ledger, offer)
-  }
+  claim bears_out(result.0, ledger, old ledger, offer, cart)
 
   limit = offer.limit else return (try_offer(edit ledger, offer, cart), none)
 
@@ -185,19 +197,8 @@ fn try_within_limit(edit ledger: Ledger, offer: Offer, cart: Cart) -> (Outcome, 
 
 // Gives the whole reward, whatever the offer's limit.
 fn try_offer(edit ledger: Ledger, offer: Offer, cart: Cart) -> Outcome {
-  claim identical(ledger.pairings, old ledger.pairings)
-  claim ledger.items.map(item => item.product) == (old ledger.items).map(item => item.product)
   claim is_fair_turn(ledger, old ledger, offer, cart)
-  claim (result is :applied | :saves_nothing)
-    == (is_due(offer, cart, old ledger) and has_enough(old ledger, offer))
-  claim if result != :applied { identical(ledger, old ledger) }
-  claim if result == :applied {
-    qualifies(offer, cart, old ledger.contents(), old ledger.owed())
-      and total(ledger.discounts) > total(old ledger.discounts)
-      and ledger.follows(old ledger, offer.id)
-      and spares_uncovered(ledger.items, old ledger.items, offer)
-      and keeps_bundle_terms(ledger, old ledger, offer)
-  }
+  claim bears_out(result, ledger, old ledger, offer, cart)
 
   proof terms.enough_are_covered(ledger, offer)
   proof terms.too_few_are_owed_nothing(ledger, offer)

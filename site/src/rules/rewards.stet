@@ -14,10 +14,8 @@ pub fn apply(edit ledger: Ledger, offer: Offer) {
   claim ledger.follows(old ledger, offer.id)
   claim spares_uncovered(ledger.items, old ledger.items, offer)
 
-  // An offer that makes bundles takes nothing off an item that's already in one.
-  claim if offer.reward.makes_bundles() { spares_bundled(ledger.items, old ledger.items) }
-
-  // Each item that it discounts is put in one of its bundles, and each of those is full.
+  // An offer that makes bundles takes nothing off an item that's already in one. Each item that it
+  // discounts is put in one of its bundles, and each of those is full.
   claim keeps_bundle_terms(ledger, old ledger, offer)
 
   // It gives what's due.
@@ -34,11 +32,6 @@ pub fn apply(edit ledger: Ledger, offer: Offer) {
     :add_on(count, extras, percent) =>
       bundle_with_extras(edit ledger, offer, count, extras, percent)
   }
-}
-
-pub spec fn spares_bundled(after: [Item], before: [Item]) -> Bool {
-  after.size == before.size
-    and every at, item in before { item.bundled_by is none or after[at] == item }
 }
 
 // Whether there are enough free items for the reward to be given once.
