@@ -1,11 +1,14 @@
 // The record of what offers have done to a cart. Every discount goes through it, so its claims hold
 // for every kind of offer, including any that's added later.
+//
+// Three operations change it: `take_off`, `bundle` and `scale_down`. The spec functions that their
+// claims use are in specs/ledger.stet.
 import ./catalog { Product }
 import ./offer { OfferId }
 import ./pairings { Pairings }
 import ./sharing { Stake, spread }
 
-part lemmas/ledger
+part specs/ledger, lemmas/ledger
 
 pub data Saving { offer: OfferId, cents: Int }
 
@@ -15,26 +18,6 @@ pub data Item {
   paid: Int,
   savings: List<Saving> = [],
   bundled_by: OfferId? = none,
-}
-
-pub fn Item.is_below_cost(self) -> Bool { @paid < @product.cost.units }
-
-pub fn Item.is_discounted_by(self, offer: OfferId) -> Bool {
-  @savings.any(saving => saving.offer == offer)
-}
-
-// Why an offer has to pass over an item that it covers.
-pub type Obstacle = used_up_by(OfferId) | discounted_by(OfferId) | already_free
-
-pub fn Item.obstacle(self, offer: OfferId, is_for_bundle: Bool, allowed: Pairings) -> Obstacle? {
-  if is_for_bundle and @bundled_by is some(other) { return :used_up_by(other) }
-
-  clash = @savings.first_where(
-    saving => saving.offer != offer and allowed.between(offer, saving.offer) != :stack
-  )
-  if clash is some(saving) { return :discounted_by(saving.offer) }
-
-  if @paid == 0 { :already_free } else { none }
 }
 
 // `members` are positions among the ledger's items.
@@ -69,144 +52,12 @@ pub type Ledger {
     }
   }
 
-pub spec fn total(savings: [Saving]) -> Int { savings.sum(saving => saving.cents) }
-
-pub spec fn has_no_repeats(positions: [Size]) -> Bool {
-  every later in 0..positions.size {
-    every earlier in 0..later { positions[earlier] != positions[later] }
-  }
-}
-
-pub spec fn are_disjoint(bundles: [Bundle]) -> Bool {
-  every later, bundle in bundles {
-    has_no_repeats(bundle.members) and every earlier in 0..later {
-      every at in bundle.members { not bundles[earlier].members.has(at) }
-    }
-  }
-}
-
-pub spec fn is_in_bundle(at: Size, offer: OfferId, bundles: [Bundle]) -> Bool {
-  any bundle in bundles { bundle.offer == offer and bundle.members.has(at) }
-}
-
-// The earlier bundles are as they were, and each new one is this offer's and has `size` items.
-pub spec fn adds_bundles(after: [Bundle], before: [Bundle], offer: OfferId, size: Int) -> Bool {
-  after.size >= before.size and every at, bundle in after {
-    if at < before.size {
-      bundle == before[at]
-    } else {
-      bundle.offer == offer and bundle.members.size == size
-    }
-  }
-}
-
-pub spec fn is_priced_fairly(item: Item) -> Bool {
-  item.paid >= 0
-    and item.paid == item.product.price.units - total(item.savings)
-    and every saving in item.savings { saving.cents >= 0 }
-}
-
-pub spec fn all_stack(savings: [Saving], allowed: Pairings) -> Bool {
-  every a in savings {
-    every b in savings {
-      a.offer == b.offer or allowed.between(a.offer, b.offer) == :stack
-    }
-  }
-}
-
 pub fn Ledger.new(contents: [Product], allowed: Pairings) -> Ledger {
   Ledger {
     pairings: allowed,
     items: contents.map(product => Item { product, paid: product.price.units }),
   }
 }
-
-pub fn Ledger.subtotal(self) -> Int { @items.sum(item => item.product.price.units) }
-pub fn Ledger.discount(self) -> Int { @discounts.sum(saving => saving.cents) }
-pub fn Ledger.to_pay(self) -> Int { @items.sum(item => item.paid) }
-
-pub spec fn Ledger.contents(self) -> [Product] { @items.map(item => item.product) }
-
-pub spec fn Ledger.is_untouched(self) -> Bool {
-  @discounts.is_empty() and @bundles.is_empty() and every item in @items { item.savings.is_empty() }
-}
-
-pub spec fn Ledger.owed(self) -> Int {
-  claim result == @contents().sum(product => product.price.units) - total(@discounts)
-
-  @items.sum(item => item.paid)
-}
-
-// The first offer that has applied and that shuts this one out of the cart.
-pub fn Ledger.rival(self, offer: OfferId) -> OfferId? {
-  @discounts.first_where(
-    other => other.offer != offer and @pairings.between(offer, other.offer) == :exclusive
-  )?.offer
-}
-
-pub spec fn Ledger.permits(self, offer: OfferId, positions: [Size], is_for_bundle: Bool) -> Bool {
-  @rival(offer) is none and has_no_repeats(positions) and every at in positions {
-    at < @items.size and @items[at].obstacle(offer, is_for_bundle, @pairings) is none
-  }
-}
-
-// Only this offer has been at work since `before`, and it isn't shut out. If it has saved nothing,
-// it has changed nothing.
-pub spec fn Ledger.follows(self, before: Ledger, offer: OfferId) -> Bool {
-  identical(@pairings, before.pairings)
-    and @rival(offer) is none
-    and (total(@discounts) > total(before.discounts) or identical(self, before))
-    and @items.size == before.items.size
-    and every at, item in @items { item.follows(before.items[at], offer) }
-}
-
-pub spec fn Item.follows(self, before: Item, offer: OfferId) -> Bool {
-  @product == before.product
-    and @paid <= before.paid
-    and (before.bundled_by is none or @bundled_by == before.bundled_by)
-    and @savings.size >= before.savings.size
-    and every at, saving in @savings {
-      if at < before.savings.size { saving == before.savings[at] } else { saving.offer == offer }
-    }
-}
-
-// All that the offer has done since `before` is to make bundles of `size` items that were in none.
-pub spec fn Ledger.has_only_bundled(self, before: Ledger, offer: OfferId, size: Int) -> Bool {
-  opaque
-  @follows(before, offer)
-    and adds_bundles(@bundles, before.bundles, offer, size)
-    and every at, item in @items {
-      item == before.items[at] or (before.items[at].bundled_by is none and item.bundled_by == offer)
-    }
-}
-
-// The offer has the items and bundles that it has in `full`, and each item's saving since `before`
-// is less than a cent from the same part of the whole as it is there.
-pub spec fn Ledger.is_scaled_from(self, full: Ledger, before: Ledger, offer: OfferId) -> Bool {
-  given = total(@discounts) - total(before.discounts)
-  due = total(full.discounts) - total(before.discounts)
-  @items.size == full.items.size == before.items.size
-    and @bundles.size == full.bundles.size
-    and every at, item in @items {
-      (was, unlimited) = (before.items[at], full.items[at])
-      item.is_discounted_by(offer) == unlimited.is_discounted_by(offer)
-        and item.bundled_by == unlimited.bundled_by
-        and (unlimited != was or item == was)
-        and -due < (was.paid - item.paid) * due - given * (was.paid - unlimited.paid) < due
-    }
-    and every turn, bundle in @bundles {
-      if turn < before.bundles.size {
-        bundle == full.bundles[turn]
-      } else {
-        bundle.offer == full.bundles[turn].offer
-          and bundle.members == full.bundles[turn].members
-          and bundle.cents == bundle.members.sum(at => before.items[at].paid - @items[at].paid)
-      }
-    }
-}
-
-// What these items cost after the offers so far.
-pub fn Ledger.price_of(self, positions: [Size]) -> Int { positions.sum(at => @items[at].paid) }
 
 // Takes `wanted` cents off these items, or all that they still cost if that's less.
 pub fn Ledger.take_off(edit self, offer: OfferId, positions: [Size], wanted: Int) {
@@ -310,6 +161,40 @@ pub fn Ledger.scale_down(edit self, before: Ledger, offer: OfferId, limit: Int) 
   @discounts = before.discounts + [Saving { offer, cents: limit }]
 }
 
+pub fn Ledger.subtotal(self) -> Int { @items.sum(item => item.product.price.units) }
+pub fn Ledger.discount(self) -> Int { @discounts.sum(saving => saving.cents) }
+pub fn Ledger.to_pay(self) -> Int { @items.sum(item => item.paid) }
+
+// What these items cost after the offers so far.
+pub fn Ledger.price_of(self, positions: [Size]) -> Int { positions.sum(at => @items[at].paid) }
+
+// The first offer that has applied and that shuts this one out of the cart.
+pub fn Ledger.rival(self, offer: OfferId) -> OfferId? {
+  @discounts.first_where(
+    other => other.offer != offer and @pairings.between(offer, other.offer) == :exclusive
+  )?.offer
+}
+
+pub fn Item.is_below_cost(self) -> Bool { @paid < @product.cost.units }
+
+pub fn Item.is_discounted_by(self, offer: OfferId) -> Bool {
+  @savings.any(saving => saving.offer == offer)
+}
+
+// Why an offer has to pass over an item that it covers.
+pub type Obstacle = used_up_by(OfferId) | discounted_by(OfferId) | already_free
+
+pub fn Item.obstacle(self, offer: OfferId, is_for_bundle: Bool, allowed: Pairings) -> Obstacle? {
+  if is_for_bundle and @bundled_by is some(other) { return :used_up_by(other) }
+
+  clash = @savings.first_where(
+    saving => saving.offer != offer and allowed.between(offer, saving.offer) != :stack
+  )
+  if clash is some(saving) { return :discounted_by(saving.offer) }
+
+  if @paid == 0 { :already_free } else { none }
+}
+
 // Each item that has gained a saving since `before` gets its share in place of that.
 fn replace_shares(edit items: List<Item>, before: [Item], offer: OfferId, shares: [Int]) {
   proved require items.size == before.size == shares.size
@@ -347,11 +232,4 @@ fn record_shares(edit items: List<Item>, offer: OfferId, positions: [Size], shar
     items[at].paid -= shares[turn]
     items[at].savings.push(Saving { offer, cents: shares[turn] })
   }
-}
-
-spec fn has_saved(after: Item, before: Item, saving: Saving) -> Bool {
-  after.paid == before.paid - saving.cents
-    and after.savings == before.savings + [saving]
-    and after.product == before.product
-    and after.bundled_by == before.bundled_by
 }
