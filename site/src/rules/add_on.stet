@@ -106,9 +106,6 @@ fn Stock.best_plan(self) -> Plan {
     bundles = (@only_bought + @both - two_sided) / @count
     one_sided = min(bundles - two_sided, @on_extras.size)
     cents = two_sided_cents + @on_extras[..one_sided].sum()
-    prove every others in 0..=@on_extras.size {
-      if @allows(two_sided, others) { others <= one_sided and @worth(two_sided, others) <= cents }
-    }
 
     has_more = two_sided + one_sided > best.two_sided + best.one_sided
     if cents > best_cents or (cents == best_cents and has_more) {

@@ -177,7 +177,6 @@ fn bundle_with_extras(
   claim makes_best_set(ledger, old ledger, offer)
 
   best = add_on.best_bundles(sides_of(ledger, offer, extras), ledger, offer, count, percent)
-  prove terms.could_make(best, ledger, offer)
   for turn, bundle in best {
     invariant ledger.has_only_bundled(old ledger, offer.id, count + 1)
     invariant ledger.bundles == old ledger.bundles + best[..turn]

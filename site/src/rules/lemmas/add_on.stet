@@ -149,54 +149,6 @@ proof fn the_next_is_as_planned(
 
   claim is_add_on_bundle(next, ledger, offer)
   claim plan.has_reached(made + 1, after, saved + next.cents, stock, sides)
-
-  if made < plan.two_sided {
-    a_two_sided_bundle(before, after, next, made, stock, sides, ledger, offer)
-  } else {
-    done = made - plan.two_sided
-    a_one_sided_bundle(before, after, next, plan.two_sided, done, stock, sides, ledger, offer)
-  }
-}
-
-proof fn a_two_sided_bundle(
-  before: Sides,
-  after: Sides,
-  bundle: Bundle,
-  done: Int,
-  stock: Stock,
-  sides: Sides,
-  ledger: Ledger,
-  offer: Offer,
-) {
-  require stock.describes(sides, ledger, offer)
-    and done >= 0
-    and stock.reach(done + 1) <= stock.on_both.size
-  require before.remains_of(sides, stock.count, done, 0)
-  require before.splits_into(bundle.members, after, stock.count, true)
-    and is_priced(bundle, ledger, offer)
-  claim after.remains_of(sides, stock.count, done + 1, 0)
-  claim is_add_on_bundle(bundle, ledger, offer)
-  claim stock.worth(done + 1, 0) == stock.worth(done, 0) + bundle.cents
-}
-
-proof fn a_one_sided_bundle(
-  before: Sides,
-  after: Sides,
-  bundle: Bundle,
-  two_sided: Int,
-  done: Int,
-  stock: Stock,
-  sides: Sides,
-  ledger: Ledger,
-  offer: Offer,
-) {
-  require stock.describes(sides, ledger, offer) and done >= 0 and stock.allows(two_sided, done + 1)
-  require before.remains_of(sides, stock.count, two_sided, done)
-  require before.splits_into(bundle.members, after, stock.count, false)
-    and is_priced(bundle, ledger, offer)
-  claim after.remains_of(sides, stock.count, two_sided, done + 1)
-  claim is_add_on_bundle(bundle, ledger, offer)
-  claim stock.worth(two_sided, done + 1) == stock.worth(two_sided, done) + bundle.cents
 }
 
 spec fn is_priced(bundle: Bundle, ledger: Ledger, offer: Offer) -> Bool {
@@ -255,9 +207,6 @@ proof fn some_plan_is_as_good(
   claim stock.allows(two_sided.size, one_sided.size)
   claim bundles.sum(it => it.cents) <= stock.worth(two_sided.size, one_sided.size)
 
-  // Each kind is a set that could be made by itself.
-  some_are_disjoint(bundles, it => sides.both.has(extra_of(it)))
-  some_are_disjoint(bundles, it => not sides.both.has(extra_of(it)))
   two_sided_save_no_more(two_sided, stock, sides, ledger, offer)
   one_sided_save_no_more(one_sided, stock, sides, ledger, offer)
   prove bundles.sum(it => it.cents) == two_sided.sum(it => it.cents) + one_sided.sum(it => it.cents)
@@ -271,11 +220,6 @@ proof fn some_plan_is_as_good(
   }
 
   they_fit_in(bundles, pool, stock.count, it => sides.both.has(extra_of(it)))
-}
-
-proof fn some_are_disjoint(bundles: [Bundle], is_kept: fn(Bundle) -> Bool) {
-  require are_disjoint(bundles)
-  claim are_disjoint(bundles.filter(is_kept))
 }
 
 // All their items can only be bought, or else are as dear as the cheapest extra. So that extra is
@@ -313,7 +257,6 @@ proof fn two_sided_save_no_more(
   they_fit_in(bundles, pool, stock.count + 1, _ => false)
 
   // The plan's last bundle matches the one that saves least, and the rest follow by induction.
-  prove stock.on_both[stock.reach(bundles.size) - 1] >= bundles[least].cents
   two_sided_save_no_more(bundles.without(least), stock, sides, ledger, offer)
 }
 
