@@ -1,9 +1,28 @@
 import json
 import test_tabs { css, open_tab, role, wait }
 import ./rules/example { example_shop }
-import ./testing/reading { totals }
+import ./testing/acting { add_cart, pick }
+import ./testing/reading { savings, totals }
 
 with test_tabs
+
+test "README.md's example gives the figures that it says" {
+  tab = open_tab("/")
+  add_cart(tab, ["Kona roast", "Kona roast", "Kona roast"])
+  expect totals(tab) == ["$54.00", "−$18.00", "$36.00"] and tab.count(css(".flag")) == 0
+
+  tab.click("Add offer")
+  tab.type("Name", "Coffee week")
+  tab.type("Percentage", "20")
+  pick(tab, "Applies to", "All of Drinks")
+  tab.click("Save offer")
+  expect savings(tab) == ["−$18.00", "−$7.20"] and totals(tab)[2] == "$28.80"
+  expect tab.texts(css(".item-row b")) == ["3 × Kona roast", "$9.60"]
+  expect tab.texts(css(".flag span")) == ["3 below cost", "$2.70 lost"]
+
+  for target in ["Edit Coffee week", "Three for two: Separate", "Save offer"] { tab.click(target) }
+  expect totals(tab)[2] == "$36.00" and tab.count(css(".flag")) == 0
+}
 
 test "every screen fits a phone, where the offers start folded" {
   tab = open_tab("/")
